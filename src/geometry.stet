@@ -1,0 +1,67 @@
+// The board's measurements, in millimeters. Point a0 is at 0,0, and x grows toward file i.
+//
+// The pieces stand on one grid: the nine files of the game, with two columns of parking slots on
+// each side.
+
+pub const pitch = 40     // The distance between neighboring points.
+pub const diameter = 28  // Of a piece.
+
+pub const file_count = 9
+pub const rank_count = 10
+
+pub type Coordinate = Int where -100 <= it <= 420  // The magnet's reach.
+pub data Point { x: Coordinate, y: Coordinate }
+
+pub Point is Shown {
+  fn text(self) -> Text { "{@x},{@y}" }
+}
+
+pub fn Point.distance_squared(self, other: Point) -> Int {
+  (@x - other.x) * (@x - other.x) + (@y - other.y) * (@y - other.y)
+}
+
+// Whether two pieces with these centers would touch or overlap.
+pub fn touches(a: Point, b: Point) -> Bool { a.distance_squared(b) <= diameter * diameter }
+
+// ## Spots
+
+// Columns 0 to 8 are the files, and the others are parking slots.
+pub type Column = Int where -2 <= it < file_count + 2
+pub type Rank = Int where 0 <= it < rank_count
+
+// A place where a piece can stand: a point of the game, or a parking slot.
+pub data Spot { column: Column, rank: Rank }
+
+const column_letters = "wxabcdefghiyz"
+
+pub Spot is Shown {
+  fn text(self) -> Text { "{Char(column_letters[@column + 2])}{@rank}" }
+}
+
+// Reads a name such as "e0".
+pub fn Spot.parse(name: Str) -> Spot? {
+  [letter, digit] = name.bytes else return none
+  Spot {
+    column: try Column.of(try column_letters.bytes.find(letter) - 2),
+    rank: try Rank.of(try digit.to_digit(10)),
+  }
+}
+
+pub fn Spot.center(self) -> Point { Point { x: @column * pitch, y: @rank * pitch } }
+
+// Returns the spot that's exactly here, if there is one.
+pub fn Point.spot(self) -> Spot? {
+  if @x % pitch != 0 or @y % pitch != 0 { return none }
+  Spot { column: try Column.of(@x / pitch), rank: try Rank.of(@y / pitch) }
+}
+
+test "a spot's name and its center both lead back to it" (spot: Spot) {
+  expect Spot.parse("{spot}") == spot
+  expect spot.center().spot() == spot
+}
+
+expect Spot.parse("w0")?.center() == Point { x: -80, y: 0 }
+expect Spot.parse("i9")?.center() == Point { x: 320, y: 360 }
+expect Spot.parse(each("", "a", "j0", "A0", "a10", "aa")) is none
+expect touches(Point { x: 0, y: 0 }, Point { x: 28, y: 0 })
+expect not touches(Point { x: 0, y: 0 }, Point { x: 20, y: 20 })

@@ -1,0 +1,45 @@
+// The set of 32 pieces. It's a constant, so nothing can add a piece or change what one is.
+import ./geometry { Spot }
+
+pub type Side = red | black
+
+// `files` and `rank` are where Red's pieces begin. Black's mirror them.
+table Role | files: Str | rank: Int {
+  general  | "e"        | 0
+  advisor  | "df"       | 0
+  elephant | "cg"       | 0
+  horse    | "bh"       | 0
+  chariot  | "ai"       | 0
+  cannon   | "bh"       | 2
+  soldier  | "acegi"    | 3
+}
+
+pub const piece_count = 32
+
+// A piece's position in `set`.
+pub type Piece = Int where 0 <= it < piece_count
+
+pub data Description { name: Text, side: Side, start: Spot }
+
+pub const set: List<Description> = describe_set()
+
+fn describe_set() -> List<Description> {
+  var descriptions = List<Description>()
+  for side in Side.all {
+    for role in Role.all {
+      rank = if side is :red { role.rank } else { geometry.rank_count - 1 - role.rank }
+      for index, file in role.files.bytes {
+        descriptions.push(Description {
+          name: "{side.name}-{role.name}-{index + 1}",
+          side,
+          start: Spot.parse("{Char(file)}{rank}") else panic("Role names only real points"),
+        })
+      }
+    }
+  }
+
+  descriptions
+}
+
+expect set.size == piece_count
+expect Set.of(set.map(piece => piece.name)).size == piece_count
