@@ -20,6 +20,13 @@ pub fn Point.distance_squared(self, other: Point) -> Int {
   (@x - other.x) * (@x - other.x) + (@y - other.y) * (@y - other.y)
 }
 
+// Takes one step. The magnet has a motor for each axis, and each moves up to a millimeter a step.
+pub fn Point.toward(self, goal: Point) -> Point {
+  Point { x: @x + (goal.x - @x).sign(), y: @y + (goal.y - @y).sign() }
+}
+
+pub fn Point.steps_to(self, goal: Point) -> Int { max((goal.x - @x).abs(), (goal.y - @y).abs()) }
+
 // Whether two pieces with these centers would touch or overlap.
 pub fn touches(a: Point, b: Point) -> Bool { a.distance_squared(b) <= diameter * diameter }
 

@@ -25,6 +25,18 @@ pub fn Layout.opening() -> Layout {
   layout
 }
 
+pub fn Layout.center(self, piece: Piece) -> Point {
+  @centers[piece] else panic("the magnet isn't given a piece that's in a hand")
+}
+
+// Slides a piece one step. The planner only asks for steps that are clear.
+pub fn Layout.slide(edit self, piece: Piece, goal: Point) {
+  claim (old @centers)[piece] is some(from) and @centers[piece] == from.toward(goal)
+  claim every other: Piece { other == piece or @centers[other] == (old @centers)[other] }
+
+  if not @put(piece, @center(piece).toward(goal)) { panic("a sliding piece would touch another") }
+}
+
 // Puts a piece's center here, unless it would touch another piece.
 fn Layout.put(edit self, piece: Piece, center: Point) -> Bool {
   for other in 0..piece_count {
@@ -33,4 +45,27 @@ fn Layout.put(edit self, piece: Piece, center: Point) -> Bool {
 
   @centers[piece] = center
   true
+}
+
+// Pieces that are apart before and after a step are also apart during it. `x` and `y` are the
+// distance between two of them, and one has gone `part / whole` of the step `dx`, `dy`.
+pub proof fn apart_during_a_step(x: Int, y: Int, dx: Int, dy: Int, part: Int, whole: Int) {
+  require -1 <= dx <= 1, -1 <= dy <= 1, 0 <= part <= whole, whole > 0
+  require x * x + y * y > 28 * 28, (x + dx) * (x + dx) + (y + dy) * (y + dy) > 28 * 28
+
+  spec scaled_x = whole * x + part * dx
+  spec scaled_y = whole * y + part * dy
+  claim scaled_x * scaled_x + scaled_y * scaled_y > 28 * 28 * whole * whole
+
+  // The squared distance is a weighted mean of those at the two ends, less a dip of at most 1/2.
+  spec rest = whole - part
+  spec at_start = x * x + y * y
+  spec at_end = (x + dx) * (x + dx) + (y + dy) * (y + dy)
+  spec length = dx * dx + dy * dy
+  prove scaled_x * scaled_x + scaled_y * scaled_y
+    == at_start * (whole * rest) + at_end * (whole * part) - length * (part * rest)
+  mul_monotonic(28 * 28 + 1, at_start, whole * rest)
+  mul_monotonic(28 * 28 + 1, at_end, whole * part)
+  mul_monotonic(length, 2, part * rest)
+  prove 2 * (part * rest) < whole * whole
 }

@@ -1,0 +1,86 @@
+// The magnet, the pieces above it, and the strokes that it has yet to make.
+import ./geometry { Point }
+import ./layout { Layout }
+import ./pieces { Piece }
+
+pub type Purpose =
+  | carry    // The piece is on its way to another spot.
+  | nudge    // It's making way for one that is.
+  | restore  // It's going back to its spot.
+
+// The magnet goes under a piece, drags it in a straight line, and lets go.
+pub data Stroke { piece: Piece, from: Point, to: Point, purpose: Purpose }
+
+pub type Mechanism {
+  pub readonly magnet: Point,
+  pub readonly now: Layout,
+  pub readonly strokes: List<Stroke> = [],
+  pub readonly planned: Layout,  // Where the strokes will leave the pieces.
+}
+  claim every piece: Piece { @planned.centers[piece] == end_of(piece, @now, @strokes) }
+
+spec fn end_of(piece: Piece, now: Layout, strokes: [Stroke]) -> Point? {
+  last = strokes.last_where(stroke => stroke.piece == piece) else return now.centers[piece]
+  last.to
+}
+
+pub fn Mechanism.new(layout: Layout) -> Mechanism {
+  Mechanism { magnet: Point { x: 0, y: 0 }, now: layout, planned: layout }
+}
+
+// Adds a stroke to the plan. It's rehearsed step by step, so a planner's mistake panics here,
+// before anything has moved.
+pub fn Mechanism.add_stroke(edit self, piece: Piece, to: Point, purpose: Purpose) {
+  claim @now == old @now and @magnet == old @magnet
+  claim @planned.centers[piece] == to
+  claim every other: Piece {
+    other == piece or @planned.centers[other] == (old @planned).centers[other]
+  }
+
+  from = @planned.center(piece)
+  if from == to { return }
+  while @planned.center(piece) != to { @planned.slide(piece, to) }
+  @strokes.push(Stroke { piece, from, to, purpose })
+}
+
+// Moves the magnet one step, toward the next stroke's piece or along with it.
+pub fn Mechanism.step(edit self) {
+  require not @strokes.is_empty()
+
+  claim @planned == old @planned
+
+  // A piece only moves if the magnet is under it, and then goes with it, one step.
+  claim (old @magnet).steps_to(@magnet) <= 1
+  claim every piece: Piece {
+    @now.centers[piece] == (old @now).centers[piece]
+      or ((old @now).centers[piece] == old @magnet and @now.centers[piece] == @magnet)
+  }
+
+  stroke = @strokes[0]
+  center = @now.center(stroke.piece)
+  if @magnet != center {
+    @magnet = @magnet.toward(center)
+    return
+  }
+
+  @now.slide(stroke.piece, stroke.to)
+  @magnet = @now.center(stroke.piece)
+  if @magnet == stroke.to { _ = @strokes.remove(0) }
+}
+
+// Returns the stroke that the magnet is making, or none if it isn't under that stroke's piece yet.
+pub fn Mechanism.current_stroke(self) -> Stroke? {
+  stroke = try @strokes.first()
+  if @now.centers[stroke.piece] == @magnet { stroke } else { none }
+}
+
+pub fn Mechanism.steps_left(self) -> Int {
+  var steps = 0, magnet = @magnet
+  for index, stroke in @strokes {
+    from = if index == 0 { @now.center(stroke.piece) } else { stroke.from }
+    steps += magnet.steps_to(from) + from.steps_to(stroke.to)
+    magnet = stroke.to
+  }
+
+  steps
+}
