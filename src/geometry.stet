@@ -9,7 +9,8 @@ pub const diameter = 28  // Of a piece.
 pub const file_count = 9
 pub const rank_count = 10
 
-pub type Coordinate = Int where -100 <= it <= 420  // The magnet's reach.
+// This is a little more than the magnet's reach, so that code can look just past the edge.
+pub type Coordinate = Int where -200 <= it <= 500
 pub data Point { x: Coordinate, y: Coordinate }
 
 pub Point is Shown {
@@ -19,6 +20,8 @@ pub Point is Shown {
 pub fn Point.distance_squared(self, other: Point) -> Int {
   (@x - other.x) * (@x - other.x) + (@y - other.y) * (@y - other.y)
 }
+
+pub fn Point.offset(self, dx: Int, dy: Int) -> Point { Point { x: @x + dx, y: @y + dy } }
 
 // Takes one step. The magnet has a motor for each axis, and each moves up to a millimeter a step.
 pub fn Point.toward(self, goal: Point) -> Point {
@@ -45,6 +48,17 @@ pub Spot is Shown {
   fn text(self) -> Text { "{Char(column_letters[@column + 2])}{@rank}" }
 }
 
+pub const spots: List<Spot> = list_spots()
+
+fn list_spots() -> List<Spot> {
+  var listed = List<Spot>()
+  for column in -2..file_count + 2 {
+    for rank in 0..rank_count { listed.push(Spot { column, rank }) }
+  }
+
+  listed
+}
+
 // Reads a name such as "e0".
 pub fn Spot.parse(name: Str) -> Spot? {
   [letter, digit] = name.bytes else return none
@@ -55,6 +69,10 @@ pub fn Spot.parse(name: Str) -> Spot? {
 }
 
 pub fn Spot.center(self) -> Point { Point { x: @column * pitch, y: @rank * pitch } }
+
+pub fn Spot.neighbor(self, columns: Int, ranks: Int) -> Spot? {
+  Spot { column: try Column.of(@column + columns), rank: try Rank.of(@rank + ranks) }
+}
 
 // Returns the spot that's exactly here, if there is one.
 pub fn Point.spot(self) -> Spot? {

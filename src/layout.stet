@@ -1,5 +1,5 @@
 // Where each piece is. Other modules can't write that, so every movement is one of these methods.
-import ./geometry { Point, touches }
+import ./geometry { Point, Spot, touches }
 import ./pieces { Piece, piece_count }
 
 // Each piece has one entry: its center, or none while it's in a hand.
@@ -14,15 +14,25 @@ spec fn are_apart(first: Point?, second: Point?) -> Bool {
   (a.x - b.x) * (a.x - b.x) + (a.y - b.y) * (a.y - b.y) > 28 * 28
 }
 
-pub fn Layout.opening() -> Layout {
+// Stands each piece on its spot.
+pub fn Layout.on_spots(spots: [Spot; piece_count]) -> Layout {
+  claim every piece: Piece { result.centers[piece] == spots[piece].center() }
+
   var layout = Layout { centers: [none; piece_count] }
   for piece in 0..piece_count {
-    if not layout.put(piece, pieces.set[piece].start.center()) {
-      panic("the pieces begin on different points")
-    }
+    invariant every done in 0..piece { layout.centers[done] == spots[done].center() }
+
+    if not layout.put(piece, spots[piece].center()) { panic("two pieces were given one spot") }
   }
 
   layout
+}
+
+pub fn Layout.opening() -> Layout { Layout.on_spots(pieces.opening) }
+
+// Returns the piece whose center is exactly on this spot.
+pub fn Layout.piece_on(self, spot: Spot) -> Piece? {
+  @centers.find_where(center => center == spot.center())
 }
 
 pub fn Layout.center(self, piece: Piece) -> Point {

@@ -1,4 +1,5 @@
 // The set of 32 pieces. It's a constant, so nothing can add a piece or change what one is.
+import arrays
 import ./geometry { Spot }
 
 pub type Side = red | black
@@ -22,6 +23,7 @@ pub type Piece = Int where 0 <= it < piece_count
 pub data Description { name: Text, side: Side, start: Spot }
 
 pub const set: List<Description> = describe_set()
+pub const opening: [Spot; piece_count] = arrays.filled_by(piece => set[piece].start)
 
 fn describe_set() -> List<Description> {
   var descriptions = List<Description>()

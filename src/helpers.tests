@@ -1,0 +1,61 @@
+// What several modules' tests share.
+import arrays
+import random
+import ./geometry { Point, Spot }
+import ./layout { Layout }
+import ./mechanism { Mechanism }
+import ./pieces { Piece, piece_count }
+
+pub fn spot(name: Str) -> Spot { Spot.parse(name) else panic("no such spot") }
+
+pub fn piece_named(name: Str) -> Piece {
+  pieces.set.find_where(piece => piece.name == name) else panic("no such piece")
+}
+
+// The first pieces stand on these spots, and the rest are out of the way on ranks 7 to 9.
+pub fn layout_with(names: [Str]) -> Layout {
+  spots = names.map(name => spot(name)) + geometry.spots.filter(it => it.rank >= 7)
+  Layout.on_spots(arrays.filled_by(piece => spots[piece]))
+}
+
+// Shuffles the pieces into a block of 6 by 6 spots, which leaves only four of them free.
+pub fn crowd(corner: Str, seed: u64) -> [Spot; piece_count] {
+  origin = spot(corner)
+  block = geometry.spots.filter(
+    it => 0 <= it.column - origin.column < 6 and 0 <= it.rank - origin.rank < 6
+  )
+  shuffled(block, seed)
+}
+
+pub fn shuffled(take spots: List<Spot>, seed: u64) -> [Spot; piece_count] {
+  var rng = random.new(seed)
+  rng.shuffle(edit spots)
+  arrays.filled_by(piece => spots[piece])
+}
+
+// Checks one step of the magnet, by the spec's rules and with none of the program's geometry.
+pub fn expect_safe_step(before: Layout, after: Layout) {
+  var moved = 0
+  for piece, center in after.centers {
+    if center == before.centers[piece] { continue }
+    moved += 1
+    (from, to) = (before.center(piece), after.center(piece))
+    expect (to.x - from.x).abs() <= 1 and (to.y - from.y).abs() <= 1
+    expect -90 <= to.x <= 410 and -10 <= to.y <= 370
+    expect after.centers.count(other => other is some(there) and overlaps(to, there)) == 1
+  }
+
+  expect moved <= 1
+}
+
+fn overlaps(a: Point, b: Point) -> Bool { (a.x - b.x).pow(2) + (a.y - b.y).pow(2) <= 784 }
+
+pub fn run_to_end(edit mechanism: Mechanism) {
+  for _ in 0..mechanism.steps_left() {
+    before = mechanism.now
+    mechanism.step()
+    expect_safe_step(before, mechanism.now)
+  }
+
+  expect mechanism.strokes.is_empty()
+}
