@@ -35,6 +35,8 @@ pub fn Layout.piece_on(self, spot: Spot) -> Piece? {
   @centers.find_where(center => center == spot.center())
 }
 
+pub fn Layout.is_free(self, spot: Spot) -> Bool { @piece_on(spot) is none }
+
 pub fn Layout.center(self, piece: Piece) -> Point {
   @centers[piece] else panic("the magnet isn't given a piece that's in a hand")
 }

@@ -20,6 +20,8 @@ pub const piece_count = 32
 // A piece's position in `set`.
 pub type Piece = Int where 0 <= it < piece_count
 
+pub const all: [Piece; piece_count] = arrays.filled_by(piece => piece)
+
 pub data Description { name: Text, side: Side, start: Spot }
 
 pub const set: List<Description> = describe_set()

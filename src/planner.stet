@@ -1,8 +1,40 @@
 // Plans the strokes that take the pieces where they belong.
 import ./geometry { Point, Spot }
+import ./layout { Layout }
 import ./mechanism { Mechanism }
-import ./pieces { Piece }
+import ./pieces { Piece, piece_count }
 import ./route { Nudge }
+
+// Takes each piece to its home, and leaves alone those that are there.
+pub fn arrange(edit mechanism: Mechanism, homes: [Spot; piece_count]) {
+  require Set.of(homes).size == piece_count  // Two pieces would take turns at one home forever.
+
+  claim mechanism.now == old mechanism.now
+  claim every piece: Piece { mechanism.planned.centers[piece] == homes[piece].center() }
+
+  loop {
+    piece = next_to_carry(mechanism, homes) else return
+    carry(edit mechanism, piece, next_stop(mechanism.planned, piece, homes[piece]))
+  }
+}
+
+// Of the pieces that aren't home, chooses the nearest to the magnet whose home is free. If no home
+// is free, those pieces form rings, and moving any of them aside opens one.
+fn next_to_carry(mechanism: Mechanism, homes: [Spot; piece_count]) -> Piece? {
+  layout = mechanism.planned
+  magnet = mechanism.strokes.last()?.to else mechanism.magnet
+  away = pieces.all.filter(piece => layout.center(piece) != homes[piece].center())
+  away.min_by(piece => (not layout.is_free(homes[piece]), magnet.steps_to(layout.center(piece))))
+}
+
+// Returns the piece's home, or if that's taken, a free spot where it can wait.
+fn next_stop(layout: Layout, piece: Piece, home: Spot) -> Spot {
+  if layout.is_free(home) { return home }
+  center = layout.center(piece)
+  free = geometry.spots.filter(spot => layout.is_free(spot))
+  free.min_by(spot => center.steps_to(spot.center()) + spot.center().steps_to(home.center()))
+    else panic("there are more spots than pieces")
+}
 
 // Takes one piece to a free spot.
 fn carry(edit mechanism: Mechanism, piece: Piece, goal: Spot) {

@@ -1,5 +1,4 @@
-import ./helpers { crowd, layout_with, piece_named, run_to_end, spot }
-import ./layout { Layout }
+import ./helpers { crowd, layout_with, piece_named, run_to_end, shuffled, spot }
 
 // Carries a piece, checks that only it ends up elsewhere, and returns the strokes.
 fn strokes_to_carry(layout: Layout, piece: Piece, goal: Spot) -> List<Text> {
@@ -44,4 +43,43 @@ test "a wall is parted and closed again" {
 test "every piece gets out of a solid block, in the middle or in a corner" {
   layout = Layout.on_spots(crowd(each("w0", "c2", "f4"), 0))
   _ = strokes_to_carry(layout, each(0..pieces.piece_count), spot("w9"))
+}
+
+// Arranges the pieces, checks every step and the result, and returns the pieces that were carried.
+fn carried_to_arrange(from: [Spot; piece_count], to: [Spot; piece_count]) -> List<Piece> {
+  var mechanism = Mechanism(Layout.on_spots(from))
+  arrange(edit mechanism, to)
+  var carried = mechanism.strokes.filter(it => it.purpose is :carry).map(it => it.piece)
+  carried.dedup()
+
+  run_to_end(edit mechanism)
+  expect mechanism.now == Layout.on_spots(to)
+  carried
+}
+
+test "pieces that are home aren't moved" {
+  expect carried_to_arrange(pieces.opening, pieces.opening).is_empty()
+}
+
+test "two pieces swap by one of them waiting aside" {
+  var swapped = pieces.opening
+  swapped.swap(0, 1)
+  expect carried_to_arrange(pieces.opening, swapped) == [1, 0, 1]
+}
+
+test "a piece leaves before another takes its spot" {
+  var homes = pieces.opening
+  homes[7] = homes[0]
+  homes[0] = spot("e1")
+  expect carried_to_arrange(pieces.opening, homes) == [0, 7]
+}
+
+test "a solid block can be shuffled in place" {
+  (corner, seed) = (each("w0", "c2", "f4"), u64(each(0..4)))
+  _ = carried_to_arrange(crowd(corner, seed), crowd(corner, seed + 100))
+}
+
+test "any arrangement can follow any other" {
+  seed = u64(each(0..20))
+  _ = carried_to_arrange(shuffled(geometry.spots, seed), shuffled(geometry.spots, seed + 100))
 }
