@@ -1,11 +1,20 @@
 // Carries out a request, and words its reply. Nothing here waits.
+import ./board { Board }
 import ./layout { Layout }
-import ./pieces { Piece, piece_count }
+import ./mechanism { Stroke }
+import ./pieces { Piece }
 import ./protocol { Request }
 
-pub fn run(layout: Layout, request: Request) -> Text {
+pub fn run(edit board: Board, request: Request, time: MonotonicTime) -> Text {
+  board.advance(time)
   match request {
-    :pieces => listing(List.filled_by(piece_count, piece => describe_piece(layout, piece)))
+    :move(from, to) => {
+      board.move(from, to)
+      "OK {board.order_number}"
+    }
+    :poll => "OK {describe_progress(board)}"
+    :plan => listing(board.mechanism.strokes.map(describe_stroke))
+    :pieces => listing(pieces.all.map(piece => describe_piece(board.mechanism.now, piece)))
   }
 }
 
@@ -19,4 +28,20 @@ fn describe_piece(layout: Layout, piece: Piece) -> Text {
   name = pieces.set[piece].name
   center = layout.centers[piece] else return "{name} hand -"
   if center.spot() is some(spot) { "{name} {spot} {center}" } else { "{name} between {center}" }
+}
+
+fn describe_progress(board: Board) -> Text {
+  mechanism = board.mechanism
+  var text = "{board.status().name} order={board.order_number}"
+  text.add(" steps={board.steps_done}/{board.steps_planned} magnet={mechanism.magnet}")
+  if mechanism.strokes.first() is some(next) {
+    action = mechanism.current_stroke()?.purpose.name else "seek"
+    text.add(" {action}={pieces.set[next.piece].name}")
+  }
+
+  text
+}
+
+fn describe_stroke(stroke: Stroke) -> Text {
+  "{stroke.purpose.name} {pieces.set[stroke.piece].name} {stroke.from} {stroke.to}"
 }

@@ -68,6 +68,8 @@ pub fn Spot.parse(name: Str) -> Spot? {
   }
 }
 
+pub fn Spot.is_slot(self) -> Bool { not (0 <= @column < file_count) }
+
 pub fn Spot.center(self) -> Point { Point { x: @column * pitch, y: @rank * pitch } }
 
 pub fn Spot.neighbor(self, columns: Int, ranks: Int) -> Spot? {

@@ -1,15 +1,18 @@
 // These tests run the real main on a simulated network and clock, so a wait takes no time and a
 // race can be repeated.
-import server/scenarios { checkpoint, send_sigterm, write_bytes }
+import tasks
+import server/scenarios { checkpoint, send_sigterm, wait, write_bytes }
 
 with scenarios
 
+// A step takes 250 ms here, so the few milliseconds of network delay don't change what a poll
+// shows.
 fn with_server(scenario: fn()) {
-  scenarios.run(main, settings: ["--listen", "127.0.0.1:8090"], scenario)
+  scenarios.run(main, settings: ["--listen", "127.0.0.1:8090", "--speed", "4"], scenario)
 }
 
 // Sends a request on the named connection, which stays open, and returns the reply. That takes
-// 100 ms of simulated time.
+// a little over 100 ms of simulated time.
 fn send(connection: Str, request: Str) -> Text {
   write_bytes(connection, "{request}\n", 1s).bytes().utf8_lossy().trim_end()
 }
@@ -22,6 +25,25 @@ test "the board starts in the opening position" {
     expect lines.has("red-general-1 e0 160,0")
     expect lines.has("red-soldier-5 i3 320,120")
     expect lines.has("black-cannon-2 h7 280,280")
+  })
+}
+
+test "a friend's move appears on the board, and polls show it on its way" {
+  with_server(() => {
+    expect send("friend", "MOVE h2 e2") == "OK 1"
+    wait(5s)
+    expect send("park", "POLL") == "OK moving order=1 steps=20/400 magnet=20,20 seek=red-cannon-2"
+    wait(95s)
+    expect send("park", "POLL") == "OK idle order=1 steps=400/400 magnet=160,80"
+    expect send("park", "PIECES").lines().has("red-cannon-2 e2 160,80")
+  })
+}
+
+test "of several moves that arrive at once, one is carried out" {
+  with_server(() => {
+    moves = ["MOVE a0 a1", "MOVE a0 a2", "MOVE a3 a1"]
+    replies = simulate(only: [], () => tasks.map(moves, move => send(move, move)))
+    expect replies.sorted() == ["ERR busy", "ERR busy", "OK 1"]
   })
 }
 

@@ -1,13 +1,21 @@
 // Parses a line into a request. README.md lists the commands.
+import ./geometry { Spot }
 import ./refusal { Refusal }
 
-pub type Request = | pieces
+pub type Request = move(from: Spot, to: Spot) | poll | plan | pieces
 
 pub fn parse(line: [u8]) -> Request {
   text = line.utf8() else fail Refusal.unknown
   match text.words().list() {
+    ["MOVE", from, to] => :move(parse_spot(from), parse_spot(to))
+    ["POLL"] => :poll
+    ["PLAN"] => :plan
     ["PIECES"] => :pieces
-    ["PIECES", ..] => fail Refusal.args
+    [word, ..] if is_command(word) => fail Refusal.args
     else => fail Refusal.unknown
   }
 }
+
+fn is_command(word: Str) -> Bool { word is "MOVE" | "POLL" | "PLAN" | "PIECES" }
+
+fn parse_spot(word: Str) -> Spot { Spot.parse(word) else fail Refusal.bad }

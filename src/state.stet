@@ -1,8 +1,8 @@
 // The state that all connections share. A change runs on a draft, so if it fails or panics, the
 // state stays as it was and the other connections carry on.
 import shared_state { SharedState }
-import ./layout { Layout }
+import ./board { Board, Speed }
 
-pub shared port Shared = SharedState<Layout>
+pub shared port Shared = SharedState<Board>
 
-pub fn new() -> SharedState<Layout> { shared_state.new(Layout.opening()) }
+pub fn new(speed: Speed) -> SharedState<Board> { shared_state.new(Board(speed)) }

@@ -11,6 +11,8 @@ const max_line_size = 1_024
 
 pub const options: listener.Options = listener.Options {
   files_per_connection: 0,
+  idle_timeout: 30m,  // A player may think for a long time.
+  request_read_timeout: 30s,
   shutdown_timeout: 4s,
   limits: tasks.Limits { cpu: :per_slice(10s), memory: 4 << 20 },
 }
@@ -31,7 +33,7 @@ pub fn handle_connection(edit connection: listener.Connection) {
 
 fn respond(line: [u8]) -> Text {
   request = protocol.parse(line)
-  shared_state.read(Shared, layout => commands.run(layout, request))
+  shared_state.change(Shared, (board, _) => commands.run(edit board, request, Clock.monotonic()))
 }
 
 // The listener calls this whenever a connection ends, unless handle_connection returned normally.
