@@ -5,9 +5,10 @@
 import ./geometry { Spot }
 import ./layout { Layout }
 import ./mechanism { Mechanism }
-import ./orders { Move }
+import ./orders { Move, Order }
 import ./pieces { Piece, piece_count }
 import ./planner
+import ./position { Placement }
 import ./refusal { Refusal }
 
 pub type Speed = Int where 1 <= it <= 10_000  // In steps of a millimeter per second.
@@ -20,7 +21,7 @@ pub type Board {
   // Where each piece belongs. A nudge doesn't change that.
   pub readonly homes: [Spot; piece_count],
 
-  pub readonly order: Move? = none,     // It's none once it has been carried out.
+  pub readonly order: Order? = none,    // It's none once it has been carried out.
   pub readonly order_number: Int = 0,   // Of the latest order. They count from 1.
   pub readonly steps_done: Int = 0,     // For the latest order.
   pub readonly steps_planned: Int = 0,  // For the latest order, including those that are done.
@@ -65,7 +66,16 @@ pub fn Board.move(edit self, from: Spot, to: Spot) {
   var captured = List<Piece>()
   if @mechanism.now.piece_on(to) is some(victim) { captured.push(victim) }
 
-  order = Move { piece, to, captured }
+  @start(:move(Move { piece, to, captured }))
+}
+
+// Begins to set up a whole position. The pieces that it leaves out are parked.
+pub fn Board.set_up(edit self, placements: [Placement]) {
+  if @order is not none { fail Refusal.busy }
+  @start(:set_up(placements))
+}
+
+fn Board.start(edit self, order: Order) {
   @homes = order.homes_after(@mechanism.now, @homes)
   planner.arrange(edit @mechanism, @homes)
   @order = order

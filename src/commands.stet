@@ -3,6 +3,7 @@ import ./board { Board }
 import ./layout { Layout }
 import ./mechanism { Stroke }
 import ./pieces { Piece }
+import ./position
 import ./protocol { Request }
 
 pub fn run(edit board: Board, request: Request, time: MonotonicTime) -> Text {
@@ -12,6 +13,11 @@ pub fn run(edit board: Board, request: Request, time: MonotonicTime) -> Text {
       board.move(from, to)
       "OK {board.order_number}"
     }
+    :set_up(placements) => {
+      board.set_up(placements)
+      "OK {board.order_number}"
+    }
+    :position => "OK {position.sensed(board.mechanism.now)}"
     :poll => "OK {describe_progress(board)}"
     :plan => listing(board.mechanism.strokes.map(describe_stroke))
     :pieces => listing(pieces.all.map(piece => describe_piece(board.mechanism.now, piece)))

@@ -1,3 +1,5 @@
+const opening = "rnbakabnr/9/1c5c1/p1p1p1p1p/9/9/P1P1P1P1P/1C5C1/9/RNBAKABNR"
+
 // A board whose magnet makes a step each millisecond, and a clock that the test moves.
 type Park { board: Board = Board(1_000), time: MonotonicTime }
 
@@ -25,8 +27,8 @@ fn Park.finish(edit self) {
 // Returns the pieces that aren't where they began, each with its spot.
 fn Park.changes(edit self) -> List<Text> {
   var fresh = Park()
-  (opening, now) = (fresh.send("PIECES"), @send("PIECES"))
-  now.lines().filter(line => not opening.lines().has(line)).map(line => "{line.cut_last(' ').0}")
+  (before, now) = (fresh.send("PIECES"), @send("PIECES"))
+  now.lines().filter(line => not before.lines().has(line)).map(line => "{line.cut_last(' ').0}")
 }
 
 test "a refused request is told why" {
@@ -38,6 +40,16 @@ test "a refused request is told why" {
     ("MOVE a0 j1", "bad"),
     ("MOVE a0 a0", "same"),
     ("MOVE a1 a2", "empty"),
+    ("SETUP", "args"),
+    ("SETUP 9/9/9/9/9/9/9/9/9", "bad"),
+    ("SETUP 9/9/9/9/9/9/9/9/9/9/9", "bad"),
+    ("SETUP 9/9/9/9/9/9/9/9/9/8", "bad"),
+    ("SETUP 9/9/9/9/9/9/9/9/9/9K", "bad"),
+    ("SETUP 9/9/9/9/9/9/9/9/9/K9", "bad"),
+    ("SETUP 9/9/9/9/9/9/9/9/9/09", "bad"),
+    ("SETUP 9/9/9/9/9/9/9/9/9/Q8", "bad"),
+    ("SETUP K8/9/9/9/9/9/9/9/9/K8", "too_many"),
+    ("SETUP pppppp3/9/9/9/9/9/9/9/9/9", "too_many"),
   ] {
     expect park.send(line) == "ERR {refusal}"
   }
@@ -55,6 +67,7 @@ test "polls follow the magnet" {
   expect park.send("POLL") == "OK moving order=1 steps=159/160 magnet=0,159 carry=red-soldier-1"
   expect park.send("PIECES").lines().has("red-soldier-1 between 0,159")
   expect park.send("MOVE a6 a5") == "ERR busy"
+  expect park.send("SETUP {opening}") == "ERR busy"
 
   park.time += 1ms
   expect park.send("POLL") == "OK idle order=1 steps=160/160 magnet=0,160"
@@ -93,4 +106,41 @@ test "there's room to park every piece, whatever the rules of the game say" {
   }
 
   expect park.board.homes.count(home => home.is_slot()) == 31
+}
+
+// ## Whole positions
+
+test "a position that's already there takes no motion" {
+  var park = Park()
+  expect park.send("POSITION") == "OK {opening}"
+  expect park.send("SETUP {opening} w - - 0 1") == "OK 1"
+  expect park.send("POLL") == "OK idle order=1 steps=0/0 magnet=0,0"
+}
+
+test "a position that differs by one capture moves only those two pieces" {
+  var park = Park()
+  park.play("SETUP rCbakabnr/9/1c5c1/p1p1p1p1p/9/9/P1P1P1P1P/7C1/9/RNBAKABNR")
+  expect park.changes() == ["red-cannon-1 b9", "black-horse-1 z9"]
+}
+
+test "a piece in play is moved, though a parked one like it is nearer" {
+  var park = Park()
+  park.play("MOVE a0 x0")
+  park.play("SETUP rnbakabnr/9/1c5c1/p1p1p1p1p/9/9/P1P1P1P1P/1C5C1/R8/1NBAKABN1")
+  expect park.changes() == ["red-chariot-1 x0", "red-chariot-2 a1"]
+}
+
+test "the board can be cleared, crowded, turned around and set up again" {
+  var park = Park()
+  for fen in [
+    "9/9/9/9/9/9/9/9/9/9",
+    "9/9/1rnbakab1/1nrccppp1/1ppPPPPP1/1CCRNBAK1/1ABNR4/9/9/9",
+    "9/9/1RNBAKAB1/1NRCCPPP1/1PPppppp1/1ccrnbak1/1abnr4/9/9/9",
+    "RNBAKABNR/9/1C5C1/P1P1P1P1P/9/9/p1p1p1p1p/1c5c1/9/rnbakabnr",
+    "3k5/4P4/9/9/9/9/9/9/9/4K4",
+    opening,
+  ] {
+    park.play("SETUP {fen}")
+    expect park.send("POSITION") == "OK {fen}"
+  }
 }

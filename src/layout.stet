@@ -35,6 +35,14 @@ pub fn Layout.piece_on(self, spot: Spot) -> Piece? {
   @centers.find_where(center => center == spot.center())
 }
 
+// Returns the piece that covers this spot's sensor, as a nudged one still does.
+pub fn Layout.piece_over(self, spot: Spot) -> Piece? {
+  radius = geometry.diameter / 2
+  @centers.find_where(
+    center => center is some(it) and it.distance_squared(spot.center()) <= radius * radius
+  )
+}
+
 pub fn Layout.is_free(self, spot: Spot) -> Bool { @piece_on(spot) is none }
 
 pub fn Layout.center(self, piece: Piece) -> Point {

@@ -4,15 +4,16 @@ import ./geometry { Spot }
 
 pub type Side = red | black
 
-// `files` and `rank` are where Red's pieces begin. Black's mirror them.
-table Role | files: Str | rank: Int {
-  general  | "e"        | 0
-  advisor  | "df"       | 0
-  elephant | "cg"       | 0
-  horse    | "bh"       | 0
-  chariot  | "ai"       | 0
-  cannon   | "bh"       | 2
-  soldier  | "acegi"    | 3
+// `letter` is Black's in FEN, and Red's is its capital. `files` and `rank` are where Red's pieces
+// begin, and Black's mirror them.
+table Role | letter: u8 | files: Str | rank: Int {
+  general  | 'k'        | "e"        | 0
+  advisor  | 'a'        | "df"       | 0
+  elephant | 'b'        | "cg"       | 0
+  horse    | 'n'        | "bh"       | 0
+  chariot  | 'r'        | "ai"       | 0
+  cannon   | 'c'        | "bh"       | 2
+  soldier  | 'p'        | "acegi"    | 3
 }
 
 pub const piece_count = 32
@@ -22,7 +23,7 @@ pub type Piece = Int where 0 <= it < piece_count
 
 pub const all: [Piece; piece_count] = arrays.filled_by(piece => piece)
 
-pub data Description { name: Text, side: Side, start: Spot }
+pub data Description { name: Text, side: Side, letter: u8, start: Spot }
 
 pub const set: List<Description> = describe_set()
 pub const opening: [Spot; piece_count] = arrays.filled_by(piece => set[piece].start)
@@ -36,6 +37,7 @@ fn describe_set() -> List<Description> {
         descriptions.push(Description {
           name: "{side.name}-{role.name}-{index + 1}",
           side,
+          letter: if side is :red { role.letter.upper_ascii() } else { role.letter },
           start: Spot.parse("{Char(file)}{rank}") else panic("Role names only real points"),
         })
       }

@@ -1,13 +1,23 @@
 // Parses a line into a request. README.md lists the commands.
 import ./geometry { Spot }
+import ./position { Placement }
 import ./refusal { Refusal }
 
-pub type Request = move(from: Spot, to: Spot) | poll | plan | pieces
+pub type Request =
+  | move(from: Spot, to: Spot)
+  | set_up(List<Placement>)
+  | position
+  | poll
+  | plan
+  | pieces
 
 pub fn parse(line: [u8]) -> Request {
   text = line.utf8() else fail Refusal.unknown
   match text.words().list() {
     ["MOVE", from, to] => :move(parse_spot(from), parse_spot(to))
+    // The rest of a FEN, such as whose turn it is, doesn't matter to the board.
+    ["SETUP", fen, ..] => :set_up(position.parse(fen))
+    ["POSITION"] => :position
     ["POLL"] => :poll
     ["PLAN"] => :plan
     ["PIECES"] => :pieces
@@ -16,6 +26,8 @@ pub fn parse(line: [u8]) -> Request {
   }
 }
 
-fn is_command(word: Str) -> Bool { word is "MOVE" | "POLL" | "PLAN" | "PIECES" }
+fn is_command(word: Str) -> Bool {
+  word is "MOVE" | "SETUP" | "POSITION" | "POLL" | "PLAN" | "PIECES"
+}
 
 fn parse_spot(word: Str) -> Spot { Spot.parse(word) else fail Refusal.bad }

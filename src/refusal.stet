@@ -1,8 +1,9 @@
 // Why a request was refused. The client gets "ERR" and the case's name.
 pub type Refusal =
-  | unknown  // There's no such command.
-  | args     // It has the wrong number of arguments.
-  | bad      // An argument is malformed.
-  | busy     // The magnet hasn't finished its last order.
-  | same     // The move would begin and end on one spot.
-  | empty    // There's no piece on that spot.
+  | unknown   // There's no such command.
+  | args      // It has the wrong number of arguments.
+  | bad       // An argument is malformed.
+  | busy      // The magnet hasn't finished its last order.
+  | same      // The move would begin and end on one spot.
+  | empty     // There's no piece on that spot.
+  | too_many  // The position has more pieces of some kind than the set does.
