@@ -57,8 +57,18 @@ pub fn Layout.slide(edit self, piece: Piece, goal: Point) {
   if not @put(piece, @center(piece).toward(goal)) { panic("a sliding piece would touch another") }
 }
 
+pub fn Layout.has_piece_in_hand(self) -> Bool { @centers.any(center => center is none) }
+
+pub fn Layout.lift(edit self, piece: Piece) { @centers[piece] = none }
+
 // Puts a piece's center here, unless it would touch another piece.
-fn Layout.put(edit self, piece: Piece, center: Point) -> Bool {
+pub fn Layout.put(edit self, piece: Piece, center: Point) -> Bool {
+  claim @centers[piece] == if result { center } else { (old @centers)[piece] }
+  claim every other: Piece { other == piece or @centers[other] == (old @centers)[other] }
+
+  // Only a piece that's really in the way is a reason to refuse.
+  claim result == every other: Piece { other == piece or are_apart(center, @centers[other]) }
+
   for other in 0..piece_count {
     if other != piece and @centers[other] is some(there) and touches(center, there) { return false }
   }

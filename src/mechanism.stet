@@ -1,12 +1,12 @@
 // The magnet, the pieces above it, and the strokes that it has yet to make.
-import ./geometry { Point }
+import ./geometry { Point, Spot }
 import ./layout { Layout }
 import ./pieces { Piece }
 
 pub type Purpose =
   | carry    // The piece is on its way to another spot.
   | nudge    // It's making way for one that is.
-  | restore  // It's going back to its spot.
+  | restore  // It's going back onto the spot that it partly covers.
 
 // The magnet goes under a piece, drags it in a straight line, and lets go.
 pub data Stroke { piece: Piece, from: Point, to: Point, purpose: Purpose }
@@ -66,6 +66,21 @@ pub fn Mechanism.step(edit self) {
   @now.slide(stroke.piece, stroke.to)
   @magnet = @now.center(stroke.piece)
   if @magnet == stroke.to { _ = @strokes.remove(0) }
+}
+
+// A hand takes a piece. That ends the plan, which was made for the pieces as they were.
+pub fn Mechanism.lift(edit self, piece: Piece) {
+  @now.lift(piece)
+  @strokes = []
+  @planned = @now
+}
+
+// A hand sets a piece down. Returns false if there's no room for it.
+pub fn Mechanism.place(edit self, piece: Piece, spot: Spot) -> Bool {
+  if not @now.put(piece, spot.center()) { return false }
+  @strokes = []
+  @planned = @now
+  true
 }
 
 // Returns the stroke that the magnet is making, or none if it isn't under that stroke's piece yet.

@@ -5,7 +5,25 @@ import ./mechanism { Mechanism }
 import ./pieces { Piece, piece_count }
 import ./route { Nudge }
 
-// Takes each piece to its home, and leaves alone those that are there.
+// Begins a plan wherever a hand stopped the last one, from the sensed positions alone. At most one
+// piece was traveling, and two were nudged. Each goes to its nearest waypoint.
+pub fn settle(edit mechanism: Mechanism) {
+  claim mechanism.now == old mechanism.now
+
+  layout = mechanism.planned
+  stops = pieces.all.map(piece => (piece, route.nearest_waypoint(layout.center(piece))))
+
+  // A piece that's in a gap has to be out of it before the gap closes.
+  for (piece, stop) in stops {
+    if stop.spot() is none { mechanism.add_stroke(piece, stop, :carry) }
+  }
+
+  for (piece, stop) in stops {
+    if stop.spot() is not none { mechanism.add_stroke(piece, stop, :restore) }
+  }
+}
+
+// Takes each piece to its home, and leaves alone those that are there. They have to be settled.
 pub fn arrange(edit mechanism: Mechanism, homes: [Spot; piece_count]) {
   require Set.of(homes).size == piece_count  // Two pieces would take turns at one home forever.
 
@@ -24,6 +42,10 @@ fn next_to_carry(mechanism: Mechanism, homes: [Spot; piece_count]) -> Piece? {
   layout = mechanism.planned
   magnet = mechanism.strokes.last()?.to else mechanism.magnet
   away = pieces.all.filter(piece => layout.center(piece) != homes[piece].center())
+
+  // A piece that was stopped in a clearing goes first, since routes expect the others on spots.
+  if away.first_where(piece => layout.center(piece).spot() is none) is some(piece) { return piece }
+
   away.min_by(piece => (not layout.is_free(homes[piece]), magnet.steps_to(layout.center(piece))))
 }
 

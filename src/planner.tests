@@ -1,3 +1,4 @@
+import arrays
 import ./helpers { crowd, layout_with, piece_named, run_to_end, shuffled, spot }
 
 // Carries a piece, checks that only it ends up elsewhere, and returns the strokes.
@@ -82,4 +83,72 @@ test "a solid block can be shuffled in place" {
 test "any arrangement can follow any other" {
   seed = u64(each(0..20))
   _ = carried_to_arrange(shuffled(geometry.spots, seed), shuffled(geometry.spots, seed + 100))
+}
+
+// ## Disturbances
+
+// Plans again from where the pieces are, and checks every step and the result.
+fn expect_recovery(take mechanism: Mechanism, homes: [Spot; piece_count]) {
+  settle(edit mechanism)
+  arrange(edit mechanism, homes)
+  run_to_end(edit mechanism)
+  expect mechanism.now == Layout.on_spots(homes)
+}
+
+test "after any step, a hand may move any piece nearby to any spot nearby that has room" {
+  set_time_limit(120s)
+
+  // Piece 0 goes along a line, across a square, and through the wall, which is in each direction.
+  (names, goal) = each(
+    (["e2", "e4", "f4", "d4", "c4", "b4", "a4", "g4", "h4", "i4", "y4"], "f5"),
+    (["e5", "e4", "f4", "d4", "c4", "b4", "a4", "g4", "h4", "i4", "y4"], "f2"),
+    (["c2", "e2", "e3", "e0", "e1", "e4", "e5", "e6", "z0", "z1", "z2"], "f3"),
+    (["g2", "e2", "e3", "e0", "e1", "e4", "e5", "e6", "z0", "z1", "z2"], "d3"),
+  )
+  var mechanism = Mechanism(layout_with(names))
+  carry(edit mechanism, 0, spot(goal))
+  expect mechanism.strokes.any(stroke => stroke.purpose is :nudge)
+  homes: [Spot; piece_count] = arrays.filled_by(
+    piece => mechanism.planned.center(piece).spot() else panic("a plan ends on spots")
+  )
+
+  while not mechanism.strokes.is_empty() {
+    before = mechanism.now
+    mechanism.step()
+    if mechanism.now == before { continue }
+
+    traveler = mechanism.now.center(0)
+    nearby = geometry.spots.filter(it => it.center().steps_to(traveler) < 50)
+    for piece in 0..4 {
+      for landing in nearby {
+        var disturbed = copy mechanism
+        disturbed.lift(piece)
+        if disturbed.place(piece, landing) { expect_recovery(disturbed, homes) }
+      }
+    }
+  }
+}
+
+test "a piece that's stopped on the outermost line doesn't leave the board" {
+  (from, to) = each(("z0", "z1"), ("w0", "w1"), ("a0", "b0"), ("y9", "z9"))
+  var homes = crowd("c2", 0)
+  homes[0] = spot(from)
+  var mechanism = Mechanism(Layout.on_spots(homes))
+  homes[0] = spot(to)
+  arrange(edit mechanism, homes)
+  for _ in 0..mechanism.steps_left() - each(0..=40) { mechanism.step() }
+
+  mechanism.lift(1)
+  expect mechanism.place(1, homes[1])
+  expect_recovery(mechanism, homes)
+}
+
+test "a hand can't set a piece down on another, even one that's between spots" {
+  var mechanism = Mechanism(Layout.opening())
+  mechanism.add_stroke(piece_named("red-chariot-1"), spot("a1").center(), :carry)
+  for _ in 0..12 { mechanism.step() }
+
+  mechanism.lift(0)
+  for name in ["a0", "a1", "b0"] { expect not mechanism.place(0, spot(name)) }
+  expect mechanism.place(0, spot("a2"))
 }

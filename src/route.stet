@@ -39,6 +39,16 @@ pub fn find(layout: Layout, piece: Piece, goal: Spot) -> List<Leg> {
   join_straight_lanes(path.edges.map(edge => lanes[edge]))
 }
 
+// Returns the waypoint that a piece can slide straight to, from anywhere along a route or a nudge.
+// It's always so close that no piece can have been put in the way.
+pub fn nearest_waypoint(point: Point) -> Point {
+  (x, y) = (point.x.floor_mod(pitch), point.y.floor_mod(pitch))
+  corner = point.offset(-x, -y)
+  middle = corner.offset(half, half)
+  if (x == half or y == half) and is_clearing(middle) { return middle }
+  corner.offset(if x > half { pitch } else { 0 }, if y > half { pitch } else { 0 })
+}
+
 // The graph has a node for every half pitch, though only waypoints have edges.
 const nodes_per_row = 2 * (geometry.file_count + 4) - 1
 const node_count = nodes_per_row * (2 * geometry.rank_count - 1)
