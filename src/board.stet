@@ -13,12 +13,15 @@ import ./refusal { Refusal }
 
 pub type Speed = Int where 1 <= it <= 10_000  // In steps of a millimeter per second.
 
-pub type Status = idle | moving
+// How long the magnet waits for a hand to withdraw, after it has set a piece down.
+const withdrawal_time = 1s
+
+pub type Status = idle | moving | paused
 
 pub type Board {
   pub readonly mechanism: Mechanism,
 
-  // Where each piece belongs. A nudge doesn't change that.
+  // Where each piece belongs. An order or a hand changes that, and a nudge doesn't.
   pub readonly homes: [Spot; piece_count],
 
   pub readonly order: Order? = none,    // It's none once it has been carried out.
@@ -29,26 +32,50 @@ pub type Board {
   step_time: Duration,
   time: MonotonicTime = MonotonicTime.distant_past(),       // As of the latest `advance`.
   last_step: MonotonicTime = MonotonicTime.distant_past(),  // The next is due `step_time` later.
+  hand_gone: MonotonicTime = MonotonicTime.distant_past(),  // When the last hand is out of the way.
 }
-  // **When the magnet has finished, every piece is where it belongs.**
+  // **When the magnet has finished, every piece is where it belongs,** unless a hand has it.
   claim if @order is none {
-    @mechanism.strokes.is_empty()
-      and every piece: Piece { @mechanism.now.centers[piece] == @homes[piece].center() }
+    @mechanism.strokes.is_empty() and every piece: Piece {
+      @mechanism.now.centers[piece] is none
+        or @mechanism.now.centers[piece] == @homes[piece].center()
+    }
   }
-  claim every piece: Piece { @mechanism.planned.centers[piece] == @homes[piece].center() }
+
+  // Until then, the plan ends with every piece where it belongs, and that's what was ordered.
+  claim @mechanism.now.has_piece_in_hand()
+    or every piece: Piece { @mechanism.planned.centers[piece] == @homes[piece].center() }
+  claim if @order is some(:move(move)) {
+    @mechanism.now.has_piece_in_hand() or move.is_done_at(@homes)
+  }
 
 pub fn Board.new(speed: Speed) -> Board {
   Board { mechanism: Mechanism(Layout.opening()), homes: pieces.opening, step_time: 1s / speed }
 }
 
 pub fn Board.status(self) -> Status {
-  if @order is none { :idle } else { :moving }
+  if @order is none { :idle } else if @is_disturbed() { :paused } else { :moving }
 }
+
+fn Board.is_disturbed(self) -> Bool { @mechanism.now.has_piece_in_hand() or @time < @hand_gone }
 
 pub fn Board.advance(edit self, time: MonotonicTime) {
   claim @homes == old @homes
 
+  // **Nothing moves while a hand is on the board.**
+  claim if old @mechanism.now.has_piece_in_hand() or time < old @hand_gone {
+    @mechanism == old @mechanism
+  }
+
+  // The magnet takes no piece off the board, and brings none onto it.
+  claim every piece: Piece {
+    (@mechanism.now.centers[piece] is none) == ((old @mechanism).now.centers[piece] is none)
+  }
+
   @time = time
+  if @is_disturbed() { return }
+
+  if @last_step < @hand_gone { @last_step = @hand_gone }
   while not @mechanism.strokes.is_empty() and @last_step + @step_time <= time {
     @mechanism.step()
     @last_step += @step_time
@@ -58,15 +85,24 @@ pub fn Board.advance(edit self, time: MonotonicTime) {
   if @mechanism.strokes.is_empty() { @order = none }
 }
 
+// ## Orders
+
 // Begins to move the piece on `from`. If there's one on `to`, it's captured.
 pub fn Board.move(edit self, from: Spot, to: Spot) {
   if from == to { fail Refusal.same }
   if @order is not none { fail Refusal.busy }
-  piece = @mechanism.now.piece_on(from) else fail Refusal.empty
+  piece = @occupant(from) else fail Refusal.empty
   var captured = List<Piece>()
-  if @mechanism.now.piece_on(to) is some(victim) { captured.push(victim) }
+  if @occupant(to) is some(victim) { captured.push(victim) }
 
   @start(:move(Move { piece, to, captured }))
+}
+
+// A piece that a hand is toying with still counts as being on its spot, unless another is there.
+fn Board.occupant(self, spot: Spot) -> Piece? {
+  layout = @mechanism.now
+  layout.piece_on(spot)
+    else pieces.all.find_where(piece => layout.centers[piece] is none and @homes[piece] == spot)
 }
 
 // Begins to set up a whole position. The pieces that it leaves out are parked.
@@ -75,12 +111,38 @@ pub fn Board.set_up(edit self, placements: [Placement]) {
   @start(:set_up(placements))
 }
 
-fn Board.start(edit self, order: Order) {
-  @homes = order.homes_after(@mechanism.now, @homes)
-  planner.arrange(edit @mechanism, @homes)
+fn Board.start(edit self, take order: Order) {
+  plan(edit order, edit @mechanism, edit @homes)
   @order = order
   @order_number += 1
   @steps_done = 0
   @steps_planned = @mechanism.steps_left()
   @last_step = @time
+}
+
+// Plans an order from the sensed position. That has to wait until every piece is on the board.
+fn plan(edit order: Order, edit mechanism: Mechanism, edit homes: [Spot; piece_count]) {
+  if mechanism.now.has_piece_in_hand() { return }
+  planner.settle(edit mechanism)
+  order.assign_homes(mechanism.planned, edit homes)
+  planner.arrange(edit mechanism, homes)
+}
+
+// ## Hands
+
+pub fn Board.lift(edit self, piece: Piece) {
+  if @mechanism.now.centers[piece] is none { fail Refusal.lifted }
+  @mechanism.lift(piece)
+}
+
+pub fn Board.place(edit self, piece: Piece, spot: Spot) {
+  if @mechanism.now.centers[piece] is not none { fail Refusal.not_lifted }
+  if not @mechanism.place(piece, spot) { fail Refusal.blocked }
+  @homes[piece] = spot
+  @hand_gone = @time + withdrawal_time
+
+  if edit @order is some(order) and not @mechanism.now.has_piece_in_hand() {
+    plan(edit order, edit @mechanism, edit @homes)
+    @steps_planned = @steps_done + @mechanism.steps_left()
+  }
 }

@@ -5,6 +5,7 @@ import ./mechanism { Stroke }
 import ./pieces { Piece }
 import ./position
 import ./protocol { Request }
+import ./refusal { Refusal }
 
 pub fn run(edit board: Board, request: Request, time: MonotonicTime) -> Text {
   board.advance(time)
@@ -17,11 +18,23 @@ pub fn run(edit board: Board, request: Request, time: MonotonicTime) -> Text {
       board.set_up(placements)
       "OK {board.order_number}"
     }
+    :lift_from(spot) =>
+      lift(edit board, board.mechanism.now.piece_over(spot) else fail Refusal.empty)
+    :lift(piece) => lift(edit board, piece)
+    :place(piece, spot) => {
+      board.place(piece, spot)
+      "OK"
+    }
     :position => "OK {position.sensed(board.mechanism.now)}"
     :poll => "OK {describe_progress(board)}"
     :plan => listing(board.mechanism.strokes.map(describe_stroke))
     :pieces => listing(pieces.all.map(piece => describe_piece(board.mechanism.now, piece)))
   }
+}
+
+fn lift(edit board: Board, piece: Piece) -> Text {
+  board.lift(piece)
+  "OK {pieces.set[piece].name}"
 }
 
 fn listing(lines: [Text]) -> Text {
@@ -40,7 +53,7 @@ fn describe_progress(board: Board) -> Text {
   mechanism = board.mechanism
   var text = "{board.status().name} order={board.order_number}"
   text.add(" steps={board.steps_done}/{board.steps_planned} magnet={mechanism.magnet}")
-  if mechanism.strokes.first() is some(next) {
+  if board.status() is :moving and mechanism.strokes.first() is some(next) {
     action = mechanism.current_stroke()?.purpose.name else "seek"
     text.add(" {action}={pieces.set[next.piece].name}")
   }

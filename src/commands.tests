@@ -1,3 +1,5 @@
+import ./helpers
+
 const opening = "rnbakabnr/9/1c5c1/p1p1p1p1p/9/9/P1P1P1P1P/1C5C1/9/RNBAKABNR"
 
 // A board whose magnet makes a step each millisecond, and a clock that the test moves.
@@ -40,6 +42,10 @@ test "a refused request is told why" {
     ("MOVE a0 j1", "bad"),
     ("MOVE a0 a0", "same"),
     ("MOVE a1 a2", "empty"),
+    ("LIFT a1", "empty"),
+    ("LIFT red-general-2", "bad"),
+    ("PLACE a0 a1", "bad"),
+    ("PLACE red-general-1 e1", "not_lifted"),
     ("SETUP", "args"),
     ("SETUP 9/9/9/9/9/9/9/9/9", "bad"),
     ("SETUP 9/9/9/9/9/9/9/9/9/9/9", "bad"),
@@ -143,4 +149,90 @@ test "the board can be cleared, crowded, turned around and set up again" {
     park.play("SETUP {fen}")
     expect park.send("POSITION") == "OK {fen}"
   }
+}
+
+// ## Hands
+
+fn Park.move_by_hand(edit self, from: Str, to: Str) {
+  reply = @send("LIFT {from}")
+  expect @send("PLACE {reply.trim_prefix("OK ")} {to}") == "OK"
+}
+
+test "a piece in a hand isn't lost, and can't be lifted twice or set on another" {
+  var park = Park()
+  expect park.send("LIFT b0") == "OK red-horse-1"
+  expect park.changes() == ["red-horse-1 hand"]
+  expect park.send("LIFT red-horse-1") == "ERR lifted"
+  expect park.send("PLACE red-horse-1 b2") == "ERR blocked"
+  expect park.send("PLACE red-horse-1 c2") == "OK"
+  park.finish()
+  expect park.changes() == ["red-horse-1 c2"]
+}
+
+test "motion pauses until a second after the last piece is set down" {
+  var park = Park()
+  expect park.send("MOVE a3 a5") == "OK 1"
+  park.time += 130ms
+  for line in ["LIFT e0", "LIFT e9", "PLACE red-general-1 e1"] { _ = park.send(line) }
+
+  park.time += 1h
+  expect park.send("POLL") == "OK paused order=1 steps=130/200 magnet=0,130"
+  expect park.send("PLACE black-general-1 e9") == "OK"
+  park.time += 999ms
+  expect park.send("POLL") == "OK paused order=1 steps=130/220 magnet=0,130"
+  park.time += 21ms
+  expect park.send("POLL") == "OK moving order=1 steps=150/220 magnet=0,130 carry=red-soldier-1"
+
+  park.finish()
+  expect park.changes() == ["red-general-1 e1", "red-soldier-1 a5"]
+}
+
+test "the new plan goes around a piece that a hand has put in the way" {
+  var park = Park()
+  expect park.send("MOVE b2 g2") == "OK 1"
+  park.time += 90ms
+  park.move_by_hand("e3", "e2")
+  park.finish()
+  expect park.changes() == ["red-cannon-1 g2", "red-soldier-3 e2"]
+}
+
+test "a move is finished wherever a hand puts its piece or its capture" {
+  var park = Park()
+  expect park.send("MOVE b2 b9") == "OK 1"
+  park.time += each(0..40) * 25ms
+  park.move_by_hand(each("red-cannon-1", "black-horse-1"), each("e1", "i5"))
+  park.finish()
+  expect park.board.homes[helpers.piece_named("black-horse-1")].is_slot()
+  expect park.send("POSITION") == "OK rCbakabnr/9/1c5c1/p1p1p1p1p/9/9/P1P1P1P1P/7C1/9/RNBAKABNR"
+}
+
+test "a piece that a hand sets on a move's destination is parked" {
+  var park = Park()
+  expect park.send("MOVE b2 e2") == "OK 1"
+  park.time += 100ms
+  park.move_by_hand("e3", "e2")
+  park.finish()
+  expect park.changes() == ["red-cannon-1 e2", "red-soldier-3 w2"]
+}
+
+test "a whole position is set up despite a hand" {
+  var park = Park()
+  park.play("MOVE b2 b9")
+  expect park.send("SETUP {opening}") == "OK 2"
+  park.time += 100ms
+  park.move_by_hand("e0", "e1")
+  park.finish()
+  expect park.changes().is_empty()
+}
+
+test "a move that arrives while its pieces are in a hand waits for them" {
+  var park = Park()
+  for line in ["LIFT b2", "LIFT b9"] { _ = park.send(line) }
+  expect park.send("MOVE b2 b9") == "OK 1"
+  park.time += 1m
+  expect park.send("POLL") == "OK paused order=1 steps=0/0 magnet=0,0"
+
+  for line in ["PLACE red-cannon-1 b2", "PLACE black-horse-1 b9"] { expect park.send(line) == "OK" }
+  park.finish()
+  expect park.changes() == ["red-cannon-1 b9", "black-horse-1 z9"]
 }

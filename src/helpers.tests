@@ -8,9 +8,7 @@ import ./pieces { Piece, piece_count }
 
 pub fn spot(name: Str) -> Spot { Spot.parse(name) else panic("no such spot") }
 
-pub fn piece_named(name: Str) -> Piece {
-  pieces.set.find_where(piece => piece.name == name) else panic("no such piece")
-}
+pub fn piece_named(name: Str) -> Piece { pieces.named(name) else panic("no such piece") }
 
 // The first pieces stand on these spots, and the rest are out of the way on ranks 7 to 9.
 pub fn layout_with(names: [Str]) -> Layout {

@@ -28,6 +28,8 @@ pub data Description { name: Text, side: Side, letter: u8, start: Spot }
 pub const set: List<Description> = describe_set()
 pub const opening: [Spot; piece_count] = arrays.filled_by(piece => set[piece].start)
 
+pub fn named(name: Str) -> Piece? { set.find_where(piece => piece.name == name) }
+
 fn describe_set() -> List<Description> {
   var descriptions = List<Description>()
   for side in Side.all {

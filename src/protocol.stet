@@ -1,11 +1,15 @@
 // Parses a line into a request. README.md lists the commands.
 import ./geometry { Spot }
+import ./pieces { Piece }
 import ./position { Placement }
 import ./refusal { Refusal }
 
 pub type Request =
   | move(from: Spot, to: Spot)
   | set_up(List<Placement>)
+  | lift_from(Spot)
+  | lift(Piece)
+  | place(Piece, Spot)
   | position
   | poll
   | plan
@@ -17,6 +21,12 @@ pub fn parse(line: [u8]) -> Request {
     ["MOVE", from, to] => :move(parse_spot(from), parse_spot(to))
     // The rest of a FEN, such as whose turn it is, doesn't matter to the board.
     ["SETUP", fen, ..] => :set_up(position.parse(fen))
+    ["LIFT", word] => if Spot.parse(word) is some(spot) {
+      :lift_from(spot)
+    } else {
+      :lift(parse_piece(word))
+    }
+    ["PLACE", piece, spot] => :place(parse_piece(piece), parse_spot(spot))
     ["POSITION"] => :position
     ["POLL"] => :poll
     ["PLAN"] => :plan
@@ -27,7 +37,9 @@ pub fn parse(line: [u8]) -> Request {
 }
 
 fn is_command(word: Str) -> Bool {
-  word is "MOVE" | "SETUP" | "POSITION" | "POLL" | "PLAN" | "PIECES"
+  word is "MOVE" | "SETUP" | "LIFT" | "PLACE" | "POSITION" | "POLL" | "PLAN" | "PIECES"
 }
 
 fn parse_spot(word: Str) -> Spot { Spot.parse(word) else fail Refusal.bad }
+
+fn parse_piece(word: Str) -> Piece { pieces.named(word) else fail Refusal.bad }

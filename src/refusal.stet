@@ -1,9 +1,12 @@
 // Why a request was refused. The client gets "ERR" and the case's name.
 pub type Refusal =
-  | unknown   // There's no such command.
-  | args      // It has the wrong number of arguments.
-  | bad       // An argument is malformed.
-  | busy      // The magnet hasn't finished its last order.
-  | same      // The move would begin and end on one spot.
-  | empty     // There's no piece on that spot.
-  | too_many  // The position has more pieces of some kind than the set does.
+  | unknown     // There's no such command.
+  | args        // It has the wrong number of arguments.
+  | bad         // An argument is malformed.
+  | busy        // The magnet hasn't finished its last order.
+  | same        // The move would begin and end on one spot.
+  | empty       // There's no piece on that spot.
+  | too_many    // The position has more pieces of some kind than the set does.
+  | lifted      // The piece is in a hand already.
+  | not_lifted  // The piece isn't in a hand.
+  | blocked     // The piece would touch another if it were set down there.
