@@ -10,6 +10,7 @@ import ./pieces { Piece, piece_count }
 import ./planner
 import ./position { Placement }
 import ./refusal { Refusal }
+import ./sensors { Sensors }
 
 pub type Speed = Int where 1 <= it <= 10_000  // In steps of a millimeter per second.
 
@@ -20,6 +21,7 @@ pub type Status = idle | moving | paused
 
 pub type Board {
   pub readonly mechanism: Mechanism,
+  pub readonly sensors: Sensors = Sensors(),
 
   // Where each piece belongs. An order or a hand changes that, and a nudge doesn't.
   pub readonly homes: [Spot; piece_count],
@@ -60,7 +62,7 @@ pub fn Board.status(self) -> Status {
 fn Board.is_disturbed(self) -> Bool { @mechanism.now.has_piece_in_hand() or @time < @hand_gone }
 
 pub fn Board.advance(edit self, time: MonotonicTime) {
-  claim @homes == old @homes
+  claim @homes == old @homes and @sensors == old @sensors
 
   // **Nothing moves while a hand is on the board.**
   claim if old @mechanism.now.has_piece_in_hand() or time < old @hand_gone {
@@ -132,12 +134,14 @@ fn plan(edit order: Order, edit mechanism: Mechanism, edit homes: [Spot; piece_c
 
 pub fn Board.lift(edit self, piece: Piece) {
   if @mechanism.now.centers[piece] is none { fail Refusal.lifted }
+  @sensors.record(:lifted(piece, @mechanism.now.spot_under(piece)))
   @mechanism.lift(piece)
 }
 
 pub fn Board.place(edit self, piece: Piece, spot: Spot) {
   if @mechanism.now.centers[piece] is not none { fail Refusal.not_lifted }
   if not @mechanism.place(piece, spot) { fail Refusal.blocked }
+  @sensors.record(:placed(piece, spot))
   @homes[piece] = spot
   @hand_gone = @time + withdrawal_time
 

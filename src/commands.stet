@@ -6,6 +6,7 @@ import ./pieces { Piece }
 import ./position
 import ./protocol { Request }
 import ./refusal { Refusal }
+import ./sensors { Report, Sensors }
 
 pub fn run(edit board: Board, request: Request, time: MonotonicTime) -> Text {
   board.advance(time)
@@ -25,6 +26,7 @@ pub fn run(edit board: Board, request: Request, time: MonotonicTime) -> Text {
       board.place(piece, spot)
       "OK"
     }
+    :sensors(after) => list_reports(board.sensors, after else board.sensors.forgotten())
     :position => "OK {position.sensed(board.mechanism.now)}"
     :poll => "OK {describe_progress(board)}"
     :plan => listing(board.mechanism.strokes.map(describe_stroke))
@@ -63,4 +65,21 @@ fn describe_progress(board: Board) -> Text {
 
 fn describe_stroke(stroke: Stroke) -> Text {
   "{stroke.purpose.name} {pieces.set[stroke.piece].name} {stroke.from} {stroke.to}"
+}
+
+fn list_reports(sensors: Sensors, after: Int) -> Text {
+  var lines = List<Text>()
+  for index, report in sensors.after(after) {
+    lines.push("{after + index + 1} {describe_report(report)}")
+  }
+
+  listing(lines)
+}
+
+fn describe_report(report: Report) -> Text {
+  match report {
+    :lifted(piece, some(spot)) => "lifted {pieces.set[piece].name} {spot}"
+    :lifted(piece, none) => "lifted {pieces.set[piece].name} between"
+    :placed(piece, spot) => "placed {pieces.set[piece].name} {spot}"
+  }
 }

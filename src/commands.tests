@@ -46,6 +46,9 @@ test "a refused request is told why" {
     ("LIFT red-general-2", "bad"),
     ("PLACE a0 a1", "bad"),
     ("PLACE red-general-1 e1", "not_lifted"),
+    ("SENSORS -1", "bad"),
+    ("SENSORS 99999999999999999999", "bad"),
+    ("SENSORS 1", "ahead"),
     ("SETUP", "args"),
     ("SETUP 9/9/9/9/9/9/9/9/9", "bad"),
     ("SETUP 9/9/9/9/9/9/9/9/9/9/9", "bad"),
@@ -235,4 +238,28 @@ test "a move that arrives while its pieces are in a hand waits for them" {
   for line in ["PLACE red-cannon-1 b2", "PLACE black-horse-1 b9"] { expect park.send(line) == "OK" }
   park.finish()
   expect park.changes() == ["red-cannon-1 b9", "black-horse-1 z9"]
+}
+
+// ## Sensors
+
+test "the sensors report what hands do, and not what the magnet does" {
+  var park = Park()
+  park.move_by_hand("h2", "e2")
+  expect park.send("MOVE a3 a4") == "OK 1"
+  expect park.send("SENSORS") == "OK 2\n1 lifted red-cannon-2 h2\n2 placed red-cannon-2 e2"
+
+  park.time += 1s + 140ms
+  park.move_by_hand("red-soldier-1", "a3")
+  park.finish()
+  expect park.send("SENSORS 2") == "OK 2\n3 lifted red-soldier-1 between\n4 placed red-soldier-1 a3"
+  expect park.send("SENSORS 4") == "OK 0"
+}
+
+test "a caller who has fallen too far behind is told so" {
+  var park = Park()
+  for _ in 0..501 { park.move_by_hand("a0", "a0") }
+  expect park.send("SENSORS 1") == "ERR forgotten"
+  expect park.send("SENSORS 2").starts_with("OK 1000\n3 lifted red-chariot-1 a0\n")
+  expect park.send("SENSORS") == park.send("SENSORS 2")
+  expect park.send("SENSORS 1001") == "OK 1\n1002 placed red-chariot-1 a0"
 }

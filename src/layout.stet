@@ -35,12 +35,18 @@ pub fn Layout.piece_on(self, spot: Spot) -> Piece? {
   @centers.find_where(center => center == spot.center())
 }
 
-// Returns the piece that covers this spot's sensor, as a nudged one still does.
-pub fn Layout.piece_over(self, spot: Spot) -> Piece? {
+// Whether a piece is over a spot's sensor, as a nudged one still is.
+fn Layout.covers(self, piece: Piece, spot: Spot) -> Bool {
   radius = geometry.diameter / 2
-  @centers.find_where(
-    center => center is some(it) and it.distance_squared(spot.center()) <= radius * radius
-  )
+  @centers[piece] is some(center) and center.distance_squared(spot.center()) <= radius * radius
+}
+
+pub fn Layout.piece_over(self, spot: Spot) -> Piece? {
+  pieces.all.first_where(piece => @covers(piece, spot))
+}
+
+pub fn Layout.spot_under(self, piece: Piece) -> Spot? {
+  geometry.spots.first_where(spot => @covers(piece, spot))
 }
 
 pub fn Layout.is_free(self, spot: Spot) -> Bool { @piece_on(spot) is none }

@@ -1,7 +1,7 @@
 // These tests run the real main on a simulated network and clock, so a wait takes no time and a
 // race can be repeated.
 import tasks
-import server/scenarios { checkpoint, send_sigterm, wait, write_bytes }
+import server/scenarios { checkpoint, close, send_sigterm, wait, write_bytes }
 
 with scenarios
 
@@ -44,6 +44,31 @@ test "of several moves that arrive at once, one is carried out" {
     moves = ["MOVE a0 a1", "MOVE a0 a2", "MOVE a3 a1"]
     replies = simulate(only: [], () => tasks.map(moves, move => send(move, move)))
     expect replies.sorted() == ["ERR busy", "ERR busy", "OK 1"]
+  })
+}
+
+test "of several hands that reach for one piece, one gets it" {
+  with_server(() => {
+    replies = simulate(only: [], () => tasks.map_index(3, i => send("hand-{i}", "LIFT a0")))
+    expect replies.sorted() == ["ERR empty", "ERR empty", "OK red-chariot-1"]
+    expect send("friend", "SENSORS") == "OK 1\n1 lifted red-chariot-1 a0"
+  })
+}
+
+test "a hand and a move may come in any order, and a piece outlasts its hand's connection" {
+  with_server(() => {
+    replies = simulate(
+      only: [],
+      () => tasks.all(() => send("friend", "MOVE a0 a1"), () => send("hand", "LIFT a0")),
+    )
+    expect replies == ("OK 1", "OK red-chariot-1")
+
+    close("hand")
+    wait(1m)
+    expect send("friend", "POLL").starts_with("OK paused order=1")
+    expect send("other hand", "PLACE red-chariot-1 a2") == "OK"
+    wait(1m)
+    expect send("friend", "PIECES").lines().has("red-chariot-1 a1 0,40")
   })
 }
 

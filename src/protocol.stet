@@ -10,6 +10,7 @@ pub type Request =
   | lift_from(Spot)
   | lift(Piece)
   | place(Piece, Spot)
+  | sensors(after: Int?)
   | position
   | poll
   | plan
@@ -27,6 +28,8 @@ pub fn parse(line: [u8]) -> Request {
       :lift(parse_piece(word))
     }
     ["PLACE", piece, spot] => :place(parse_piece(piece), parse_spot(spot))
+    ["SENSORS"] => :sensors(none)
+    ["SENSORS", after] => :sensors(after.parse_digits(10) else fail Refusal.bad)
     ["POSITION"] => :position
     ["POLL"] => :poll
     ["PLAN"] => :plan
@@ -37,7 +40,7 @@ pub fn parse(line: [u8]) -> Request {
 }
 
 fn is_command(word: Str) -> Bool {
-  word is "MOVE" | "SETUP" | "LIFT" | "PLACE" | "POSITION" | "POLL" | "PLAN" | "PIECES"
+  word is "MOVE" | "SETUP" | "LIFT" | "PLACE" | "SENSORS" | "POSITION" | "POLL" | "PLAN" | "PIECES"
 }
 
 fn parse_spot(word: Str) -> Spot { Spot.parse(word) else fail Refusal.bad }
