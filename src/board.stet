@@ -94,10 +94,7 @@ pub fn Board.move(edit self, from: Spot, to: Spot) {
   if from == to { fail Refusal.same }
   if @order is not none { fail Refusal.busy }
   piece = @occupant(from) else fail Refusal.empty
-  var captured = List<Piece>()
-  if @occupant(to) is some(victim) { captured.push(victim) }
-
-  @start(:move(Move { piece, to, captured }))
+  @start(:move(Move { piece, to, captured: @occupant(to) }))
 }
 
 // A piece that a hand is toying with still counts as being on its spot, unless another is there.
@@ -114,7 +111,7 @@ pub fn Board.set_up(edit self, placements: [Placement]) {
 }
 
 fn Board.start(edit self, take order: Order) {
-  plan(edit order, edit @mechanism, edit @homes)
+  plan(order, edit @mechanism, edit @homes)
   @order = order
   @order_number += 1
   @steps_done = 0
@@ -123,10 +120,10 @@ fn Board.start(edit self, take order: Order) {
 }
 
 // Plans an order from the sensed position. That has to wait until every piece is on the board.
-fn plan(edit order: Order, edit mechanism: Mechanism, edit homes: [Spot; piece_count]) {
+fn plan(order: Order, edit mechanism: Mechanism, edit homes: [Spot; piece_count]) {
   if mechanism.now.has_piece_in_hand() { return }
   planner.settle(edit mechanism)
-  order.assign_homes(mechanism.planned, edit homes)
+  homes = order.homes_after(mechanism.planned, homes)
   planner.arrange(edit mechanism, homes)
 }
 
@@ -145,8 +142,8 @@ pub fn Board.place(edit self, piece: Piece, spot: Spot) {
   @homes[piece] = spot
   @hand_gone = @time + withdrawal_time
 
-  if edit @order is some(order) and not @mechanism.now.has_piece_in_hand() {
-    plan(edit order, edit @mechanism, edit @homes)
+  if @order is some(order) and not @mechanism.now.has_piece_in_hand() {
+    plan(order, edit @mechanism, edit @homes)
     @steps_planned = @steps_done + @mechanism.steps_left()
   }
 }

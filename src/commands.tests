@@ -218,6 +218,15 @@ test "a piece that a hand sets on a move's destination is parked" {
   expect park.changes() == ["red-cannon-1 e2", "red-soldier-3 w2"]
 }
 
+test "a piece that a hand takes off a move's destination again is left alone" {
+  var park = Park()
+  expect park.send("MOVE b2 e2") == "OK 1"
+  park.move_by_hand("e3", "e2")
+  park.move_by_hand("e2", "e3")
+  park.finish()
+  expect park.changes() == ["red-cannon-1 e2"]
+}
+
 test "a whole position is set up despite a hand" {
   var park = Park()
   park.play("MOVE b2 b9")

@@ -8,40 +8,36 @@ import ./position { Placement }
 
 pub type Order = move(Move) | set_up(List<Placement>)
 
-pub data Move { piece: Piece, to: Spot, captured: List<Piece> }
+pub data Move { piece: Piece, to: Spot, captured: Piece? }
 
 pub spec fn Move.is_done_at(self, homes: [Spot; piece_count]) -> Bool {
-  homes[@piece] == @to and every victim in @captured { victim == @piece or homes[victim].is_slot() }
+  homes[@piece] == @to
+    and if @captured is some(victim) { victim == @piece or homes[victim].is_slot() }
 }
 
-// Changes the homes of the pieces that this order is about. `layout` has to be settled.
-pub fn Order.assign_homes(edit self, layout: Layout, edit homes: [Spot; piece_count]) {
-  match edit self {
-    :move(move) => move.assign_homes(layout, edit homes)
-    :set_up(placements) => homes = parking.park_the_rest(layout, choose_pieces(layout, placements))
+// Returns where each piece belongs once this order is done. `layout` has to be settled.
+pub fn Order.homes_after(self, layout: Layout, homes: [Spot; piece_count]) -> [Spot; piece_count] {
+  match self {
+    :move(move) => move.homes_after(layout, homes)
+    :set_up(placements) => parking.park_the_rest(layout, choose_pieces(layout, placements))
   }
 }
 
-// The piece goes to its spot, the captured are parked, and all the others keep their homes.
-fn Move.assign_homes(edit self, layout: Layout, edit homes: [Spot; piece_count]) {
-  claim @is_done_at(homes)
-  claim @piece == old @piece and @to == old @to
-  claim every other: Piece {
-    other == @piece
-      or (old @captured).has(other)
-      or (old homes)[other] == @to
-      or homes[other] == (old homes)[other]
-  }
+// The piece goes to its spot, its capture is parked, and the others keep their homes.
+fn Move.homes_after(self, layout: Layout, homes: [Spot; piece_count]) -> [Spot; piece_count] {
+  claim @is_done_at(result)
 
-  // A hand may have set a piece on the destination since the move began.
-  for other in pieces.all {
-    if other != @piece and homes[other] == @to { @captured.push_unique(other) }
-  }
-
-  var wanted: [Spot?; piece_count] =
-    arrays.filled_by(piece => if @captured.has(piece) { none } else { homes[piece] })
+  var wanted: [Spot?; piece_count] = arrays.filled_by(
+    piece => if @needs_slot(piece, layout, homes[piece]) { none } else { homes[piece] }
+  )
   wanted[@piece] = @to
-  homes = parking.park_the_rest(layout, wanted)
+  parking.park_the_rest(layout, wanted)
+}
+
+// Since the move began, a hand may have set a piece on its destination, or taken the slot that a
+// piece was on its way to.
+fn Move.needs_slot(self, piece: Piece, layout: Layout, home: Spot) -> Bool {
+  @captured == piece or home == @to or (home.is_slot() and layout.center(piece) != home.center())
 }
 
 // Decides which of the like pieces takes each of a position's points. The nearest pairs are matched
