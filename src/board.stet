@@ -91,6 +91,23 @@ pub fn Board.advance(edit self, time: MonotonicTime) {
 
 // Begins to move the piece on `from`. If there's one on `to`, it's captured.
 pub fn Board.move(edit self, from: Spot, to: Spot) {
+  claim @mechanism.now == old @mechanism.now and @sensors == old @sensors
+
+  // An idle board accepts a move of any piece, to any other spot.
+  claim if old @order is none and from != to and not (old @mechanism).now.is_free(from) { succeeds }
+  claim if succeeds {
+    @order is some(:move(move))
+      and (old @homes)[move.piece] == from
+      and move.to == to
+      and ((old @mechanism).now.is_free(to) or move.captured == (old @mechanism).now.piece_on(to))
+  }
+
+  // **A move leaves the rest of the game alone.**
+  claim every piece: Piece {
+    spec home = (old @homes)[piece]
+    home == from or home == to or home.is_slot() or @homes[piece] == home
+  }
+
   if from == to { fail Refusal.same }
   if @order is not none { fail Refusal.busy }
   piece = @occupant(from) else fail Refusal.empty
@@ -106,6 +123,8 @@ fn Board.occupant(self, spot: Spot) -> Piece? {
 
 // Begins to set up a whole position. The pieces that it leaves out are parked.
 pub fn Board.set_up(edit self, placements: [Placement]) {
+  claim @mechanism.now == old @mechanism.now and @sensors == old @sensors
+
   if @order is not none { fail Refusal.busy }
   @start(:set_up(placements))
 }
@@ -130,12 +149,37 @@ fn plan(order: Order, edit mechanism: Mechanism, edit homes: [Spot; piece_count]
 // ## Hands
 
 pub fn Board.lift(edit self, piece: Piece) {
+  claim @homes == old @homes and @order == old @order
+  claim if succeeds { @mechanism.now.centers[piece] is none }
+  claim @mechanism.now.differs_only_in(piece, old @mechanism.now)
+  claim if succeeds {
+    @sensors.kept.last() is some(:lifted(lifted, _)) and lifted == piece
+  }
+
   if @mechanism.now.centers[piece] is none { fail Refusal.lifted }
   @sensors.record(:lifted(piece, @mechanism.now.spot_under(piece)))
   @mechanism.lift(piece)
 }
 
 pub fn Board.place(edit self, piece: Piece, spot: Spot) {
+  claim @order == old @order
+  claim if succeeds {
+    @mechanism.now.centers[piece] == spot.center() and @hand_gone == @time + 1s
+  }
+
+  claim @mechanism.now.differs_only_in(piece, old @mechanism.now)
+  claim if succeeds { @sensors.kept.last() == :placed(piece, spot) }
+
+  // **The hand's word stands, and a nudged piece keeps its point,** unless the order is about it.
+  claim every other: Piece {
+    spec home = if succeeds and other == piece { spot } else { (old @homes)[other] }
+    if @order is some(order) {
+      if order.spares(other, home) { @homes[other] == home }
+    } else {
+      @homes[other] == home
+    }
+  }
+
   if @mechanism.now.centers[piece] is not none { fail Refusal.not_lifted }
   if not @mechanism.place(piece, spot) { fail Refusal.blocked }
   @sensors.record(:placed(piece, spot))

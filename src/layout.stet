@@ -14,6 +14,10 @@ spec fn are_apart(first: Point?, second: Point?) -> Bool {
   (a.x - b.x) * (a.x - b.x) + (a.y - b.y) * (a.y - b.y) > 28 * 28
 }
 
+pub spec fn Layout.differs_only_in(self, piece: Piece, before: Layout) -> Bool {
+  every other: Piece { other == piece or @centers[other] == before.centers[other] }
+}
+
 // Stands each piece on its spot.
 pub fn Layout.on_spots(spots: [Spot; piece_count]) -> Layout {
   claim every piece: Piece { result.centers[piece] == spots[piece].center() }
@@ -58,7 +62,7 @@ pub fn Layout.center(self, piece: Piece) -> Point {
 // Slides a piece one step. The planner only asks for steps that are clear.
 pub fn Layout.slide(edit self, piece: Piece, goal: Point) {
   claim (old @centers)[piece] is some(from) and @centers[piece] == from.toward(goal)
-  claim every other: Piece { other == piece or @centers[other] == (old @centers)[other] }
+  claim @differs_only_in(piece, old self)
 
   if not @put(piece, @center(piece).toward(goal)) { panic("a sliding piece would touch another") }
 }
@@ -70,7 +74,7 @@ pub fn Layout.lift(edit self, piece: Piece) { @centers[piece] = none }
 // Puts a piece's center here, unless it would touch another piece.
 pub fn Layout.put(edit self, piece: Piece, center: Point) -> Bool {
   claim @centers[piece] == if result { center } else { (old @centers)[piece] }
-  claim every other: Piece { other == piece or @centers[other] == (old @centers)[other] }
+  claim @differs_only_in(piece, old self)
 
   // Only a piece that's really in the way is a reason to refuse.
   claim result == every other: Piece { other == piece or are_apart(center, @centers[other]) }

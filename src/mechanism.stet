@@ -33,9 +33,7 @@ pub fn Mechanism.new(layout: Layout) -> Mechanism {
 pub fn Mechanism.add_stroke(edit self, piece: Piece, to: Point, purpose: Purpose) {
   claim @now == old @now and @magnet == old @magnet
   claim @planned.centers[piece] == to
-  claim every other: Piece {
-    other == piece or @planned.centers[other] == (old @planned).centers[other]
-  }
+  claim @planned.differs_only_in(piece, old @planned)
 
   from = @planned.center(piece)
   if from == to { return }

@@ -15,8 +15,22 @@ pub spec fn Move.is_done_at(self, homes: [Spot; piece_count]) -> Bool {
     and if @captured is some(victim) { victim == @piece or homes[victim].is_slot() }
 }
 
+// Whether this order has to leave a piece on the game point that's its home.
+pub spec fn Order.spares(self, piece: Piece, home: Spot) -> Bool {
+  self is :move(move)
+    and piece != move.piece
+    and move.captured != piece
+    and home != move.to
+    and not home.is_slot()
+}
+
 // Returns where each piece belongs once this order is done. `layout` has to be settled.
 pub fn Order.homes_after(self, layout: Layout, homes: [Spot; piece_count]) -> [Spot; piece_count] {
+  claim if self is :move(move) { move.is_done_at(result) }
+  claim every piece: Piece {
+    if @spares(piece, homes[piece]) { result[piece] == homes[piece] }
+  }
+
   match self {
     :move(move) => move.homes_after(layout, homes)
     :set_up(placements) => parking.park_the_rest(layout, choose_pieces(layout, placements))
@@ -25,8 +39,6 @@ pub fn Order.homes_after(self, layout: Layout, homes: [Spot; piece_count]) -> [S
 
 // The piece goes to its spot, its capture is parked, and the others keep their homes.
 fn Move.homes_after(self, layout: Layout, homes: [Spot; piece_count]) -> [Spot; piece_count] {
-  claim @is_done_at(result)
-
   var wanted: [Spot?; piece_count] = arrays.filled_by(
     piece => if @needs_slot(piece, layout, homes[piece]) { none } else { homes[piece] }
   )

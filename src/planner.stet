@@ -63,9 +63,7 @@ fn carry(edit mechanism: Mechanism, piece: Piece, goal: Spot) {
   claim mechanism.now == old mechanism.now
 
   // **Every nudged piece is put back.**
-  claim every other: Piece {
-    other == piece or mechanism.planned.centers[other] == (old mechanism.planned).centers[other]
-  }
+  claim mechanism.planned.differs_only_in(piece, old mechanism.planned)
 
   for leg in route.find(mechanism.planned, piece, goal) {
     match leg.nudges {
