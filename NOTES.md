@@ -13,3 +13,17 @@
 4. No piece is ever created or lost.
 5. A move or a position that the board has accepted does appear, however crowded the board is.
 6. A piece that's moved by hand is reported, and one that's moved by the magnet isn't mistaken for it.
+
+## Other rules
+- The board carries out one order at a time. Another gets `ERR busy` until it's idle, and an order can't be withdrawn.
+- `MOVE` may capture a piece of either side, and may begin or end in a slot. A slot's occupant is moved to another slot.
+- Red's pieces are parked beside file a and Black's beside file i, in the nearest free slot of the outer column, and then of the inner one. If that side is full, they use the other.
+- `SETUP` leaves a piece that's in place where it is, and brings a parked piece back only if there are too few of its kind in play.
+- The magnet goes around blockers if the detour is shorter than the work of nudging them.
+- After a pause, a piece that's between spots first goes to the nearest spot or middle of a square, even if that's backward. The total in `steps=` changes with the new plan.
+- A move is finished even if a hand puts its piece or its capture somewhere else. A piece that a hand leaves on its destination is parked.
+- An order is accepted while a piece is in a hand, and waits. For `MOVE`, a lifted piece counts as being on the spot where it belongs, unless another has been put there.
+- A lifted piece stays in the hand if its connection closes. Any caller may set it down.
+- A sensor sees a piece whose center is within 14 mm, so `POSITION` shows a nudged piece on its point, and a traveling one on a point that it's passing.
+- The latest 1,000 sensor reports are kept. `SENSORS` alone lists those, and asking for older ones gets `ERR forgotten`.
+- The server closes a connection after `ERR unknown`, after a line of over 1,024 bytes (`ERR too_long`), when it has too many (`ERR full`), and after 30 minutes of silence.

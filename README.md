@@ -1,3 +1,74 @@
 # Self-moving game board
 
-A TCP server that simulates a xiangqi board which slides its own pieces with a hidden magnet.
+A TCP server that simulates a xiangqi board with a magnet hidden under it, so that an absent friend's moves appear on the board in the park. Give it a move or a whole position. It slides the pieces through the gaps, parks captures at the edge, and nudges blockers aside and back. It knows nothing of the game's rules.
+
+    stet build
+    tmp/main --listen 127.0.0.1:9000
+
+`--speed N` sets the magnet's speed along each axis, from 1 to 10,000 mm a second. The default is 200. The board starts in the opening position and saves nothing. There's no sign-in, so listen only where you trust every caller.
+
+## The board
+
+    w9 x9 | a9 … i9 | y9 z9      Black's back rank
+     ⋮  ⋮  |  ⋮    ⋮  |  ⋮  ⋮
+    w0 x0 | a0 … i0 | y0 z0      Red's back rank
+
+A *spot* is one of the game's 90 points, or one of the 40 parking slots in columns w, x, y and z. Spots are 40 mm apart, with a0 at `0,0` and i9 at `320,360`, and a piece is 28 mm across. So a piece just fits between diagonal neighbors, and two that are side by side are each nudged 10 mm to let it through.
+
+The 32 pieces have names such as `red-horse-1` and `black-soldier-5`. The other roles are general, advisor, elephant, chariot and cannon.
+
+## The protocol
+
+A request is one line. The reply is `OK …` or `ERR word`, and a listing is `OK n` followed by n lines. [src/refusal.stet](src/refusal.stet) explains the words.
+
+| Request | What it does |
+|-|-|
+| `MOVE from to` | Orders a move between two spots. A piece on `to` is parked first. Replies at once, with the order's number. |
+| `SETUP fen` | Orders a whole position, and parks the pieces that it leaves out. The FEN's letters are `kabnrcp`, in capitals for Red, and only its first field is read. |
+| `POLL` | Shows whether the magnet is `idle`, `moving` or `paused`, the latest order and its progress in steps of a millimeter, and where the magnet is. While it's moving, `seek`, `carry`, `nudge` or `restore` names its piece. |
+| `PLAN` | Lists the straight strokes that the magnet has yet to finish: purpose, piece, start and end. |
+| `POSITION` | Gives the FEN of what's over the points right now. |
+| `PIECES` | Lists each piece, its spot (or `between`, or `hand`) and its center. |
+| `LIFT spot` or `LIFT piece` | A simulated hand picks up a piece, even a moving one. Replies with its name. |
+| `PLACE piece spot` | The hand sets it down. |
+| `SENSORS [n]` | Lists what hands have done, after report number n. |
+
+Here a cannon takes a horse, and someone in the park moves a soldier meanwhile. The polls' numbers depend on when you ask.
+
+    > MOVE b2 b9
+    OK 1
+    > POLL
+    OK moving order=1 steps=420/1360 magnet=100,320 carry=black-horse-1
+    > LIFT e6
+    OK black-soldier-3
+    > POLL
+    OK paused order=1 steps=420/1360 magnet=100,320
+    > PLACE black-soldier-3 e5
+    OK
+    > SENSORS 0
+    OK 2
+    1 lifted black-soldier-3 e6
+    2 placed black-soldier-3 e5
+
+Six seconds later:
+
+    > POSITION
+    OK rCbakabnr/9/1c5c1/p1p3p1p/4p4/9/P1P1P1P1P/7C1/9/RNBAKABNR
+
+[NOTES.md](NOTES.md) has the finer rules.
+
+## What's proved
+
+- **No piece is created or lost.** Each of the 32 is always either on the board or in a hand. The magnet never changes which, and a hand changes only the piece that it takes or sets down.
+- **Every nudged piece goes back.** The plan for carrying a piece leaves all the others where they were, and when the board is idle, every piece that isn't in a hand is exactly on the spot where it belongs. Neither a move nor a hand changes which point of the game an uninvolved piece belongs on. That a parked piece keeps its slot is only tested.
+- **A finished move is the one that was ordered,** with its piece on its spot and its capture in a slot, whatever hands did meanwhile.
+- **Nothing moves while a piece is in a hand,** or for a second after one is set down. A step moves only the piece over the magnet, by at most a millimeter on each axis.
+- **Each lift and placing of a piece is recorded,** and nothing that the magnet does is.
+
+## What's checked at run time
+
+**Pieces never touch.** It's proved that the board never holds two pieces that touch, and that pieces which are apart before and after a step are apart during it. But that rests on a check of every step. Each plan is rehearsed before anything moves, and one that would collide ends its caller's connection and changes nothing.
+
+## What's only tested
+
+That the planner always finds a plan which passes that check, and that the magnet finishes it in the time that polls predict. The tests try solid blocks of pieces, a hand at each millimeter of a squeeze between two pieces, and long random sessions against a model. Also only tested are that `SETUP` produces its position, the spot that a sensor names for a lifted piece, the reading of requests and the wording of replies.
