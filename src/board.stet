@@ -51,6 +51,9 @@ pub type Board {
     @mechanism.now.has_piece_in_hand() or move.is_done_at(@homes)
   }
 
+  // Nothing cuts short the wait for a hand to withdraw.
+  claim every method except [place] { @hand_gone == old @hand_gone }
+
 pub fn Board.new(speed: Speed) -> Board {
   Board { mechanism: Mechanism(Layout.opening()), homes: pieces.opening, step_time: 1s / speed }
 }
@@ -62,11 +65,12 @@ pub fn Board.status(self) -> Status {
 fn Board.is_disturbed(self) -> Bool { @mechanism.now.has_piece_in_hand() or @time < @hand_gone }
 
 pub fn Board.advance(edit self, time: MonotonicTime) {
-  claim @homes == old @homes and @sensors == old @sensors
+  claim @time == time and @homes == old @homes and @sensors == old @sensors
+  claim @order is none or @order == old @order
 
   // **Nothing moves while a hand is on the board.**
   claim if old @mechanism.now.has_piece_in_hand() or time < old @hand_gone {
-    @mechanism == old @mechanism
+    @mechanism == old @mechanism and @order == old @order
   }
 
   // The magnet takes no piece off the board, and brings none onto it.
@@ -168,6 +172,7 @@ pub fn Board.place(edit self, piece: Piece, spot: Spot) {
   }
 
   claim @mechanism.now.differs_only_in(piece, old @mechanism.now)
+  claim @sensors.latest == old @sensors.latest + if succeeds { 1 } else { 0 }
   claim if succeeds { @sensors.kept.last() == :placed(piece, spot) }
 
   // **The hand's word stands, and a nudged piece keeps its point,** unless the order is about it.
