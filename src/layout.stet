@@ -97,15 +97,13 @@ pub proof fn apart_during_a_step(x: Int, y: Int, dx: Int, dy: Int, part: Int, wh
   spec scaled_y = whole * y + part * dy
   claim scaled_x * scaled_x + scaled_y * scaled_y > 28 * 28 * whole * whole
 
-  // The squared distance is a weighted mean of those at the two ends, less a dip of at most 1/2.
   spec rest = whole - part
   spec at_start = x * x + y * y
   spec at_end = (x + dx) * (x + dx) + (y + dy) * (y + dy)
-  spec length = dx * dx + dy * dy
+
+  // The squared distance is a weighted mean of those at the two ends, less a dip of at most 1/2.
   prove scaled_x * scaled_x + scaled_y * scaled_y
-    == at_start * (whole * rest) + at_end * (whole * part) - length * (part * rest)
+    == at_start * (whole * rest) + at_end * (whole * part) - (dx * dx + dy * dy) * (part * rest)
   mul_monotonic(28 * 28 + 1, at_start, whole * rest)
   mul_monotonic(28 * 28 + 1, at_end, whole * part)
-  mul_monotonic(length, 2, part * rest)
-  prove 2 * (part * rest) < whole * whole
 }

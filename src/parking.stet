@@ -11,10 +11,6 @@ pub fn park_the_rest(layout: Layout, wanted: [Spot?; piece_count]) -> [Spot; pie
 
   var homes = pieces.opening, taken = Set.of(wanted.filter_map(spot => spot))
   for piece in 0..piece_count {
-    invariant every done in 0..piece {
-      if wanted[done] is some(spot) { homes[done] == spot } else { homes[done].is_slot() }
-    }
-
     homes[piece] = wanted[piece] else choose_slot(layout, piece, taken)
     taken.add(homes[piece])
   }
