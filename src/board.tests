@@ -1,5 +1,4 @@
 // Plays long random sessions, and watches every step of the magnet against a model of the rules.
-import arrays
 import random
 import ./helpers { expect_safe_step }
 
@@ -137,7 +136,7 @@ fn play_session(spots: [Spot], seed: u64) -> Session {
     time: Clock.monotonic(),
     rng: random.new(seed),
     spots,
-    expected: arrays.map(pieces.opening, spot => some(spot)),
+    expected: pieces.map(piece => some(pieces.opening[piece])),
   }
 
   session.board.advance(session.time)

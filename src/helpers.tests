@@ -1,5 +1,4 @@
 // What several modules' tests share.
-import arrays
 import random
 import ./geometry { Point, Spot }
 import ./layout { Layout }
@@ -13,7 +12,7 @@ pub fn piece_named(name: Str) -> Piece { pieces.named(name) else panic("no such 
 // The first pieces stand on these spots, and the rest are out of the way on ranks 7 to 9.
 pub fn layout_with(names: [Str]) -> Layout {
   spots = names.map(name => spot(name)) + geometry.spots.filter(it => it.rank >= 7)
-  Layout.on_spots(arrays.filled_by(piece => spots[piece]))
+  Layout.on_spots(pieces.map(piece => spots[piece]))
 }
 
 // Shuffles the pieces into a block of 6 by 6 spots, which leaves only four of them free.
@@ -28,7 +27,7 @@ pub fn crowd(corner: Str, seed: u64) -> [Spot; piece_count] {
 pub fn shuffled(take spots: List<Spot>, seed: u64) -> [Spot; piece_count] {
   var rng = random.new(seed)
   rng.shuffle(edit spots)
-  arrays.filled_by(piece => spots[piece])
+  pieces.map(piece => spots[piece])
 }
 
 // Checks one step of the magnet, by the spec's rules and with none of the program's geometry.

@@ -1,5 +1,4 @@
 // What a caller can ask the magnet to do, and where each piece belongs once that's done.
-import arrays
 import ./geometry { Spot }
 import ./layout { Layout }
 import ./parking
@@ -39,9 +38,8 @@ pub fn Order.homes_after(self, layout: Layout, homes: [Spot; piece_count]) -> [S
 
 // The piece goes to its spot, its capture is parked, and the others keep their homes.
 fn Move.homes_after(self, layout: Layout, homes: [Spot; piece_count]) -> [Spot; piece_count] {
-  var wanted: [Spot?; piece_count] = arrays.filled_by(
-    piece => if @needs_slot(piece, layout, homes[piece]) { none } else { homes[piece] }
-  )
+  var wanted: [Spot?; piece_count] =
+    pieces.map(piece => if @needs_slot(piece, layout, homes[piece]) { none } else { homes[piece] })
   wanted[@piece] = @to
   parking.park_the_rest(layout, wanted)
 }

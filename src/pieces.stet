@@ -1,5 +1,4 @@
 // The set of 32 pieces. It's a constant, so nothing can add a piece or change what one is.
-import arrays
 import ./geometry { Spot }
 
 pub type Side = red | black
@@ -21,12 +20,19 @@ pub const piece_count = 32
 // A piece's position in `set`.
 pub type Piece = Int where 0 <= it < piece_count
 
-pub const all: [Piece; piece_count] = arrays.filled_by(piece => piece)
+// Makes an array with an item for each piece.
+pub fn map<T: Plain>(item_for: fn(Piece) -> T) -> [T; piece_count] {
+  var items = [item_for(0); piece_count]
+  for piece in 1..piece_count { items[piece] = item_for(piece) }
+  items
+}
+
+pub const all: [Piece; piece_count] = map(piece => piece)
 
 pub data Description { name: Text, side: Side, letter: u8, start: Spot }
 
 pub const set: List<Description> = describe_set()
-pub const opening: [Spot; piece_count] = arrays.filled_by(piece => set[piece].start)
+pub const opening: [Spot; piece_count] = map(piece => set[piece].start)
 
 pub fn named(name: Str) -> Piece? { set.find_where(piece => piece.name == name) }
 

@@ -1,4 +1,3 @@
-import arrays
 import ./helpers { crowd, layout_with, piece_named, run_to_end, shuffled, spot }
 
 // Carries a piece, checks that only it ends up elsewhere, and returns the strokes.
@@ -108,9 +107,8 @@ test "after any step, a hand may move any piece nearby to any spot nearby that h
   var mechanism = Mechanism(layout_with(names))
   carry(edit mechanism, 0, spot(goal))
   expect mechanism.strokes.any(stroke => stroke.purpose is :nudge)
-  homes: [Spot; piece_count] = arrays.filled_by(
-    piece => mechanism.planned.center(piece).spot() else panic("a plan ends on spots")
-  )
+  homes: [Spot; piece_count] =
+    pieces.map(piece => mechanism.planned.center(piece).spot() else panic("a plan ends on spots"))
 
   while not mechanism.strokes.is_empty() {
     before = mechanism.now
