@@ -22,7 +22,7 @@
 - The magnet goes around blockers if the detour is shorter than the work of nudging them.
 - After a pause, a piece that's between spots first goes to the nearest spot or middle of a square, even if that's backward. The total in `steps=` changes with the new plan.
 - A move is finished even if a hand puts its piece or its capture somewhere else. A piece that a hand leaves on its destination is parked.
-- An order is accepted while a piece is in a hand, and waits. For `MOVE`, a lifted piece counts as being on the spot where it belongs, unless another has been put there.
+- An order is accepted while a piece is in a hand, and waits. For `MOVE`, a lifted piece counts as being on the spot where it belongs, unless another has been put there since, even briefly.
 - A lifted piece stays in the hand if its connection closes. Any caller may set it down.
 - A sensor sees a piece whose center is within 14 mm, so `POSITION` shows a nudged piece on its point, and a traveling one on a point that it's passing.
 - The latest 1,000 sensor reports are kept. `SENSORS` alone lists those, and asking for older ones gets `ERR forgotten`.

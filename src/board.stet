@@ -26,6 +26,9 @@ pub type Board {
   // Where each piece belongs. An order or a hand changes that, and a nudge doesn't.
   pub readonly homes: [Spot; piece_count],
 
+  // The lifted pieces whose homes no other piece has been put on since.
+  toyed_with: List<Piece> = [],
+
   pub readonly order: Order? = none,    // It's none once it has been carried out.
   pub readonly order_number: Int = 0,   // Of the latest order. They count from 1.
   pub readonly steps_done: Int = 0,     // For the latest order.
@@ -50,6 +53,8 @@ pub type Board {
   claim if @order is some(:move(move)) {
     @mechanism.now.has_piece_in_hand() or move.is_done_at(@homes)
   }
+
+  claim every piece in @toyed_with { @mechanism.now.centers[piece] is none }
 
   // Nothing cuts short the wait for a hand to withdraw.
   claim every method except [place] { @hand_gone == old @hand_gone }
@@ -118,11 +123,9 @@ pub fn Board.move(edit self, from: Spot, to: Spot) {
   @start(:move(Move { piece, to, captured: @occupant(to) }))
 }
 
-// A piece that a hand is toying with still counts as being on its spot, unless another is there.
+// A piece that a hand is toying with still counts as being on its spot.
 fn Board.occupant(self, spot: Spot) -> Piece? {
-  layout = @mechanism.now
-  layout.piece_on(spot)
-    else pieces.all.find_where(piece => layout.centers[piece] is none and @homes[piece] == spot)
+  @mechanism.now.piece_on(spot) else @toyed_with.first_where(piece => @homes[piece] == spot)
 }
 
 // Begins to set up a whole position. The pieces that it leaves out are parked.
@@ -163,6 +166,7 @@ pub fn Board.lift(edit self, piece: Piece) {
   if @mechanism.now.centers[piece] is none { fail Refusal.lifted }
   @sensors.record(:lifted(piece, @mechanism.now.spot_under(piece)))
   @mechanism.lift(piece)
+  @toyed_with.push(piece)
 }
 
 pub fn Board.place(edit self, piece: Piece, spot: Spot) {
@@ -189,6 +193,7 @@ pub fn Board.place(edit self, piece: Piece, spot: Spot) {
   if not @mechanism.place(piece, spot) { fail Refusal.blocked }
   @sensors.record(:placed(piece, spot))
   @homes[piece] = spot
+  @toyed_with.retain(other => @homes[other] != spot)
   @hand_gone = @time + withdrawal_time
 
   if @order is some(order) and not @mechanism.now.has_piece_in_hand() {

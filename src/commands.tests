@@ -249,6 +249,20 @@ test "a move that arrives while its pieces are in a hand waits for them" {
   expect park.changes() == ["red-cannon-1 b9", "black-horse-1 z9"]
 }
 
+test "a move isn't about a lifted piece whose spot has been given to another" {
+  var park = Park()
+  (first, second) = each(("red-soldier-1", "black-soldier-1"), ("black-soldier-1", "red-soldier-1"))
+  park.move_by_hand(first, "a4")
+  _ = park.send("LIFT a4")
+  park.move_by_hand(second, "a4")
+  expect park.send("LIFT a4") == "OK {second}"
+  expect park.send("MOVE a4 b4") == "OK 1"
+
+  for line in ["PLACE {first} w0", "PLACE {second} a4"] { expect park.send(line) == "OK" }
+  park.finish()
+  expect park.changes().sorted() == ["{first} w0", "{second} b4"].sorted()
+}
+
 // ## Sensors
 
 test "the sensors report what hands do, and not what the magnet does" {
