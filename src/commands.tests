@@ -7,13 +7,7 @@ type Park { board: Board = Board(1_000), time: MonotonicTime }
 
 fn Park.new() -> Park { Park { time: Clock.monotonic() } }
 
-// Handles a request as talk.stet does. A refused request's draft is discarded.
-fn Park.send(edit self, line: Str) -> Text {
-  var draft = @board
-  reply = run(edit draft, protocol.parse(line), @time) catch e { return "ERR {e.name}" }
-  @board = draft
-  reply
-}
+fn Park.send(edit self, line: Str) -> Text { helpers.reply_to(edit @board, line, @time) }
 
 // Sends an order, and waits until it has been carried out.
 fn Park.play(edit self, line: Str) {

@@ -1,9 +1,20 @@
 // What several modules' tests share.
 import random
+import ./board { Board }
+import ./commands
 import ./geometry { Point, Spot }
 import ./layout { Layout }
 import ./mechanism { Mechanism }
 import ./pieces { Piece, piece_count }
+import ./protocol
+
+// Handles a request as talk.stet does. A refused request's draft is discarded.
+pub fn reply_to(edit board: Board, line: Str, time: MonotonicTime) -> Text {
+  var draft = board
+  reply = commands.run(edit draft, protocol.parse(line), time) catch e { return "ERR {e.name}" }
+  board = draft
+  reply
+}
 
 pub fn spot(name: Str) -> Spot { Spot.parse(name) else panic("no such spot") }
 
@@ -45,7 +56,7 @@ pub fn expect_safe_step(before: Layout, after: Layout) {
   expect moved <= 1
 }
 
-fn overlaps(a: Point, b: Point) -> Bool { (a.x - b.x).pow(2) + (a.y - b.y).pow(2) <= 784 }
+pub fn overlaps(a: Point, b: Point) -> Bool { (a.x - b.x).pow(2) + (a.y - b.y).pow(2) <= 784 }
 
 pub fn run_to_end(edit mechanism: Mechanism) {
   for _ in 0..mechanism.steps_left() {

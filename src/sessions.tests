@@ -1,0 +1,150 @@
+// Sends random requests at random moments, and compares every reply with the model's.
+import random
+import ./board { Board }
+import ./geometry { Spot }
+import ./helpers { reply_to }
+import ./model { Letters, Model, name, ticks_per_second }
+import ./pieces { Piece, piece_count }
+
+// The moments that a session has to reach to be a fair test.
+type Event = order_while_lifted | order_while_busy | lift_while_nudged | place_blocked
+
+type Session {
+  board: Board = Board(ticks_per_second),
+  model: Model = Model(),
+  time: MonotonicTime,
+  rng: random.Rng,
+  spots: List<Spot>,  // Where orders and hands aim. The fewer there are, the more crowded it gets.
+  seen: Set<Event> = Set(),
+}
+
+fn Session.send(edit self, line: Str) -> Text { reply_to(edit @board, line, @time) }
+
+fn Session.expect_reply(edit self, line: Str, expected: Str) {
+  expect (line, @send(line)) == (line, expected)
+  if @model.needs_plan() { @model.follow_plan(@send("PLAN")) }
+}
+
+fn Session.expect_same_view(edit self) {
+  @expect_reply("POLL", @model.poll())
+  @expect_reply("PLAN", @model.plan())
+  @expect_reply("POSITION", @model.position())
+  @expect_reply("PIECES", @model.pieces())
+  after = max(@model.reports.size + @rng.between(-5, 1), 0)
+  @expect_reply("SENSORS {after}", @model.sensors(after))
+}
+
+// The board hears nothing meanwhile, so it has to catch up at the next request.
+fn Session.wait(edit self, ticks: Int) {
+  for _ in 0..ticks { @model.tick() }
+  @time += 1s / ticks_per_second * ticks
+}
+
+fn Session.wait_for_nudge(edit self) {
+  for _ in 0..50 {
+    if @model.has_nudged_piece() { return }
+    @wait(@rng.below(20))
+  }
+}
+
+fn Session.finish_order(edit self) {
+  while not @model.in_hand().is_empty() { @place() }
+  while not @model.is_idle() { @wait(100) }
+}
+
+fn Session.any_spot(edit self) -> Spot {
+  choice = if @rng.chance(0.9) { @rng.choice(@spots) } else { @rng.choice(geometry.spots) }
+  choice else panic("there are spots")
+}
+
+fn Session.note_order(edit self, reply: Str) {
+  if reply == "ERR busy" { @seen.add(:order_while_busy) }
+  if reply.starts_with("OK") and not @model.in_hand().is_empty() { @seen.add(:order_while_lifted) }
+}
+
+fn Session.move(edit self, from: Spot, to: Spot) {
+  expected = @model.move(from, to)
+  @note_order(expected)
+  @expect_reply("MOVE {from} {to}", expected)
+}
+
+fn Session.set_up(edit self) {
+  var points = @spots.filter(spot => not spot.is_slot()), letters = Letters()
+  @rng.shuffle(edit points)
+  share = @rng.choice([0.3, 0.9, 1.0]) else panic("there are shares")
+  for piece in pieces.set {
+    if @rng.chance(share) and points.pop() is some(spot) { letters[spot] = piece.letter }
+  }
+
+  expected = @model.set_up(letters)
+  @note_order(expected)
+  @expect_reply("SETUP {model.fen(letters)}", expected)
+}
+
+// Half of the time, the hand goes for a piece that the magnet is about to move.
+fn Session.lift(edit self) {
+  if @model.has_nudged_piece() { @seen.add(:lift_while_nudged) }
+  aimed = if @rng.chance(0.5) { @rng.choice(@model.next_pieces()) } else { none }
+  piece: Piece = aimed else @rng.below(piece_count)
+  @expect_reply("LIFT {name(piece)}", @model.lift(piece))
+}
+
+fn Session.lift_from(edit self, spot: Spot) {
+  piece = @model.piece_over(spot) else return @expect_reply("LIFT {spot}", "ERR empty")
+  @expect_reply("LIFT {spot}", @model.lift(piece))
+}
+
+fn Session.place_on(edit self, spot: Spot) {
+  piece: Piece = @rng.choice(@model.in_hand()) else @rng.below(piece_count)
+  expected = @model.place(piece, spot)
+  if expected == "ERR blocked" { @seen.add(:place_blocked) }
+  @expect_reply("PLACE {name(piece)} {spot}", expected)
+}
+
+fn Session.place(edit self) { @place_on(@any_spot()) }
+
+// Hands and orders keep coming back to two spots, so that they get in each other's way.
+fn Session.play_round(edit self) {
+  disputed = [@any_spot(), @any_spot()]
+  for _ in 0..20 {
+    side = @rng.below(2)
+    match @rng.below(20) {
+      0..=2 => @move(disputed[side], disputed[1 - side])
+      3 => @move(@any_spot(), @any_spot())
+      4 => if @rng.chance(0.3) { @set_up() }
+      5..=6 => @lift()
+      7..=8 => @lift_from(disputed[side])
+      9..=11 => @place_on(disputed[side])
+      12..=14 => @place()
+      15..=16 => @wait(@rng.below(2 * ticks_per_second))
+      17 => @wait(@rng.below(500))
+      else => @wait_for_nudge()
+    }
+
+    @expect_same_view()
+  }
+}
+
+// Plays in the columns from `first` to `last` of the upper six ranks.
+fn play_session(first: Int, last: Int, seed: u64) -> Set<Event> {
+  spots = geometry.spots.filter(spot => first <= spot.column <= last and spot.rank >= 4)
+  var session = Session { time: Clock.monotonic(), rng: random.new(seed), spots }
+  session.set_up()
+  for _ in 0..12 {
+    if session.rng.chance(0.7) { session.finish_order() }
+    session.play_round()
+  }
+
+  session.finish_order()
+  session.expect_same_view()
+  session.expect_reply("SENSORS", session.model.sensors(none))
+  session.seen
+}
+
+test "every reply is the model's, on an open board and in a crowd" {
+  set_time_limit(120s)
+  (first, last) = each((-2, 10), (-2, 4), (1, 6), (4, 10))
+  var seen = Set<Event>()
+  for seed in 0..12 { seen.add_all(play_session(first, last, u64(seed))) }
+  expect seen == Set.of(Event.all)
+}
