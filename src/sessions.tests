@@ -2,7 +2,7 @@
 import random
 import ./board { Board }
 import ./geometry { Spot }
-import ./helpers { reply_to }
+import ./helpers { piece_named, reply_to }
 import ./model { Letters, Model, name, ticks_per_second }
 import ./pieces { Piece, piece_count }
 
@@ -85,7 +85,10 @@ fn Session.set_up(edit self) {
 fn Session.lift(edit self) {
   if @model.has_nudged_piece() { @seen.add(:lift_while_nudged) }
   aimed = if @rng.chance(0.5) { @rng.choice(@model.next_pieces()) } else { none }
-  piece: Piece = aimed else @rng.below(piece_count)
+  @lift_piece(aimed else @rng.below(piece_count))
+}
+
+fn Session.lift_piece(edit self, piece: Piece) {
   @expect_reply("LIFT {name(piece)}", @model.lift(piece))
 }
 
@@ -95,7 +98,10 @@ fn Session.lift_from(edit self, spot: Spot) {
 }
 
 fn Session.place_on(edit self, spot: Spot) {
-  piece: Piece = @rng.choice(@model.in_hand()) else @rng.below(piece_count)
+  @place_piece(@rng.choice(@model.in_hand()) else @rng.below(piece_count), spot)
+}
+
+fn Session.place_piece(edit self, piece: Piece, spot: Spot) {
   expected = @model.place(piece, spot)
   if expected == "ERR blocked" { @seen.add(:place_blocked) }
   @expect_reply("PLACE {name(piece)} {spot}", expected)
@@ -147,4 +153,52 @@ test "every reply is the model's, on an open board and in a crowd" {
   var seen = Set<Event>()
   for seed in 0..12 { seen.add_all(play_session(first, last, u64(seed))) }
   expect seen == Set.of(Event.all)
+}
+
+// ## A small world
+
+// With three pieces and three spots, one of them a slot, nearly every action meets another.
+table Pawn | piece: Str {
+  red      | "red-soldier-1"
+  black    | "black-soldier-1"
+  other    | "red-horse-1"
+}
+
+type Site = a4 | b4 | x4
+
+type Action =
+  | lift(Pawn)
+  | move_by_hand(Pawn, Site)
+  | toy_with(Pawn, Site)
+  | move(Site, Site)
+  | wait(u8)
+
+fn Site.spot(self) -> Spot { helpers.spot(@name) }
+
+fn Session.move_by_hand(edit self, pawn: Pawn, site: Site) {
+  @lift_piece(piece_named(pawn.piece))
+  @place_piece(piece_named(pawn.piece), site.spot())
+}
+
+test "every reply is the model's, when hands and moves compete for three spots" (
+  actions: List<Action>,
+) {
+  var session = Session { time: Clock.monotonic(), rng: random.new(0), spots: geometry.spots }
+  for action in actions {
+    match action {
+      :lift(pawn) => session.lift_piece(piece_named(pawn.piece))
+      :move_by_hand(pawn, site) => session.move_by_hand(pawn, site)
+      :toy_with(pawn, site) => {
+        session.move_by_hand(pawn, site)
+        session.lift_piece(piece_named(pawn.piece))
+      }
+      :move(from, to) => session.move(from.spot(), to.spot())
+      :wait(ticks) => session.wait(ticks)
+    }
+
+    session.expect_same_view()
+  }
+
+  session.finish_order()
+  session.expect_same_view()
 }
