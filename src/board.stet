@@ -56,6 +56,9 @@ pub type Board {
 
   claim every piece in @toyed_with { @mechanism.now.centers[piece] is none }
 
+  // **Only a hand is reported.**
+  claim every method except [lift, place] { @sensors == old @sensors }
+
   // Nothing cuts short the wait for a hand to withdraw.
   claim every method except [place] { @hand_gone == old @hand_gone }
 
@@ -159,8 +162,14 @@ pub fn Board.lift(edit self, piece: Piece) {
   claim @homes == old @homes and @order == old @order
   claim if succeeds { @mechanism.now.centers[piece] is none }
   claim @mechanism.now.differs_only_in(piece, old @mechanism.now)
+  claim succeeds == ((old @mechanism).now.centers[piece] is not none)
+  claim if fails { self == old self }
+
+  // **It's reported once,** with the spot whose sensor the piece was over, if there was one.
   claim if succeeds {
-    @sensors.kept.last() is some(:lifted(lifted, _)) and lifted == piece
+    @sensors.kept.last() is some(:lifted(_, from))
+      and @sensors.adds(:lifted(piece, from), old @sensors)
+      and layout.is_reading_for((old @mechanism).now.centers[piece], from)
   }
 
   if @mechanism.now.centers[piece] is none { fail Refusal.lifted }
@@ -176,8 +185,12 @@ pub fn Board.place(edit self, piece: Piece, spot: Spot) {
   }
 
   claim @mechanism.now.differs_only_in(piece, old @mechanism.now)
-  claim @sensors.latest == old @sensors.latest + if succeeds { 1 } else { 0 }
-  claim if succeeds { @sensors.kept.last() == :placed(piece, spot) }
+  claim if succeeds { @sensors.adds(:placed(piece, spot), old @sensors) } else { self == old self }
+
+  // A lifted piece may be set down wherever there's room for it.
+  claim succeeds
+    == ((old @mechanism).now.centers[piece] is none
+      and (old @mechanism).now.has_room(piece, spot.center()))
 
   // **The hand's word stands, and a nudged piece keeps its point,** unless the order is about it.
   claim every other: Piece {

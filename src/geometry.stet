@@ -59,6 +59,12 @@ fn list_spots() -> List<Spot> {
   listed
 }
 
+pub proof fn every_spot_is_listed() {
+  claim every spot: Spot { spots.has(spot) }
+
+  prove every spot: Spot { spots[(spot.column + 2) * rank_count + spot.rank] == spot }
+}
+
 // Reads a name such as "e0".
 pub fn Spot.parse(name: Str) -> Spot? {
   [letter, digit] = name.bytes else return none

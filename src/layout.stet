@@ -18,6 +18,10 @@ pub spec fn Layout.differs_only_in(self, piece: Piece, before: Layout) -> Bool {
   every other: Piece { other == piece or @centers[other] == before.centers[other] }
 }
 
+pub spec fn Layout.has_room(self, piece: Piece, center: Point) -> Bool {
+  every other: Piece { other == piece or are_apart(center, @centers[other]) }
+}
+
 // Stands each piece on its spot.
 pub fn Layout.on_spots(spots: [Spot; piece_count]) -> Layout {
   claim every piece: Piece { result.centers[piece] == spots[piece].center() }
@@ -45,11 +49,36 @@ fn Layout.covers(self, piece: Piece, spot: Spot) -> Bool {
   @centers[piece] is some(center) and center.distance_squared(spot.center()) <= radius * radius
 }
 
+// The claims have their own wording of that.
+pub spec fn is_sensed(center: Point?, spot: Spot) -> Bool {
+  at = center else return false
+  (dx, dy) = (at.x - 40 * spot.column, at.y - 40 * spot.rank)
+  dx * dx + dy * dy <= 14 * 14
+}
+
+// Whether this is the spot whose sensor sees a piece, or is none because no sensor does.
+pub spec fn is_reading_for(center: Point?, reading: Spot?) -> Bool {
+  if reading is some(spot) {
+    is_sensed(center, spot)
+  } else {
+    every spot: Spot { not is_sensed(center, spot) }
+  }
+}
+
 pub fn Layout.piece_over(self, spot: Spot) -> Piece? {
+  claim if result is some(piece) {
+    is_sensed(@centers[piece], spot)
+  } else {
+    every piece: Piece { not is_sensed(@centers[piece], spot) }
+  }
+
   pieces.all.first_where(piece => @covers(piece, spot))
 }
 
 pub fn Layout.spot_under(self, piece: Piece) -> Spot? {
+  claim is_reading_for(@centers[piece], result)
+
+  proof geometry.every_spot_is_listed()
   geometry.spots.first_where(spot => @covers(piece, spot))
 }
 
@@ -77,7 +106,7 @@ pub fn Layout.put(edit self, piece: Piece, center: Point) -> Bool {
   claim @differs_only_in(piece, old self)
 
   // Only a piece that's really in the way is a reason to refuse.
-  claim result == every other: Piece { other == piece or are_apart(center, @centers[other]) }
+  claim result == (old self).has_room(piece, center)
 
   for other in 0..piece_count {
     if other != piece and @centers[other] is some(there) and touches(center, there) { return false }

@@ -15,8 +15,13 @@ pub type Sensors { pub readonly kept: List<Report> = [], pub readonly latest: Si
 
 pub fn Sensors.new() -> Sensors { Sensors {} }
 
+// Whether this report is the only news. The earlier ones keep their numbers.
+pub spec fn Sensors.adds(self, report: Report, before: Sensors) -> Bool {
+  @latest == before.latest + 1 and @kept == (before.kept + [report]).last_items(max_kept)
+}
+
 pub fn Sensors.record(edit self, report: Report) {
-  claim @latest == old @latest + 1 and @kept.last() == report
+  claim @adds(report, old self)
 
   if @kept.size == max_kept { _ = @kept.remove(0) }
   @kept.push(report)
