@@ -116,16 +116,78 @@ pub fn Layout.put(edit self, piece: Piece, center: Point) -> Bool {
   true
 }
 
-// Pieces that are apart before and after a step are also apart during it. `x` and `y` are the
-// distance between two of them, and one has gone `part / whole` of the step `dx`, `dy`.
-pub proof fn apart_during_a_step(x: Int, y: Int, dx: Int, dy: Int, part: Int, whole: Int) {
+// ## During a step
+
+// Whether no two pieces touch at any instant, as they glide from where they were to where they are.
+pub spec fn Layout.is_reached_safely_from(self, before: Layout) -> Bool {
+  every a: Piece, b: Piece {
+    a == b or stay_apart(before.centers[a], @centers[a], before.centers[b], @centers[b])
+  }
+}
+
+spec fn stay_apart(a_from: Point?, a_to: Point?, b_from: Point?, b_to: Point?) -> Bool {
+  (some(a), some(next_a), some(b), some(next_b)) = (a_from, a_to, b_from, b_to) else return true
+  (x, y) = (a.x - b.x, a.y - b.y)
+  (dx, dy) = (next_a.x - next_b.x - x, next_a.y - next_b.y - y)
+  every part: Int, whole: Int {
+    if 0 <= part <= whole and whole > 0 { is_apart_partway(x, y, dx, dy, part, whole) }
+  }
+}
+
+// `x` and `y` are the distance between two pieces, which has changed by `part / whole` of `dx` and
+// `dy`. All the lengths are multiplied by `whole`, to keep them exact.
+spec fn is_apart_partway(x: Int, y: Int, dx: Int, dy: Int, part: Int, whole: Int) -> Bool {
+  opaque
+  (scaled_x, scaled_y) = (whole * x + part * dx, whole * y + part * dy)
+  scaled_x * scaled_x + scaled_y * scaled_y > 28 * 28 * whole * whole
+}
+
+// It's safe for one piece to move a step, or for none to.
+pub proof fn step_is_safe(before: Layout, after: Layout, piece: Piece) {
+  require after.differs_only_in(piece, before)
+  require before.centers[piece] is some(from)
+    and after.centers[piece] is some(to)
+    and from.steps_to(to) <= 1
+
+  claim after.is_reached_safely_from(before)
+
+  prove every a: Piece, b: Piece {
+    a == b or stay_apart(before.centers[a], after.centers[a], before.centers[b], after.centers[b])
+  } by {
+    if a != b
+        and (before.centers[a], after.centers[a], before.centers[b], after.centers[b])
+          is (some(a0), some(a1), some(b0), some(b1)) {
+      pair_stays_apart(a0, a1, b0, b1)
+    }
+  }
+}
+
+proof fn pair_stays_apart(a: Point, next_a: Point, b: Point, next_b: Point) {
+  require are_apart(a, b), are_apart(next_a, next_b)
+  require a.steps_to(next_a) + b.steps_to(next_b) <= 1
+
+  claim stay_apart(a, next_a, b, next_b)
+
+  spec x = a.x - b.x
+  spec y = a.y - b.y
+  spec dx = next_a.x - next_b.x - x
+  spec dy = next_a.y - next_b.y - y
+  prove every part: Int, whole: Int {
+    if 0 <= part <= whole and whole > 0 { is_apart_partway(x, y, dx, dy, part, whole) }
+  } by {
+    apart_during_a_step(x, y, dx, dy, part, whole)
+  }
+}
+
+// Pieces that are apart before and after a step are also apart during it.
+proof fn apart_during_a_step(x: Int, y: Int, dx: Int, dy: Int, part: Int, whole: Int) {
   require -1 <= dx <= 1, -1 <= dy <= 1, 0 <= part <= whole, whole > 0
   require x * x + y * y > 28 * 28, (x + dx) * (x + dx) + (y + dy) * (y + dy) > 28 * 28
 
+  claim is_apart_partway(x, y, dx, dy, part, whole)
+
   spec scaled_x = whole * x + part * dx
   spec scaled_y = whole * y + part * dy
-  claim scaled_x * scaled_x + scaled_y * scaled_y > 28 * 28 * whole * whole
-
   spec rest = whole - part
   spec at_start = x * x + y * y
   spec at_end = (x + dx) * (x + dx) + (y + dy) * (y + dy)

@@ -54,14 +54,19 @@ pub fn Mechanism.step(edit self) {
       or ((old @now).centers[piece] == old @magnet and @now.centers[piece] == @magnet)
   }
 
+  // **It touches no other piece,** even partway through the step.
+  claim @now.is_reached_safely_from(old @now)
+
   stroke = @strokes[0]
   center = @now.center(stroke.piece)
   if @magnet != center {
     @magnet = @magnet.toward(center)
+    proof layout.step_is_safe(@now, @now, stroke.piece)
     return
   }
 
   @now.slide(stroke.piece, stroke.to)
+  proof layout.step_is_safe(old @now, @now, stroke.piece)
   @magnet = @now.center(stroke.piece)
   if @magnet == stroke.to { _ = @strokes.remove(0) }
 }
