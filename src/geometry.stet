@@ -30,6 +30,22 @@ pub fn Point.toward(self, goal: Point) -> Point {
 
 pub fn Point.steps_to(self, goal: Point) -> Int { max((goal.x - @x).abs(), (goal.y - @y).abs()) }
 
+// Whether the steps from `from` toward `to` pass this point, counting both ends.
+pub spec fn Point.lies_on(self, from: Point, to: Point) -> Bool {
+  steps = from.steps_to(self)
+  @x - from.x == min(max(to.x - from.x, -steps), steps)
+    and @y - from.y == min(max(to.y - from.y, -steps), steps)
+}
+
+// What's left of a stroke after a step.
+pub proof fn after_a_step(from: Point, to: Point) {
+  spec next = from.toward(to)
+  claim next.lies_on(from, to)
+  claim every point: Point {
+    point.lies_on(from, to) == (point == from or point.lies_on(next, to))
+  }
+}
+
 // Whether two pieces with these centers would touch or overlap.
 pub fn touches(a: Point, b: Point) -> Bool { a.distance_squared(b) <= diameter * diameter }
 

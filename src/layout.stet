@@ -22,6 +22,13 @@ pub spec fn Layout.has_room(self, piece: Piece, center: Point) -> Bool {
   every other: Piece { other == piece or are_apart(center, @centers[other]) }
 }
 
+// Whether a piece can slide from where it is to `to`.
+pub spec fn Layout.has_way(self, piece: Piece, to: Point) -> Bool {
+  @centers[piece] is some(from) and every point: Point {
+    if point.lies_on(from, to) { @has_room(piece, point) }
+  }
+}
+
 // Stands each piece on its spot.
 pub fn Layout.on_spots(spots: [Spot; piece_count]) -> Layout {
   claim every piece: Piece { result.centers[piece] == spots[piece].center() }
@@ -92,7 +99,9 @@ pub fn Layout.center(self, piece: Piece) -> Point {
 pub fn Layout.slide(edit self, piece: Piece, goal: Point) {
   claim (old @centers)[piece] is some(from) and @centers[piece] == from.toward(goal)
   claim @differs_only_in(piece, old self)
+  claim @has_way(piece, goal) == (old self).has_way(piece, goal)
 
+  proof geometry.after_a_step(@center(piece), goal)
   if not @put(piece, @center(piece).toward(goal)) { panic("a sliding piece would touch another") }
 }
 

@@ -16,8 +16,28 @@ pub type Mechanism {
   pub readonly now: Layout,
   pub readonly strokes: List<Stroke> = [],
   pub readonly planned: Layout,  // Where the strokes will leave the pieces.
+
+  // Where the pieces were after each stroke, when it was rehearsed.
+  rehearsed: ProofOnly<List<Layout>> = proof_only([]),
 }
   claim every piece: Piece { @planned.centers[piece] == end_of(piece, @now, @strokes) }
+
+  // **The way is still clear for each stroke when its turn comes.**
+  claim @rehearsed.size == @strokes.size and @planned == (@rehearsed.last() else @now)
+  claim if @strokes.size > 0 { leads(@now, @strokes[0], @rehearsed[0]) }
+  claim every index in 1..@strokes.size {
+    spec before = @rehearsed[index - 1]
+    spec stroke = @strokes[index]
+    before.centers[stroke.piece] == stroke.from and leads(before, stroke, @rehearsed[index])
+  }
+
+// Whether a stroke, or what's left of it, is clear and turns one layout into the other.
+spec fn leads(before: Layout, stroke: Stroke, after: Layout) -> Bool {
+  before.has_way(stroke.piece, stroke.to)
+    and before.centers[stroke.piece] != stroke.to
+    and after.centers[stroke.piece] == stroke.to
+    and after.differs_only_in(stroke.piece, before)
+}
 
 spec fn end_of(piece: Piece, now: Layout, strokes: [Stroke]) -> Point? {
   last = strokes.last_where(stroke => stroke.piece == piece) else return now.centers[piece]
@@ -37,15 +57,25 @@ pub fn Mechanism.add_stroke(edit self, piece: Piece, to: Point, purpose: Purpose
 
   from = @planned.center(piece)
   if from == to { return }
-  while @planned.center(piece) != to { @planned.slide(piece, to) }
+  while @planned.center(piece) != to {
+    invariant @planned.has_way(piece, to) == (old @planned).has_way(piece, to)
+
+    @planned.slide(piece, to)
+  }
+
   @strokes.push(Stroke { piece, from, to, purpose })
+  @rehearsed = proof_only(@rehearsed + [@planned])
 }
 
 // Moves the magnet one step, toward the next stroke's piece or along with it.
 pub fn Mechanism.step(edit self) {
   require not @strokes.is_empty()
 
+  claim never panics
   claim @planned == old @planned
+
+  // **Each step is one nearer the end.**
+  claim @distance_left() == (old self).distance_left() - 1
 
   // A piece only moves if the magnet is under it, and then goes with it, one step.
   claim (old @magnet).steps_to(@magnet) <= 1
@@ -68,13 +98,17 @@ pub fn Mechanism.step(edit self) {
   @now.slide(stroke.piece, stroke.to)
   proof layout.step_is_safe(old @now, @now, stroke.piece)
   @magnet = @now.center(stroke.piece)
-  if @magnet == stroke.to { _ = @strokes.remove(0) }
+  if @magnet == stroke.to {
+    _ = @strokes.remove(0)
+    @rehearsed = proof_only(@rehearsed[1..])
+  }
 }
 
 // A hand takes a piece. That ends the plan, which was made for the pieces as they were.
 pub fn Mechanism.lift(edit self, piece: Piece) {
   @now.lift(piece)
   @strokes = []
+  @rehearsed = proof_only([])
   @planned = @now
 }
 
@@ -82,6 +116,7 @@ pub fn Mechanism.lift(edit self, piece: Piece) {
 pub fn Mechanism.place(edit self, piece: Piece, spot: Spot) -> Bool {
   if not @now.put(piece, spot.center()) { return false }
   @strokes = []
+  @rehearsed = proof_only([])
   @planned = @now
   true
 }
@@ -92,9 +127,33 @@ pub fn Mechanism.current_stroke(self) -> Stroke? {
   if @now.centers[stroke.piece] == @magnet { stroke } else { none }
 }
 
+// How far the magnet has yet to go, in steps.
+pub spec fn Mechanism.distance_left(self) -> Int {
+  claim result >= 0 and (result == 0) == @strokes.is_empty()
+
+  stroke = @strokes.first() else return 0
+  center = @now.centers[stroke.piece] else stroke.from
+  @magnet.steps_to(center) + center.steps_to(stroke.to) + distance(stroke.to, @strokes[1..])
+}
+
+spec fn distance(magnet: Point, strokes: [Stroke]) -> Int {
+  claim result >= 0
+
+  stroke = strokes.first() else return 0
+  magnet.steps_to(stroke.from) + stroke.from.steps_to(stroke.to) + distance(stroke.to, strokes[1..])
+}
+
 pub fn Mechanism.steps_left(self) -> Int {
+  claim result == @distance_left()
+
   var steps = 0, magnet = @magnet
   for index, stroke in @strokes {
+    invariant if index == 0 {
+      steps == 0 and magnet == @magnet
+    } else {
+      steps + distance(magnet, @strokes[index..]) == @distance_left()
+    }
+
     from = if index == 0 { @now.center(stroke.piece) } else { stroke.from }
     steps += magnet.steps_to(from) + from.steps_to(stroke.to)
     magnet = stroke.to
