@@ -54,6 +54,15 @@ pub type Board {
     @mechanism.now.has_piece_in_hand() or move.is_done_at(@homes)
   }
 
+  // A poll's numbers are true. The steps that aren't done are those that the magnet has left.
+  claim if @order is not none and @mechanism.now.has_piece_in_hand() {
+    @mechanism.strokes.is_empty()
+  } else {
+    @steps_planned - @steps_done == @mechanism.distance_left()
+  }
+
+  claim @step_time > 0s
+  claim every method { @step_time == old @step_time }
   claim every piece in @toyed_with { @mechanism.now.centers[piece] is none }
 
   // **Only a hand is reported.**
@@ -62,7 +71,23 @@ pub type Board {
   // Nothing cuts short the wait for a hand to withdraw.
   claim every method except [place] { @hand_gone == old @hand_gone }
 
+// When the magnet will have finished, in microseconds, if no hand disturbs it again.
+spec fn Board.finish_time(self) -> Int { @after_steps(@last_step, @mechanism.distance_left()) }
+
+spec fn Board.after_steps(self, start: MonotonicTime, steps: Int) -> Int {
+  micros(start) + steps * @step_time.micros()
+}
+
+spec fn micros(time: MonotonicTime) -> Int { (time - MonotonicTime.distant_past()).micros() }
+
+// Whether the magnet sets out now, or else as soon as the last hand has withdrawn.
+spec fn Board.sets_out_at_once(self) -> Bool {
+  @finish_time() == @after_steps(max(@time, @hand_gone), @steps_planned - @steps_done)
+}
+
 pub fn Board.new(speed: Speed) -> Board {
+  claim result.step_time == 1s / speed
+
   Board { mechanism: Mechanism(Layout.opening()), homes: pieces.opening, step_time: 1s / speed }
 }
 
@@ -86,11 +111,26 @@ pub fn Board.advance(edit self, time: MonotonicTime) {
     (@mechanism.now.centers[piece] is none) == ((old @mechanism).now.centers[piece] is none)
   }
 
+  // **The magnet gets there.** An undisturbed order is finished on time, however often it's polled.
+  claim never panics
+  claim terminates
+  claim @steps_planned == old @steps_planned
+  claim if time < MonotonicTime.distant_future() {
+    @finish_time() == (old self).finish_time()
+      and if not @is_disturbed() {
+        (@order is none) == (old @mechanism.strokes.is_empty() or micros(time) >= @finish_time())
+      }
+  }
+
+  // Until then, it has made every step that's due.
+  claim if @status() is :moving { time < @last_step + @step_time }
+
   @time = time
   if @is_disturbed() { return }
 
-  if @last_step < @hand_gone { @last_step = @hand_gone }
   while not @mechanism.strokes.is_empty() and @last_step + @step_time <= time {
+    decreases @mechanism.distance_left()
+
     @mechanism.step()
     @last_step += @step_time
     @steps_done += 1
@@ -104,6 +144,8 @@ pub fn Board.advance(edit self, time: MonotonicTime) {
 // Begins to move the piece on `from`. If there's one on `to`, it's captured.
 pub fn Board.move(edit self, from: Spot, to: Spot) {
   claim @mechanism.now == old @mechanism.now and @sensors == old @sensors
+
+  claim if succeeds and not @mechanism.now.has_piece_in_hand() { @sets_out_at_once() }
 
   // An idle board accepts a move of any piece, to any other spot.
   claim if old @order is none and from != to and not (old @mechanism).now.is_free(from) { succeeds }
@@ -134,6 +176,7 @@ fn Board.occupant(self, spot: Spot) -> Piece? {
 // Begins to set up a whole position. The pieces that it leaves out are parked.
 pub fn Board.set_up(edit self, placements: [Placement]) {
   claim @mechanism.now == old @mechanism.now and @sensors == old @sensors
+  claim if succeeds and not @mechanism.now.has_piece_in_hand() { @sets_out_at_once() }
 
   if @order is not none { fail Refusal.busy }
   @start(:set_up(placements))
@@ -145,7 +188,7 @@ fn Board.start(edit self, take order: Order) {
   @order_number += 1
   @steps_done = 0
   @steps_planned = @mechanism.steps_left()
-  @last_step = @time
+  @last_step = max(@time, @hand_gone)
 }
 
 // Plans an order from the sensed position. That has to wait until every piece is on the board.
@@ -187,6 +230,8 @@ pub fn Board.place(edit self, piece: Piece, spot: Spot) {
   claim @mechanism.now.differs_only_in(piece, old @mechanism.now)
   claim if succeeds { @sensors.adds(:placed(piece, spot), old @sensors) } else { self == old self }
 
+  claim if succeeds and not @mechanism.now.has_piece_in_hand() { @sets_out_at_once() }
+
   // A lifted piece may be set down wherever there's room for it.
   claim succeeds
     == ((old @mechanism).now.centers[piece] is none
@@ -208,6 +253,7 @@ pub fn Board.place(edit self, piece: Piece, spot: Spot) {
   @homes[piece] = spot
   @toyed_with.retain(other => @homes[other] != spot)
   @hand_gone = @time + withdrawal_time
+  @last_step = @hand_gone
 
   if @order is some(order) and not @mechanism.now.has_piece_in_hand() {
     plan(order, edit @mechanism, edit @homes)
