@@ -8,7 +8,7 @@ import ./mechanism { Mechanism }
 import ./orders { Move, Order }
 import ./pieces { Piece, piece_count }
 import ./planner
-import ./position { Placement }
+import ./position { Position }
 import ./refusal { Refusal }
 import ./sensors { Sensors }
 
@@ -50,8 +50,8 @@ pub type Board {
   // Until then, the plan ends with every piece where it belongs, and that's what was ordered.
   claim @mechanism.now.has_piece_in_hand()
     or every piece: Piece { @mechanism.planned.centers[piece] == @homes[piece].center() }
-  claim if @order is some(:move(move)) {
-    @mechanism.now.has_piece_in_hand() or move.is_done_at(@homes)
+  claim if @order is some(order) {
+    @mechanism.now.has_piece_in_hand() or order.is_done_at(@homes)
   }
 
   // A poll's numbers are true. The steps that aren't done are those that the magnet has left.
@@ -100,6 +100,12 @@ fn Board.is_disturbed(self) -> Bool { @mechanism.now.has_piece_in_hand() or @tim
 pub fn Board.advance(edit self, time: MonotonicTime) {
   claim @time == time and @homes == old @homes and @sensors == old @sensors
   claim @order is none or @order == old @order
+
+  // **An order only ends by being carried out,** with every piece on the board.
+  claim if old @order is some(order) and @order is none {
+    order.is_done_at(@homes)
+      and every piece: Piece { @mechanism.now.centers[piece] == @homes[piece].center() }
+  }
 
   // **Nothing moves while a hand is on the board.**
   claim if old @mechanism.now.has_piece_in_hand() or time < old @hand_gone {
@@ -174,12 +180,16 @@ fn Board.occupant(self, spot: Spot) -> Piece? {
 }
 
 // Begins to set up a whole position. The pieces that it leaves out are parked.
-pub fn Board.set_up(edit self, placements: [Placement]) {
+pub fn Board.set_up(edit self, wanted: Position) {
   claim @mechanism.now == old @mechanism.now and @sensors == old @sensors
   claim if succeeds and not @mechanism.now.has_piece_in_hand() { @sets_out_at_once() }
 
+  // An idle board accepts any position.
+  claim succeeds == (old @order is none)
+  claim if succeeds { @order == :set_up(wanted) } else { self == old self }
+
   if @order is not none { fail Refusal.busy }
-  @start(:set_up(placements))
+  @start(:set_up(wanted))
 }
 
 fn Board.start(edit self, take order: Order) {

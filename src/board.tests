@@ -1,6 +1,7 @@
 // Plays long random sessions, and watches every step of the magnet against a model of the rules.
 import random
 import ./helpers { expect_safe_step }
+import ./position { Placement }
 
 const step_time = 100ms
 
@@ -91,7 +92,7 @@ fn Session.order_position(edit self) {
     }
   }
 
-  @board.set_up(placements)
+  @board.set_up(Position(placements))
   @setting_up = placements
 }
 

@@ -15,8 +15,8 @@ pub fn run(edit board: Board, request: Request, time: MonotonicTime) -> Text {
       board.move(from, to)
       "OK {board.order_number}"
     }
-    :set_up(placements) => {
-      board.set_up(placements)
+    :set_up(wanted) => {
+      board.set_up(wanted)
       "OK {board.order_number}"
     }
     :lift_from(spot) =>

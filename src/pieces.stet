@@ -34,6 +34,8 @@ pub data Description { name: Text, side: Side, letter: u8, start: Spot }
 pub const set: List<Description> = describe_set()
 pub const opening: [Spot; piece_count] = map(piece => set[piece].start)
 
+pub fn letter(piece: Piece) -> u8 { set[piece].letter }
+
 pub fn named(name: Str) -> Piece? { set.find_where(piece => piece.name == name) }
 
 fn describe_set() -> List<Description> {

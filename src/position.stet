@@ -1,31 +1,79 @@
 // A whole position of the game, and its FEN notation.
 import ./geometry { Spot, file_count, rank_count }
 import ./layout { Layout }
-import ./pieces
+import ./pieces { Piece, piece_count }
 import ./refusal { Refusal }
 
 // One piece of a position, by its FEN letter. Any piece with that letter will do.
 pub data Placement { letter: u8, spot: Spot }
 
-// Reads the first field of a FEN. It needn't be a legal position, but the set has to cover it.
-pub fn parse(fen: Str) -> List<Placement> {
-  rows = fen.split('/').list()
-  if rows.size != rank_count { fail Refusal.bad }
+// It needn't be legal in the game, but it has to be possible with this board and this set.
+pub type Position { pub readonly placements: List<Placement> }
+  claim are_on_separate_points(@placements) and are_in_the_set(@placements)
 
-  var placements = List<Placement>()
-  for index, row in rows { placements.append(parse_row(row, rank_count - 1 - index)) }
+spec fn are_on_separate_points(placements: [Placement]) -> Bool {
+  placements.all(it => not it.spot.is_slot()) and placements.all_distinct(it => it.spot)
+}
+
+spec fn are_in_the_set(placements: [Placement]) -> Bool {
+  every placement in placements {
+    placements.count(other => other.letter == placement.letter) <= count_in_set(placement.letter)
+  }
+}
+
+pub fn Position.new(take placements: List<Placement>) -> Position {
+  proved require are_on_separate_points(placements)
+
+  claim succeeds == are_in_the_set(placements)
+  claim if succeeds { result.placements == placements }
 
   for placement in placements {
     wanted = placements.count(other => other.letter == placement.letter)
     if wanted > count_in_set(placement.letter) { fail Refusal.too_many }
   }
 
-  placements
+  Position { placements }
+}
+
+pub spec fn Position.wants(self, piece: Piece, spot: Spot) -> Bool {
+  @placements.has(Placement { letter: pieces.letter(piece), spot })
+}
+
+// Whether each of the position's points has a piece of its kind, and all the others are in slots.
+pub spec fn Position.is_done_at(self, homes: [Spot; piece_count]) -> Bool {
+  (every placement in @placements {
+    any piece: Piece {
+      homes[piece] == placement.spot and pieces.letter(piece) == placement.letter
+    }
+  }) and every piece: Piece { homes[piece].is_slot() or @wants(piece, homes[piece]) }
+}
+
+// Reads the first field of a FEN.
+pub fn parse(fen: Str) -> Position {
+  rows = fen.split('/').list()
+  if rows.size != rank_count { fail Refusal.bad }
+
+  var placements = List<Placement>()
+  for index, row in rows {
+    invariant are_on_separate_points(placements)
+    invariant placements.all(it => it.spot.rank >= rank_count - index)
+
+    placements.append(parse_row(row, rank_count - 1 - index))
+  }
+
+  Position(placements)
 }
 
 fn parse_row(row: Str, rank: geometry.Rank) -> List<Placement> {
+  claim if succeeds {
+    are_on_separate_points(result) and result.all(it => it.spot.rank == rank)
+  }
+
   var placements = List<Placement>(), file = 0
   for letter in row.bytes {
+    invariant are_on_separate_points(placements)
+    invariant placements.all(it => it.spot.rank == rank and it.spot.column < file)
+
     if file >= file_count { fail Refusal.bad }
     if letter is '1'..='9' {
       file += letter - '0'
@@ -41,7 +89,7 @@ fn parse_row(row: Str, rank: geometry.Rank) -> List<Placement> {
   placements
 }
 
-fn count_in_set(letter: u8) -> Int { pieces.set.count(piece => piece.letter == letter) }
+fn count_in_set(letter: u8) -> Int { pieces.all.count(piece => pieces.letter(piece) == letter) }
 
 // Writes what the sensors under the game's points see.
 pub fn sensed(layout: Layout) -> Text {
@@ -55,7 +103,7 @@ pub fn sensed(layout: Layout) -> Text {
       }
 
       if empty > 0 { row.add_int(empty) }
-      row.push_char(Char(pieces.set[piece].letter))
+      row.push_char(Char(pieces.letter(piece)))
       empty = 0
     }
 

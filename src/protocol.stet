@@ -1,12 +1,12 @@
 // Parses a line into a request. README.md lists the commands.
 import ./geometry { Spot }
 import ./pieces { Piece }
-import ./position { Placement }
+import ./position { Position }
 import ./refusal { Refusal }
 
 pub type Request =
   | move(from: Spot, to: Spot)
-  | set_up(List<Placement>)
+  | set_up(Position)
   | lift_from(Spot)
   | lift(Piece)
   | place(Piece, Spot)
