@@ -46,6 +46,26 @@ pub proof fn after_a_step(from: Point, to: Point) {
   }
 }
 
+pub fn Point.direction_to(self, goal: Point) -> (Int, Int) {
+  ((goal.x - @x).sign(), (goal.y - @y).sign())
+}
+
+// Whether every step from `from` to `to` is in the same direction.
+pub spec fn is_straight(from: Point, to: Point) -> Bool {
+  from.x == to.x or from.y == to.y or (to.x - from.x).abs() == (to.y - from.y).abs()
+}
+
+pub proof fn straight_lines_join(from: Point, via: Point, to: Point) {
+  require is_straight(from, via),
+    is_straight(via, to),
+    from.direction_to(via) == via.direction_to(to)
+
+  claim is_straight(from, to) and from.direction_to(to) == via.direction_to(to)
+  claim every point: Point {
+    if point.lies_on(from, to) { point.lies_on(from, via) or point.lies_on(via, to) }
+  }
+}
+
 // Whether two pieces with these centers would touch or overlap.
 pub fn touches(a: Point, b: Point) -> Bool { a.distance_squared(b) <= diameter * diameter }
 

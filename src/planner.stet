@@ -4,6 +4,7 @@ import ./layout { Layout }
 import ./mechanism { Mechanism }
 import ./pieces { Piece, piece_count }
 import ./route { Nudge }
+import ./tracks
 
 // Begins a plan wherever a hand stopped the last one, from the sensed positions alone. At most one
 // piece was traveling, and two were nudged. Each goes to its nearest waypoint.
@@ -11,7 +12,7 @@ pub fn settle(edit mechanism: Mechanism) {
   claim mechanism.now == old mechanism.now
 
   layout = mechanism.planned
-  stops = pieces.all.map(piece => (piece, route.nearest_waypoint(layout.center(piece))))
+  stops = pieces.all.map(piece => (piece, tracks.nearest_waypoint(layout.center(piece))))
 
   // A piece that's in a gap has to be out of it before the gap closes.
   for (piece, stop) in stops {

@@ -1,18 +1,13 @@
 // Finds one piece's way to a spot, while all the others stand on spots.
 //
-// A route's waypoints are the free spots and the clearings. A clearing is the middle of a square of
-// four spots, and has just room for a piece even if all four are taken. Between two clearings is a
-// gap, which is too narrow if there's a piece on each side, but wide enough once both are nudged.
-// So there's a route however crowded the board is.
+// A route goes by the free spots and the clearings. Between two clearings is a gap, which is too
+// narrow if there's a piece on each side, but wide enough once both are nudged. So there's a route
+// however crowded the board is.
 import graph
 import ./geometry { Point, Spot, pitch }
 import ./layout { Layout }
 import ./pieces { Piece }
-
-const half = pitch / 2
-
-// This leaves a nudged piece 30 mm from both the passing piece and its own next neighbor.
-const nudge_distance = 10
+import ./tracks { half, is_clearing, nudge_distance }
 
 // Costs are about the distance that the magnet goes, in millimeters.
 const line_cost = pitch
@@ -27,26 +22,88 @@ pub data Leg { to: Point, nudges: (Nudge, Nudge)? = none }
 
 data Lane { from: Point, leg: Leg, cost: u32 }
 
+// Whether a piece can make this leg from `from`, past the others that stand on spots.
+pub spec fn Leg.is_passable(self, layout: Layout, piece: Piece, from: Point) -> Bool {
+  (first, second) = @nudges else return is_open(layout, piece, from, @to)
+  tracks.is_gap(from, @to)
+    and first.piece != second.piece
+    and first.makes_way(layout, piece, from, @to)
+    and second.makes_way(layout, piece, from, @to)
+}
+
+spec fn Nudge.makes_way(self, layout: Layout, traveler: Piece, from: Point, to: Point) -> Bool {
+  @piece != traveler
+    and layout.centers[@piece] is some(home)
+    and tracks.makes_way(home, @to, from, to)
+}
+
+spec fn is_open(layout: Layout, piece: Piece, from: Point, to: Point) -> Bool {
+  geometry.is_straight(from, to) and every point: Point {
+    if point.lies_on(from, to) { is_free(layout, piece, point) }
+  }
+}
+
+spec fn is_free(layout: Layout, piece: Piece, point: Point) -> Bool {
+  tracks.is_on_track(point) and every other: Piece {
+    if other != piece and layout.centers[other] is some(there) and tracks.is_spot(there) {
+      tracks.are_clear(point, there)
+    }
+  }
+}
+
+// Where a piece is once it has made these legs.
+pub spec fn end_of(legs: [Leg], start: Point) -> Point { legs.last()?.to else start }
+
+spec fn is_route(legs: [Leg], layout: Layout, piece: Piece, start: Point) -> Bool {
+  every index, leg in legs { leg.is_passable(layout, piece, end_of(legs[..index], start)) }
+}
+
+spec fn are_passable(lanes: [Lane], obstacles: Obstacles) -> Bool {
+  every lane in lanes {
+    lane.leg.is_passable(obstacles.layout, obstacles.traveler, lane.from)
+  }
+}
+
 // The piece has to be on a waypoint, and `goal` has to be free.
 pub fn find(layout: Layout, piece: Piece, goal: Spot) -> List<Leg> {
-  lanes = open_lanes(obstacles(layout, piece))
+  // **Each leg is clear,** once its two pieces are nudged, and the last one ends on the goal.
+  claim layout.centers[piece] is some(start)
+    and is_route(result, layout, piece, start)
+    and end_of(result, start) == goal.center()
+
+  obstacles = Obstacles(layout, piece)
+  lanes = open_lanes(obstacles)
   edges = lanes.map(lane => (node(lane.from), node(lane.leg.to)))
   network = graph.Network.from_edges(node_count, edges) else panic("each waypoint has a node")
   start = node(layout.center(piece))
   path = network.shortest_path(start, node(goal.center()), lanes.map(lane => lane.cost))
     else panic("every free spot can be reached")
 
-  join_straight_lanes(path.edges.map(edge => lanes[edge]))
+  // The search doesn't claim that its edges join up, so that's checked here.
+  chosen = path.edges.map(edge => lanes[edge])
+  if not leads(chosen, layout.center(piece), goal.center()) { panic("a path's edges join up") }
+
+  join_straight_lanes(chosen, proof_only(obstacles), proof_only(layout.center(piece)))
 }
 
-// Returns the waypoint that a piece can slide straight to, from anywhere along a route or a nudge.
-// It's always so close that no piece can have been put in the way.
-pub fn nearest_waypoint(point: Point) -> Point {
-  (x, y) = (point.x.floor_mod(pitch), point.y.floor_mod(pitch))
-  corner = point.offset(-x, -y)
-  middle = corner.offset(half, half)
-  if (x == half or y == half) and is_clearing(middle) { return middle }
-  corner.offset(if x > half { pitch } else { 0 }, if y > half { pitch } else { 0 })
+fn leads(lanes: [Lane], start: Point, goal: Point) -> Bool {
+  claim if result {
+    are_joined(lanes, start) and (lanes.last()?.leg.to else start) == goal
+  }
+
+  var at = start
+  for lane in lanes {
+    if lane.from != at { return false }
+    at = lane.leg.to
+  }
+
+  at == goal
+}
+
+spec fn are_joined(lanes: [Lane], start: Point) -> Bool {
+  every index, lane in lanes {
+    lane.from == if index == 0 { start } else { lanes[index - 1].leg.to }
+  }
 }
 
 // The graph has a node for every half pitch, though only waypoints have edges.
@@ -57,29 +114,42 @@ fn node(waypoint: Point) -> Int {
   waypoint.y / half * nodes_per_row + (waypoint.x + 2 * pitch) / half
 }
 
-type Obstacles = Map<Point, Piece>
-
-fn obstacles(layout: Layout, traveler: Piece) -> Obstacles {
-  var found = Obstacles()
-  for piece in 0..pieces.piece_count {
-    if piece != traveler { found[layout.center(piece)] = piece }
+// The pieces that a traveler has to get past.
+type Obstacles {
+  by_center: Map<Point, Piece>,
+  layout: ProofOnly<Layout>,
+  traveler: ProofOnly<Piece>,
+}
+  claim every center, piece in @by_center {
+    piece != @traveler and @layout.centers[piece] == center
+  }
+  claim every piece: Piece {
+    if piece != @traveler and @layout.centers[piece] is some(center) { @by_center.has(center) }
   }
 
-  found
+fn Obstacles.new(layout: Layout, traveler: Piece) -> Obstacles {
+  claim result.layout == layout and result.traveler == traveler
+
+  var by_center = Map<Point, Piece>()
+  for piece in 0..pieces.piece_count {
+    if piece != traveler { by_center[layout.center(piece)] = piece }
+  }
+
+  Obstacles { by_center, layout: proof_only(layout), traveler: proof_only(traveler) }
 }
 
-fn is_clearing(point: Point) -> Bool {
-  point.offset(-half, -half).spot() is not none and point.offset(half, half).spot() is not none
-}
+fn Obstacles.on(self, center: Point) -> Piece? { @by_center.get(center) }
 
 const straights: [(Int, Int); 4] = [(1, 0), (0, 1), (-1, 0), (0, -1)]
 const diagonals: [(Int, Int); 4] = [(1, 1), (-1, 1), (-1, -1), (1, -1)]
 
 fn open_lanes(obstacles: Obstacles) -> List<Lane> {
+  claim are_passable(result, obstacles)
+
   var lanes = List<Lane>()
   for spot in geometry.spots {
     center = spot.center()
-    if not obstacles.has(center) { add_lanes_of_spot(edit lanes, obstacles, spot) }
+    if obstacles.on(center) is none { add_lanes_of_spot(edit lanes, obstacles, spot) }
     if spot.column < geometry.file_count + 1 and spot.rank < geometry.rank_count - 1 {
       add_lanes_of_clearing(edit lanes, obstacles, center.offset(half, half))
     }
@@ -89,22 +159,28 @@ fn open_lanes(obstacles: Obstacles) -> List<Lane> {
 }
 
 fn add_lanes_of_spot(edit lanes: List<Lane>, obstacles: Obstacles, spot: Spot) {
+  proved require are_passable(lanes, obstacles) and obstacles.on(spot.center()) is none
+  claim are_passable(lanes, obstacles)
+
   from = spot.center()
   for (dx, dy) in straights {
-    if spot.neighbor(dx, dy)?.center() is some(to) and not obstacles.has(to) {
-      lanes.push(Lane { from, leg: Leg { to }, cost: line_cost })
+    if spot.neighbor(dx, dy)?.center() is some(to) and obstacles.on(to) is none {
+      add_open_lane(edit lanes, proof_only(obstacles), from, to, line_cost)
     }
   }
 
   for (dx, dy) in diagonals {
     if spot.neighbor(dx, dy) is none { continue }
     clearing = from.offset(dx * half, dy * half)
-    lanes.push(Lane { from, leg: Leg { to: clearing }, cost: diagonal_cost })
-    lanes.push(Lane { from: clearing, leg: Leg { to: from }, cost: diagonal_cost })
+    add_open_lane(edit lanes, proof_only(obstacles), from, clearing, diagonal_cost)
+    add_open_lane(edit lanes, proof_only(obstacles), clearing, from, diagonal_cost)
   }
 }
 
 fn add_lanes_of_clearing(edit lanes: List<Lane>, obstacles: Obstacles, from: Point) {
+  proved require are_passable(lanes, obstacles) and tracks.is_middle(from)
+  claim are_passable(lanes, obstacles)
+
   for (dx, dy) in straights {
     gap = from.offset(dx * half, dy * half)
     left = gap.offset(-dy * half, dx * half)
@@ -112,8 +188,8 @@ fn add_lanes_of_clearing(edit lanes: List<Lane>, obstacles: Obstacles, from: Poi
     to = gap.offset(dx * half, dy * half)
     if not is_clearing(to) { continue }
 
-    match (obstacles.get(left), obstacles.get(right)) {
-      (none, none) => lanes.push(Lane { from, leg: Leg { to }, cost: open_gap_cost })
+    match (obstacles.on(left), obstacles.on(right)) {
+      (none, none) => add_open_lane(edit lanes, proof_only(obstacles), from, to, open_gap_cost)
       (some(on_left), some(on_right)) => {
         nudges = (
           Nudge { piece: on_left, to: left.offset(-dy * nudge_distance, dx * nudge_distance) },
@@ -127,18 +203,63 @@ fn add_lanes_of_clearing(edit lanes: List<Lane>, obstacles: Obstacles, from: Poi
   }
 }
 
-fn Lane.direction(self) -> (Int, Int) {
-  ((@leg.to.x - @from.x).sign(), (@leg.to.y - @from.y).sign())
+fn add_open_lane(
+  edit lanes: List<Lane>,
+  obstacles: ProofOnly<Obstacles>,
+  from: Point,
+  to: Point,
+  cost: u32,
+) {
+  proved require are_passable(lanes, obstacles) and tracks.is_lane(from, to)
+  proved require every point: Point {
+    if tracks.is_spot(point) and (point == from or point == to or tracks.flanks(point, from, to)) {
+      obstacles.on(point) is none
+    }
+  }
+
+  claim are_passable(lanes, obstacles)
+
+  prove every point: Point {
+    if point.lies_on(from, to) { is_free(obstacles.layout, obstacles.traveler, point) }
+  } by {
+    tracks.lane_is_clear(from, to, point)
+  }
+
+  lanes.push(Lane { from, leg: Leg { to }, cost })
 }
 
-fn join_straight_lanes(lanes: [Lane]) -> List<Leg> {
+fn Lane.direction(self) -> (Int, Int) { @from.direction_to(@leg.to) }
+
+fn join_straight_lanes(
+  lanes: [Lane],
+  obstacles: ProofOnly<Obstacles>,
+  start: ProofOnly<Point>,
+) -> List<Leg> {
+  proved require are_passable(lanes, obstacles) and are_joined(lanes, start)
+
+  claim is_route(result, obstacles.layout, obstacles.traveler, start)
+  claim end_of(result, start) == (lanes.last()?.leg.to else start)
+
   var legs = List<Leg>()
   for index, lane in lanes {
+    invariant is_route(legs, obstacles.layout, obstacles.traveler, start)
+    invariant if index < lanes.size {
+      spec from = end_of(legs, start)
+      lanes[index].leg.is_passable(obstacles.layout, obstacles.traveler, from)
+        and from.direction_to(lanes[index].leg.to) == lanes[index].direction()
+    } else {
+      end_of(legs, start) == (lanes.last()?.leg.to else start)
+    }
+
     carries_on = lanes.get(index + 1) is some(next)
       and next.direction() == lane.direction()
       and next.leg.nudges is none
       and lane.leg.nudges is none
-    if not carries_on { legs.push(lane.leg) }
+    if carries_on {
+      proof geometry.straight_lines_join(end_of(legs, start), lane.leg.to, lanes[index + 1].leg.to)
+    } else {
+      legs.push(lane.leg)
+    }
   }
 
   legs

@@ -1,0 +1,103 @@
+// Where a piece may be while the magnet works, and where it goes if a hand stops it there.
+//
+// A waypoint is a spot or a clearing. A clearing is the middle of a square of four spots, and has
+// just room for a piece even if all four are taken. The tracks are the straight lines that join
+// neighboring waypoints.
+import ./geometry { Point, pitch }
+
+pub const half = pitch / 2
+
+// This leaves a nudged piece 30 mm from both the passing piece and its own next neighbor.
+pub const nudge_distance = 10
+
+pub fn is_clearing(point: Point) -> Bool {
+  claim result == is_middle(point)
+
+  point.offset(-half, -half).spot() is not none and point.offset(half, half).spot() is not none
+}
+
+// Returns the waypoint that a piece can slide straight to, from anywhere along a route or a nudge.
+// It's always so close that no piece can have been put in the way.
+pub fn nearest_waypoint(point: Point) -> Point {
+  (x, y) = (point.x.floor_mod(pitch), point.y.floor_mod(pitch))
+  corner = point.offset(-x, -y)
+  middle = corner.offset(half, half)
+  if (x == half or y == half) and is_clearing(middle) { return middle }
+  corner.offset(if x > half { pitch } else { 0 }, if y > half { pitch } else { 0 })
+}
+
+// ## Kinds of point
+
+spec fn is_within(point: Point, margin: Int) -> Bool {
+  -80 - margin <= point.x <= 400 + margin and -margin <= point.y <= 360 + margin
+}
+
+pub spec fn is_spot(point: Point) -> Bool {
+  is_within(point, 0) and point.x.floor_mod(pitch) == 0 and point.y.floor_mod(pitch) == 0
+}
+
+pub spec fn is_middle(point: Point) -> Bool {
+  is_within(point, 0) and point.x.floor_mod(pitch) == half and point.y.floor_mod(pitch) == half
+}
+
+// Whether a piece here is on a spot, or no farther from one than a nudge takes it.
+pub spec fn is_near_spot(point: Point) -> Bool {
+  (x, y) = (point.x.floor_mod(pitch), point.y.floor_mod(pitch))
+  is_within(point, nudge_distance)
+    and (x == 0 or y == 0)
+    and (x + y <= nudge_distance or x + y >= pitch - nudge_distance)
+}
+
+pub spec fn is_on_track(point: Point) -> Bool {
+  (x, y) = (point.x.floor_mod(pitch), point.y.floor_mod(pitch))
+  is_near_spot(point)
+    or (is_within(point, 0)
+      and (x == 0 or y == 0 or x == half or y == half or x == y or x + y == pitch))
+}
+
+// Whether one center is outside an octagon around the other. That octagon holds every center that
+// would touch, and spares the proofs from squares.
+pub spec fn are_clear(a: Point, b: Point) -> Bool {
+  (dx, dy) = ((a.x - b.x).abs(), (a.y - b.y).abs())
+  dx > 28 or dy > 28 or dx + dy >= 40
+}
+
+// ## Lanes
+
+// Whether these are two clearings side by side.
+pub spec fn is_gap(from: Point, to: Point) -> Bool {
+  is_middle(from) and is_middle(to) and (to.x - from.x).abs() + (to.y - from.y).abs() == pitch
+}
+
+// Whether this is one of the two spots that a piece passes between on its way through a gap.
+pub spec fn flanks(point: Point, from: Point, to: Point) -> Bool {
+  is_spot(point) and point.steps_to(from) == half and point.steps_to(to) == half
+}
+
+// Whether a piece that goes from `home` to `aside` is nudged straight out of the gap.
+pub spec fn makes_way(home: Point, aside: Point, from: Point, to: Point) -> Bool {
+  flanks(home, from, to)
+    and 4 * (aside.x - home.x) == 2 * home.x - from.x - to.x
+    and 4 * (aside.y - home.y) == 2 * home.y - from.y - to.y
+}
+
+// Whether these are neighboring waypoints.
+pub spec fn is_lane(from: Point, to: Point) -> Bool {
+  (dx, dy) = ((to.x - from.x).abs(), (to.y - from.y).abs())
+  is_gap(from, to)
+    or (is_spot(from) and is_spot(to) and dx + dy == pitch)
+    or (is_spot(from) and is_middle(to) and dx == half and dy == half)
+    or (is_middle(from) and is_spot(to) and dx == half and dy == half)
+}
+
+// A lane is blocked only by a piece on one of its ends, or on a spot that flanks it.
+pub proof fn lane_is_clear(from: Point, to: Point, point: Point) {
+  require is_lane(from, to), point.lies_on(from, to)
+
+  claim is_on_track(point)
+  claim every other: Point {
+    if is_spot(other) and other != from and other != to and not flanks(other, from, to) {
+      are_clear(point, other)
+    }
+  }
+}
