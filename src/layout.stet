@@ -1,11 +1,17 @@
 // Where each piece is. Other modules can't write that, so every movement is one of these methods.
 import ./geometry { Point, Spot, touches }
 import ./pieces { Piece, piece_count }
+import ./tracks
 
 // Each piece has one entry: its center, or none while it's in a hand.
 pub type Layout { pub readonly centers: [Point?; piece_count] }
   // **No two pieces touch.**
   claim every a: Piece, b: Piece { a == b or are_apart(@centers[a], @centers[b]) }
+
+  // **Wherever a hand stops the pieces, the magnet can go on from there.**
+  claim every piece: Piece {
+    if @centers[piece] is some(center) { @admits(piece, center) }
+  }
 
 // The claim has its own wording of the rule, and doesn't rely on `touches`.
 spec fn are_apart(first: Point?, second: Point?) -> Bool {
@@ -22,10 +28,17 @@ pub spec fn Layout.has_room(self, piece: Piece, center: Point) -> Bool {
   every other: Piece { other == piece or are_apart(center, @centers[other]) }
 }
 
+// Whether a piece may be here, with the others where they are.
+pub spec fn Layout.admits(self, piece: Piece, center: Point) -> Bool {
+  tracks.is_on_track(center) and every other: Piece {
+    if other != piece and @centers[other] is some(there) { tracks.fit(center, there) }
+  }
+}
+
 // Whether a piece can slide from where it is to `to`.
 pub spec fn Layout.has_way(self, piece: Piece, to: Point) -> Bool {
   @centers[piece] is some(from) and every point: Point {
-    if point.lies_on(from, to) { @has_room(piece, point) }
+    if point.lies_on(from, to) { @admits(piece, point) }
   }
 }
 
@@ -95,11 +108,14 @@ pub fn Layout.center(self, piece: Piece) -> Point {
   @centers[piece] else panic("the magnet isn't given a piece that's in a hand")
 }
 
-// Slides a piece one step. The planner only asks for steps that are clear.
+// Slides a piece one step.
 pub fn Layout.slide(edit self, piece: Piece, goal: Point) {
+  proved require @has_way(piece, goal)
+
+  claim never panics
   claim (old @centers)[piece] is some(from) and @centers[piece] == from.toward(goal)
   claim @differs_only_in(piece, old self)
-  claim @has_way(piece, goal) == (old self).has_way(piece, goal)
+  claim @has_way(piece, goal)
 
   proof geometry.after_a_step(@center(piece), goal)
   if not @put(piece, @center(piece).toward(goal)) { panic("a sliding piece would touch another") }
@@ -111,18 +127,93 @@ pub fn Layout.lift(edit self, piece: Piece) { @centers[piece] = none }
 
 // Puts a piece's center here, unless it would touch another piece.
 pub fn Layout.put(edit self, piece: Piece, center: Point) -> Bool {
+  proved require tracks.is_spot(center) or @admits(piece, center)
+
+  claim if (old self).admits(piece, center) { result }
   claim @centers[piece] == if result { center } else { (old @centers)[piece] }
   claim @differs_only_in(piece, old self)
 
   // Only a piece that's really in the way is a reason to refuse.
   claim result == (old self).has_room(piece, center)
 
+  proof room_is_enough(self, piece, center)
   for other in 0..piece_count {
     if other != piece and @centers[other] is some(there) and touches(center, there) { return false }
   }
 
   @centers[piece] = center
   true
+}
+
+// What the tracks admit touches nothing, and a spot that touches nothing is admitted.
+proof fn room_is_enough(layout: Layout, piece: Piece, center: Point) {
+  claim every other: Piece {
+    if other != piece
+        and layout.centers[other] is some(there)
+        and (tracks.fit(center, there) or (tracks.is_spot(center) and not touches(center, there))) {
+      tracks.fit(center, there) and tracks.fit(there, center) and not touches(center, there)
+    }
+  } by {
+    spec there = layout.center(other)
+    if tracks.fit(center, there) {
+      tracks.fitting_pieces_are_apart(center, there)
+    } else {
+      tracks.placed_piece_fits(center, there)
+    }
+  }
+}
+
+// ## Waypoints
+
+// Where a piece goes first, if a hand stops the magnet now.
+pub spec fn Layout.stop_of(self, piece: Piece) -> Point? {
+  tracks.nearest_waypoint(try @centers[piece])
+}
+
+pub spec fn Layout.is_on_waypoint(self, piece: Piece) -> Bool {
+  @centers[piece] is some(center) and tracks.is_waypoint(center) and @stop_of(piece) == center
+}
+
+pub spec fn Layout.is_settled(self) -> Bool {
+  every piece: Piece { @is_on_waypoint(piece) }
+}
+
+pub spec fn Layout.others_are_on_spots(self, piece: Piece) -> Bool {
+  every other: Piece {
+    other == piece or (@centers[other] is some(center) and tracks.is_spot(center))
+  }
+}
+
+pub spec fn Layout.is_in_gap(self, piece: Piece) -> Bool {
+  @centers[piece] is some(center) and tracks.is_in_gap(center)
+}
+
+// Whether it's this piece's turn to go to its waypoint. One that's in a gap goes first.
+pub spec fn Layout.may_stop(self, piece: Piece) -> Bool {
+  @stop_of(piece) is some(stop)
+    and (tracks.is_middle(stop) or every other: Piece { not @is_in_gap(other) })
+}
+
+pub proof fn has_way_to_waypoint(layout: Layout, piece: Piece) {
+  require layout.may_stop(piece)
+
+  claim layout.stop_of(piece) is some(stop)
+    and layout.has_way(piece, stop)
+    and tracks.is_waypoint(stop)
+    and tracks.nearest_waypoint(stop) == stop
+
+  spec from = layout.center(piece)
+  tracks.stops_on_waypoint(from)
+  prove every point: Point {
+    if point.lies_on(from, tracks.nearest_waypoint(from)) { layout.admits(piece, point) }
+  } by {
+    tracks.way_to_waypoint_is_on_track(from, point)
+    prove every other: Piece {
+      if other != piece and layout.centers[other] is some(there) { tracks.fit(point, there) }
+    } by {
+      tracks.way_to_waypoint_is_clear(from, point, layout.center(other))
+    }
+  }
 }
 
 // ## During a step

@@ -48,9 +48,14 @@ pub fn Mechanism.new(layout: Layout) -> Mechanism {
   Mechanism { magnet: Point { x: 0, y: 0 }, now: layout, planned: layout }
 }
 
-// Adds a stroke to the plan. It's rehearsed step by step, so a planner's mistake panics here,
-// before anything has moved.
+// Adds a stroke to the plan. It's also rehearsed step by step, so that a planner that hasn't been
+// proved yet panics here, before anything has moved.
 pub fn Mechanism.add_stroke(edit self, piece: Piece, to: Point, purpose: Purpose) {
+  // **The planner only asks for strokes that are clear.**
+  proved require @planned.has_way(piece, to)
+
+  claim never panics
+  claim terminates
   claim @now == old @now and @magnet == old @magnet
   claim @planned.centers[piece] == to
   claim @planned.differs_only_in(piece, old @planned)
@@ -58,7 +63,8 @@ pub fn Mechanism.add_stroke(edit self, piece: Piece, to: Point, purpose: Purpose
   from = @planned.center(piece)
   if from == to { return }
   while @planned.center(piece) != to {
-    invariant @planned.has_way(piece, to) == (old @planned).has_way(piece, to)
+    invariant @planned.has_way(piece, to)
+    decreases @planned.center(piece).steps_to(to)
 
     @planned.slide(piece, to)
   }

@@ -25,10 +25,21 @@ data Lane { from: Point, leg: Leg, cost: u32 }
 // Whether a piece can make this leg from `from`, past the others that stand on spots.
 pub spec fn Leg.is_passable(self, layout: Layout, piece: Piece, from: Point) -> Bool {
   (first, second) = @nudges else return is_open(layout, piece, from, @to)
-  tracks.is_gap(from, @to)
+  is_squeeze(layout, piece, from, @to, first, second)
+}
+
+pub spec fn is_squeeze(
+  layout: Layout,
+  piece: Piece,
+  from: Point,
+  to: Point,
+  first: Nudge,
+  second: Nudge,
+) -> Bool {
+  tracks.is_gap(from, to)
     and first.piece != second.piece
-    and first.makes_way(layout, piece, from, @to)
-    and second.makes_way(layout, piece, from, @to)
+    and first.makes_way(layout, piece, from, to)
+    and second.makes_way(layout, piece, from, to)
 }
 
 spec fn Nudge.makes_way(self, layout: Layout, traveler: Piece, from: Point, to: Point) -> Bool {
