@@ -11,6 +11,7 @@ import ./planner
 import ./position { Position }
 import ./refusal { Refusal }
 import ./sensors { Sensors }
+import ./tracks
 
 pub type Speed = Int where 1 <= it <= 10_000  // In steps of a millimeter per second.
 
@@ -85,6 +86,24 @@ spec fn Board.sets_out_at_once(self) -> Bool {
   @finish_time() == @after_steps(max(@time, @hand_gone), @steps_planned - @steps_done)
 }
 
+// Whether a piece is at most a nudge away from its home, and no stroke will take it farther.
+spec fn Board.is_resting(self, piece: Piece) -> Bool { @mechanism.keeps(piece, @homes[piece]) }
+
+// Whether the order, if there is one, leaves alone a piece that was resting on this spot.
+spec fn Board.respects(self, piece: Piece, spot: Spot) -> Bool {
+  (if @order is some(order) {
+    order.allows(piece, spot, @homes[piece])
+  } else {
+    @homes[piece] == spot
+  }) and if @homes[piece] == spot { @is_resting(piece) }
+}
+
+spec fn Board.respects_all_but(self, touched: Piece?, before: Board) -> Bool {
+  every piece: Piece {
+    if touched != piece and before.is_resting(piece) { @respects(piece, before.homes[piece]) }
+  }
+}
+
 pub fn Board.new(speed: Speed) -> Board {
   claim result.step_time == 1s / speed
 
@@ -112,6 +131,10 @@ pub fn Board.advance(edit self, time: MonotonicTime) {
     @mechanism == old @mechanism and @order == old @order
   }
 
+  claim every piece: Piece {
+    if (old self).is_resting(piece) { @is_resting(piece) }
+  }
+
   // The magnet takes no piece off the board, and brings none onto it.
   claim every piece: Piece {
     (@mechanism.now.centers[piece] is none) == ((old @mechanism).now.centers[piece] is none)
@@ -135,6 +158,10 @@ pub fn Board.advance(edit self, time: MonotonicTime) {
   if @is_disturbed() { return }
 
   while not @mechanism.strokes.is_empty() and @last_step + @step_time <= time {
+    invariant every piece: Piece {
+      if (old self).is_resting(piece) { @is_resting(piece) }
+    }
+
     decreases @mechanism.distance_left()
 
     @mechanism.step()
@@ -162,11 +189,13 @@ pub fn Board.move(edit self, from: Spot, to: Spot) {
       and ((old @mechanism).now.is_free(to) or move.captured == (old @mechanism).now.piece_on(to))
   }
 
-  // **A move leaves the rest of the game alone.**
+  // **A move leaves the rest of the game alone,** and the parked pieces too.
   claim every piece: Piece {
     spec home = (old @homes)[piece]
-    home == from or home == to or home.is_slot() or @homes[piece] == home
+    home == from or home == to or @homes[piece] == home
   }
+
+  claim if succeeds { @respects_all_but(none, old self) } else { self == old self }
 
   if from == to { fail Refusal.same }
   if @order is not none { fail Refusal.busy }
@@ -188,11 +217,16 @@ pub fn Board.set_up(edit self, wanted: Position) {
   claim succeeds == (old @order is none)
   claim if succeeds { @order == :set_up(wanted) } else { self == old self }
 
+  // **A piece that's in place stays there,** and a parked one keeps its slot or comes into play.
+  claim if succeeds { @respects_all_but(none, old self) }
+
   if @order is not none { fail Refusal.busy }
   @start(:set_up(wanted))
 }
 
 fn Board.start(edit self, take order: Order) {
+  proved require @order is none
+
   plan(order, edit @mechanism, edit @homes)
   @order = order
   @order_number += 1
@@ -203,6 +237,16 @@ fn Board.start(edit self, take order: Order) {
 
 // Plans an order from the sensed position. That has to wait until every piece is on the board.
 fn plan(order: Order, edit mechanism: Mechanism, edit homes: [Spot; piece_count]) {
+  proved require mechanism.strokes.is_empty()
+
+  claim every piece: Piece {
+    spec home = (old homes)[piece]
+    if (old mechanism).keeps(piece, home) {
+      order.allows(piece, home, homes[piece])
+        and if homes[piece] == home { mechanism.keeps(piece, home) }
+    }
+  }
+
   if mechanism.now.has_piece_in_hand() { return }
   planner.settle(edit mechanism)
   homes = order.homes_after(mechanism.planned, homes)
@@ -217,6 +261,16 @@ pub fn Board.lift(edit self, piece: Piece) {
   claim @mechanism.now.differs_only_in(piece, old @mechanism.now)
   claim succeeds == ((old @mechanism).now.centers[piece] is not none)
   claim if fails { self == old self }
+
+  // A piece that had arrived, or was only nudged, is resting now that the plan is gone.
+  claim every other: Piece {
+    if succeeds
+        and other != piece
+        and @mechanism.now.centers[other] is some(center)
+        and tracks.is_by(center, @homes[other]) {
+      @is_resting(other)
+    }
+  }
 
   // **It's reported once,** with the spot whose sensor the piece was over, if there was one.
   claim if succeeds {
@@ -247,11 +301,17 @@ pub fn Board.place(edit self, piece: Piece, spot: Spot) {
     == ((old @mechanism).now.centers[piece] is none
       and (old @mechanism).now.has_room(piece, spot.center()))
 
-  // **The hand's word stands, and a nudged piece keeps its point,** unless the order is about it.
+  // **The hand's word stands, and a nudged piece keeps its spot,** unless the order is about it.
+  claim if succeeds {
+    @respects(piece, spot) and @respects_all_but(piece, old self)
+  }
+
   claim every other: Piece {
     spec home = if succeeds and other == piece { spot } else { (old @homes)[other] }
     if @order is some(order) {
-      if order.spares(other, home) { @homes[other] == home }
+      if order is :move(_) and not home.is_slot() and order.spares(other, home) {
+        @homes[other] == home
+      }
     } else {
       @homes[other] == home
     }

@@ -2,6 +2,7 @@
 import ./geometry { Point, Spot }
 import ./layout { Layout }
 import ./pieces { Piece }
+import ./tracks
 
 pub type Purpose =
   | carry    // The piece is on its way to another spot.
@@ -44,6 +45,13 @@ spec fn end_of(piece: Piece, now: Layout, strokes: [Stroke]) -> Point? {
   last.to
 }
 
+// Whether a piece is at most a nudge away from this spot, and no stroke will take it farther.
+pub spec fn Mechanism.keeps(self, piece: Piece, spot: Spot) -> Bool {
+  @now.centers[piece] is some(center)
+    and tracks.is_by(center, spot)
+    and every stroke in @strokes { stroke.piece != piece or tracks.is_by(stroke.to, spot) }
+}
+
 pub fn Mechanism.new(layout: Layout) -> Mechanism {
   Mechanism { magnet: Point { x: 0, y: 0 }, now: layout, planned: layout }
 }
@@ -59,6 +67,11 @@ pub fn Mechanism.add_stroke(edit self, piece: Piece, to: Point, purpose: Purpose
   claim @now == old @now and @magnet == old @magnet
   claim @planned.centers[piece] == to
   claim @planned.differs_only_in(piece, old @planned)
+  claim every other: Piece, spot: Spot {
+    if (old self).keeps(other, spot) and (other != piece or tracks.is_by(to, spot)) {
+      @keeps(other, spot)
+    }
+  }
 
   from = @planned.center(piece)
   if from == to { return }
@@ -79,6 +92,9 @@ pub fn Mechanism.step(edit self) {
 
   claim never panics
   claim @planned == old @planned
+  claim every piece: Piece, spot: Spot {
+    if (old self).keeps(piece, spot) { @keeps(piece, spot) }
+  }
 
   // **Each step is one nearer the end.**
   claim @distance_left() == (old self).distance_left() - 1

@@ -21,25 +21,41 @@ spec fn Move.is_done_at(self, homes: [Spot; piece_count]) -> Bool {
     and if @captured is some(victim) { victim == @piece or homes[victim].is_slot() }
 }
 
-// Whether this order has to leave a piece on the game point that's its home.
-pub spec fn Order.spares(self, piece: Piece, home: Spot) -> Bool {
-  self is :move(move)
-    and piece != move.piece
-    and move.captured != piece
-    and home != move.to
-    and not home.is_slot()
+// Whether this order has to leave a piece on the spot where it stands.
+pub spec fn Order.spares(self, piece: Piece, spot: Spot) -> Bool {
+  match self {
+    :move(move) =>
+      piece != move.piece and spot != move.to and (move.captured != piece or spot.is_slot())
+    :set_up(wanted) => wanted.wants(piece, spot)
+  }
+}
+
+// Whether a piece that stands on `spot` may be given this home. Unless the order is about it, it
+// stays, and only a move to its slot can send a parked piece to another.
+pub spec fn Order.allows(self, piece: Piece, spot: Spot, home: Spot) -> Bool {
+  is_reparked = self is :set_up(_) and spot.is_slot() and home.is_slot()
+  home == spot or not (@spares(piece, spot) or is_reparked)
 }
 
 // Returns where each piece belongs once this order is done. `layout` has to be settled.
 pub fn Order.homes_after(self, layout: Layout, homes: [Spot; piece_count]) -> [Spot; piece_count] {
   claim @is_done_at(result)
   claim every piece: Piece {
-    if @spares(piece, homes[piece]) { result[piece] == homes[piece] }
+    if layout.centers[piece] == homes[piece].center() {
+      @allows(piece, homes[piece], result[piece])
+    }
+  }
+
+  // A move doesn't change the point that another piece belongs on, wherever that piece is.
+  claim every piece: Piece {
+    if self is :move(_) and not homes[piece].is_slot() {
+      @allows(piece, homes[piece], result[piece])
+    }
   }
 
   match self {
     :move(move) => move.homes_after(layout, homes)
-    :set_up(wanted) => parking.park_the_rest(layout, choose_pieces(layout, wanted))
+    :set_up(wanted) => homes_in(wanted, layout)
   }
 }
 
@@ -57,22 +73,52 @@ fn Move.needs_slot(self, piece: Piece, layout: Layout, home: Spot) -> Bool {
   @captured == piece or home == @to or (home.is_slot() and layout.center(piece) != home.center())
 }
 
+fn homes_in(wanted: Position, layout: Layout) -> [Spot; piece_count] {
+  claim wanted.is_done_at(result)
+  claim every piece: Piece, spot: Spot {
+    if layout.centers[piece] == spot.center()
+        and (wanted.wants(piece, spot) or (spot.is_slot() and result[piece].is_slot())) {
+      result[piece] == spot
+    }
+  }
+
+  chosen = choose_pieces(layout, wanted)
+  prove every placement in wanted.placements {
+    chosen.find(placement.spot) is some(piece) and pieces.letter(piece) == placement.letter
+  }
+
+  parking.park_the_rest(layout, chosen)
+}
+
 // Decides which of the like pieces takes each of a position's points. The nearest pairs are matched
 // first, so a piece that's in place stays. A parked piece only comes back if none in play is left.
 fn choose_pieces(layout: Layout, wanted: Position) -> [Spot?; piece_count] {
   claim is_matching(result, wanted)
   claim every placement in wanted.placements { result.has(placement.spot) }
+  claim every piece: Piece, spot: Spot {
+    if wanted.wants(piece, spot) and layout.centers[piece] == spot.center() {
+      result[piece] == spot
+    }
+  }
 
   var pairs = possible_pairs(wanted)
-  pairs.sort_by(((piece, spot)) => {
-    center = layout.center(piece)
-    (center.spot()?.is_slot() else false, center.distance_squared(spot.center()))
-  })
+  pairs.sort_by(pair => reluctance(layout, pair))
 
   var chosen: [Spot?; piece_count] = [none; piece_count]
   for index, (piece, spot) in pairs {
     invariant is_matching(chosen, wanted)
     invariant every pair in pairs[..index] { chosen[pair.0] is not none or chosen.has(pair.1) }
+    invariant every pair in pairs[..index] {
+      if is_in_place(layout, pair) { chosen[pair.0] == pair.1 }
+    }
+
+    invariant every other: Piece {
+      if chosen[other] is some(there) { pairs[..index].has((other, there)) }
+    }
+
+    prove if is_in_place(layout, (piece, spot)) {
+      every pair in pairs[..index] { is_in_place(layout, pair) }
+    }
 
     if chosen[piece] is none and not chosen.has(spot) { chosen[piece] = spot }
   }
@@ -82,6 +128,20 @@ fn choose_pieces(layout: Layout, wanted: Position) -> [Spot?; piece_count] {
   }
 
   chosen
+}
+
+spec fn is_in_place(layout: Layout, pair: (Piece, Spot)) -> Bool {
+  layout.centers[pair.0] == pair.1.center()
+}
+
+// The lower this is, the sooner a piece is matched with a point.
+fn reluctance(layout: Layout, pair: (Piece, Spot)) -> (Bool, Int) {
+  claim result.1 >= 0
+  claim if not pair.1.is_slot() { (result == (false, 0)) == is_in_place(layout, pair) }
+
+  (piece, spot) = pair
+  center = layout.center(piece)
+  (center.spot()?.is_slot() else false, center.distance_squared(spot.center()))
 }
 
 fn possible_pairs(wanted: Position) -> List<(Piece, Spot)> {

@@ -3,14 +3,35 @@ import ./geometry { Spot }
 import ./layout { Layout }
 import ./pieces { Piece, piece_count }
 
+pub spec fn is_parked_in(layout: Layout, piece: Piece, slot: Spot) -> Bool {
+  slot.is_slot() and layout.centers[piece] == slot.center()
+}
+
 // Returns a home for every piece: the one that's wanted for it, or else a slot of its own.
 pub fn park_the_rest(layout: Layout, wanted: [Spot?; piece_count]) -> [Spot; piece_count] {
   claim every piece: Piece {
     if wanted[piece] is some(spot) { result[piece] == spot } else { result[piece].is_slot() }
   }
 
+  // A piece that's parked keeps its slot, unless that's wanted.
+  claim every piece: Piece, slot: Spot {
+    if wanted[piece] is none and is_parked_in(layout, piece, slot) and not wanted.has(slot) {
+      result[piece] == slot
+    }
+  }
+
   var homes = pieces.opening, taken = Set.of(wanted.filter_map(spot => spot))
   for piece in 0..piece_count {
+    invariant every done in 0..piece {
+      if wanted[done] is some(spot) { homes[done] == spot } else { homes[done].is_slot() }
+    }
+
+    invariant every other: Piece, slot: Spot {
+      if wanted[other] is none and is_parked_in(layout, other, slot) and not wanted.has(slot) {
+        if other < piece { homes[other] == slot } else { not taken.has(slot) }
+      }
+    }
+
     homes[piece] = wanted[piece] else choose_slot(layout, piece, taken)
     taken.add(homes[piece])
   }
@@ -21,7 +42,11 @@ pub fn park_the_rest(layout: Layout, wanted: [Spot?; piece_count]) -> [Spot; pie
 // A piece that's parked stays where it is. Otherwise Red's go beside file a and Black's beside
 // file i, and the outer column fills first, so that the way to it stays open.
 fn choose_slot(layout: Layout, piece: Piece, taken: Set<Spot>) -> Spot {
-  claim result.is_slot()
+  claim result.is_slot() and not taken.has(result)
+  claim layout.is_free(result) or is_parked_in(layout, piece, result)
+  claim every slot: Spot {
+    if is_parked_in(layout, piece, slot) and not taken.has(slot) { result == slot }
+  }
 
   center = layout.center(piece)
   if center.spot() is some(spot) and spot.is_slot() and not taken.has(spot) { return spot }

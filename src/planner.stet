@@ -6,18 +6,45 @@ import ./pieces { Piece, piece_count }
 import ./route { Nudge }
 import ./tracks
 
+// Whether a plan ends with a piece on this spot, and does no more than nudge it meanwhile.
+pub spec fn stays_on(mechanism: Mechanism, piece: Piece, spot: Spot) -> Bool {
+  mechanism.keeps(piece, spot) and mechanism.planned.centers[piece] == spot.center()
+}
+
+// Whether the strokes that were added only nudge the other pieces, and put them back.
+spec fn leaves_others(mechanism: Mechanism, piece: Piece, before: Mechanism) -> Bool {
+  mechanism.planned.differs_only_in(piece, before.planned) and every other: Piece, spot: Spot {
+    if other != piece and stays_on(before, other, spot) { mechanism.keeps(other, spot) }
+  }
+}
+
 // Begins a plan wherever a hand stopped the last one, from the sensed positions alone. At most one
 // piece was traveling, and two were nudged. Each goes to its nearest waypoint.
 pub fn settle(edit mechanism: Mechanism) {
-  proved require not mechanism.planned.has_piece_in_hand()
+  proved require mechanism.strokes.is_empty() and not mechanism.now.has_piece_in_hand()
 
   spec start = old mechanism.planned
   claim mechanism.now == old mechanism.now and mechanism.planned.is_settled()
   claim every piece: Piece { mechanism.planned.centers[piece] == start.stop_of(piece) }
 
+  // **A nudged piece goes back to its spot.**
+  claim every piece: Piece, spot: Spot {
+    if (old mechanism).keeps(piece, spot) { stays_on(mechanism, piece, spot) }
+  }
+
+  prove every piece: Piece, spot: Spot {
+    if mechanism.keeps(piece, spot) { start.stop_of(piece) == spot.center() }
+  } by {
+    tracks.nudged_piece_stops_on_its_spot(start.center(piece))
+  }
+
   // A piece that's in a gap has to be out of it before the gap closes.
   for piece in 0..piece_count {
     invariant every other: Piece { mechanism.planned.stop_of(other) == start.stop_of(other) }
+    invariant every other: Piece, spot: Spot {
+      if (old mechanism).keeps(other, spot) { mechanism.keeps(other, spot) }
+    }
+
     invariant every done in 0..piece { not mechanism.planned.is_in_gap(done) }
 
     waypoint = tracks.nearest_waypoint(mechanism.planned.center(piece))
@@ -28,6 +55,10 @@ pub fn settle(edit mechanism: Mechanism) {
     invariant every other: Piece {
       mechanism.planned.stop_of(other) == start.stop_of(other)
         and not mechanism.planned.is_in_gap(other)
+    }
+
+    invariant every other: Piece, spot: Spot {
+      if (old mechanism).keeps(other, spot) { mechanism.keeps(other, spot) }
     }
 
     invariant every done in 0..piece { mechanism.planned.is_on_waypoint(done) }
@@ -43,6 +74,12 @@ fn take_to_waypoint(edit mechanism: Mechanism, piece: Piece, purpose: Purpose) {
   claim mechanism.planned.differs_only_in(piece, old mechanism.planned)
   claim mechanism.planned.centers[piece] == (old mechanism.planned).stop_of(piece)
   claim mechanism.planned.is_on_waypoint(piece)
+  claim every other: Piece, spot: Spot {
+    if (old mechanism).keeps(other, spot)
+        and (old mechanism.planned).stop_of(other) == spot.center() {
+      mechanism.keeps(other, spot)
+    }
+  }
 
   proof layout.has_way_to_waypoint(mechanism.planned, piece)
   mechanism.add_stroke(piece, tracks.nearest_waypoint(mechanism.planned.center(piece)), purpose)
@@ -55,8 +92,15 @@ pub fn arrange(edit mechanism: Mechanism, homes: [Spot; piece_count]) {
 
   claim mechanism.now == old mechanism.now
   claim every piece: Piece { mechanism.planned.centers[piece] == homes[piece].center() }
+  claim every piece: Piece {
+    if stays_on(old mechanism, piece, homes[piece]) { mechanism.keeps(piece, homes[piece]) }
+  }
 
   loop {
+    invariant every piece: Piece {
+      if stays_on(old mechanism, piece, homes[piece]) { stays_on(mechanism, piece, homes[piece]) }
+    }
+
     invariant mechanism.planned.is_settled()
 
     piece = next_to_carry(mechanism, homes) else return
@@ -71,6 +115,7 @@ fn next_to_carry(mechanism: Mechanism, homes: [Spot; piece_count]) -> Piece? {
 
   claim if result is some(piece) {
     mechanism.planned.others_are_on_spots(piece)
+      and mechanism.planned.centers[piece] != homes[piece].center()
   } else {
     every piece: Piece { mechanism.planned.centers[piece] == homes[piece].center() }
   }
@@ -104,12 +149,12 @@ fn carry(edit mechanism: Mechanism, piece: Piece, goal: Spot) {
   claim mechanism.now == old mechanism.now and mechanism.planned.centers[piece] == goal.center()
 
   // **Every nudged piece is put back.**
-  claim mechanism.planned.differs_only_in(piece, old mechanism.planned)
+  claim leaves_others(mechanism, piece, old mechanism)
 
   legs = route.find(mechanism.planned, piece, goal)
   spec start = mechanism.planned.center(piece)
   for index, leg in legs {
-    invariant mechanism.planned.differs_only_in(piece, old mechanism.planned)
+    invariant leaves_others(mechanism, piece, old mechanism)
     invariant mechanism.planned.centers[piece] == route.end_of(legs[..index], start)
 
     prove leg.is_passable(old mechanism.planned, piece, route.end_of(legs[..index], start))
@@ -129,7 +174,7 @@ fn squeeze(edit mechanism: Mechanism, piece: Piece, to: Point, first: Nudge, sec
     and route.is_squeeze(mechanism.planned, piece, from, to, first, second)
 
   claim mechanism.now == old mechanism.now and mechanism.planned.centers[piece] == to
-  claim mechanism.planned.differs_only_in(piece, old mechanism.planned)
+  claim leaves_others(mechanism, piece, old mechanism)
 
   first_home = mechanism.planned.center(first.piece)
   second_home = mechanism.planned.center(second.piece)

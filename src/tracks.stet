@@ -3,7 +3,7 @@
 // A waypoint is a spot or a clearing. A clearing is the middle of a square of four spots, and has
 // just room for a piece even if all four are taken. The tracks are the straight lines that join
 // neighboring waypoints.
-import ./geometry { Point, pitch }
+import ./geometry { Point, Spot, pitch }
 
 pub const half = pitch / 2
 
@@ -63,6 +63,9 @@ pub spec fn are_clear(a: Point, b: Point) -> Bool {
   (dx, dy) = ((a.x - b.x).abs(), (a.y - b.y).abs())
   dx > 28 or dy > 28 or dx + dy >= 40
 }
+
+// Whether a piece here is at most a nudge away from this spot.
+pub spec fn is_by(point: Point, spot: Spot) -> Bool { point.steps_to(spot.center()) <= 10 }
 
 // ## Stopping
 
@@ -173,6 +176,12 @@ proof fn way_out_of_gap_is_clear(from: Point, point: Point, other: Point) {
 // Whether a piece has yet to reach the clearing that's its nearest waypoint.
 pub spec fn is_in_gap(point: Point) -> Bool {
   is_middle(nearest_waypoint(point)) and not is_middle(point)
+}
+
+pub proof fn nudged_piece_stops_on_its_spot(point: Point) {
+  claim every spot: Spot {
+    if is_by(point, spot) { nearest_waypoint(point) == spot.center() }
+  }
 }
 
 pub proof fn stops_on_waypoint(point: Point) {
