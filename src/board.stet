@@ -55,6 +55,9 @@ pub type Board {
     @mechanism.now.has_piece_in_hand() or order.is_done_at(@homes)
   }
 
+  // **During a move, the rest of the game is never more than a nudge out of place.**
+  claim if @order is some(order) { bystanders_rest(order, @mechanism, @homes) }
+
   // A poll's numbers are true. The steps that aren't done are those that the magnet has left.
   claim if @order is not none and @mechanism.now.has_piece_in_hand() {
     @mechanism.strokes.is_empty()
@@ -88,6 +91,14 @@ spec fn Board.sets_out_at_once(self) -> Bool {
 
 // Whether a piece is at most a nudge away from its home, and no stroke will take it farther.
 spec fn Board.is_resting(self, piece: Piece) -> Bool { @mechanism.keeps(piece, @homes[piece]) }
+
+spec fn bystanders_rest(order: Order, mechanism: Mechanism, homes: [Spot; piece_count]) -> Bool {
+  every piece: Piece {
+    if order.is_bystander(piece, homes[piece]) {
+      mechanism.now.centers[piece] is none or mechanism.keeps(piece, homes[piece])
+    }
+  }
+}
 
 // Whether the order, if there is one, leaves alone a piece that was resting on this spot.
 spec fn Board.respects(self, piece: Piece, spot: Spot) -> Bool {
@@ -237,8 +248,9 @@ fn Board.start(edit self, take order: Order) {
 
 // Plans an order from the sensed position. That has to wait until every piece is on the board.
 fn plan(order: Order, edit mechanism: Mechanism, edit homes: [Spot; piece_count]) {
-  proved require mechanism.strokes.is_empty()
+  proved require mechanism.strokes.is_empty() and bystanders_rest(order, mechanism, homes)
 
+  claim bystanders_rest(order, mechanism, homes)
   claim every piece: Piece {
     spec home = (old homes)[piece]
     if (old mechanism).keeps(piece, home) {

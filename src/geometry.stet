@@ -101,6 +101,17 @@ pub proof fn every_spot_is_listed() {
   prove every spot: Spot { spots[(spot.column + 2) * rank_count + spot.rank] == spot }
 }
 
+// There are 40 slots, so a shorter list leaves one out.
+pub proof fn some_slot_is_left(used: [Spot?]) {
+  require used.size < 40
+
+  claim any spot in spots { spot.is_slot() and not used.has(spot) }
+
+  spec slots = spots[..20] + spots[110..]
+  prove slots.all(spot => spot.is_slot()) and slots.all_distinct(spot => some(spot))
+  if every slot in slots { used.has(slot) } { pigeonhole(slots, spot => some(spot), used) }
+}
+
 // Reads a name such as "e0".
 pub fn Spot.parse(name: Str) -> Spot? {
   [letter, digit] = name.bytes else return none

@@ -37,19 +37,30 @@ pub spec fn Order.allows(self, piece: Piece, spot: Spot, home: Spot) -> Bool {
   home == spot or not (@spares(piece, spot) or is_reparked)
 }
 
-// Returns where each piece belongs once this order is done. `layout` has to be settled.
+// Whether this is a move of another piece than one that belongs on a point of the game.
+pub spec fn Order.is_bystander(self, piece: Piece, home: Spot) -> Bool {
+  self is :move(move) and piece != move.piece and not home.is_slot()
+}
+
+// Returns where each piece belongs once this order is done.
 pub fn Order.homes_after(self, layout: Layout, homes: [Spot; piece_count]) -> [Spot; piece_count] {
-  claim @is_done_at(result)
+  proved require not layout.has_piece_in_hand()
+  proved require every piece: Piece {
+    if @is_bystander(piece, homes[piece]) { layout.centers[piece] == homes[piece].center() }
+  }
+
+  claim never panics
+  claim @is_done_at(result) and pieces.are_separate(result)
   claim every piece: Piece {
     if layout.centers[piece] == homes[piece].center() {
       @allows(piece, homes[piece], result[piece])
     }
   }
 
-  // A move doesn't change the point that another piece belongs on, wherever that piece is.
-  claim every piece: Piece {
-    if self is :move(_) and not homes[piece].is_slot() {
-      @allows(piece, homes[piece], result[piece])
+  // A move gives no other piece a new point.
+  claim if self is :move(move) {
+    every piece: Piece {
+      piece == move.piece or result[piece].is_slot() or result[piece] == homes[piece]
     }
   }
 
@@ -61,20 +72,30 @@ pub fn Order.homes_after(self, layout: Layout, homes: [Spot; piece_count]) -> [S
 
 // The piece goes to its spot, its capture is parked, and the others keep their homes.
 fn Move.homes_after(self, layout: Layout, homes: [Spot; piece_count]) -> [Spot; piece_count] {
+  proved require not layout.has_piece_in_hand()
+  proved require every piece: Piece {
+    piece == @piece or homes[piece].is_slot() or layout.centers[piece] == homes[piece].center()
+  }
+
+  claim never panics
+
   var wanted: [Spot?; piece_count] =
     pieces.map(piece => if @needs_slot(piece, layout, homes[piece]) { none } else { homes[piece] })
   wanted[@piece] = @to
-  parking.park_the_rest(layout, wanted)
+  parking.park_the_rest(layout, wanted, proof_only(@to))
 }
 
 // Since the move began, a hand may have set a piece on its destination, or taken the slot that a
 // piece was on its way to.
 fn Move.needs_slot(self, piece: Piece, layout: Layout, home: Spot) -> Bool {
-  @captured == piece or home == @to or (home.is_slot() and layout.center(piece) != home.center())
+  @captured == piece or home == @to or (home.is_slot() and layout.centers[piece] != home.center())
 }
 
 fn homes_in(wanted: Position, layout: Layout) -> [Spot; piece_count] {
-  claim wanted.is_done_at(result)
+  proved require not layout.has_piece_in_hand()
+
+  claim never panics
+  claim wanted.is_done_at(result) and pieces.are_separate(result)
   claim every piece: Piece, spot: Spot {
     if layout.centers[piece] == spot.center()
         and (wanted.wants(piece, spot) or (spot.is_slot() and result[piece].is_slot())) {
@@ -87,12 +108,15 @@ fn homes_in(wanted: Position, layout: Layout) -> [Spot; piece_count] {
     chosen.find(placement.spot) is some(piece) and pieces.letter(piece) == placement.letter
   }
 
-  parking.park_the_rest(layout, chosen)
+  parking.park_the_rest(layout, chosen, proof_only(none))
 }
 
 // Decides which of the like pieces takes each of a position's points. The nearest pairs are matched
 // first, so a piece that's in place stays. A parked piece only comes back if none in play is left.
 fn choose_pieces(layout: Layout, wanted: Position) -> [Spot?; piece_count] {
+  proved require not layout.has_piece_in_hand()
+
+  claim never panics
   claim is_matching(result, wanted)
   claim every placement in wanted.placements { result.has(placement.spot) }
   claim every piece: Piece, spot: Spot {

@@ -8,7 +8,23 @@ pub spec fn is_parked_in(layout: Layout, piece: Piece, slot: Spot) -> Bool {
 }
 
 // Returns a home for every piece: the one that's wanted for it, or else a slot of its own.
-pub fn park_the_rest(layout: Layout, wanted: [Spot?; piece_count]) -> [Spot; piece_count] {
+// The only slot that may be wanted for a piece that isn't in it is `destination`.
+pub fn park_the_rest(
+  layout: Layout,
+  wanted: [Spot?; piece_count],
+  destination: ProofOnly<Spot?>,
+) -> [Spot; piece_count] {
+  proved require not layout.has_piece_in_hand()
+  proved require every a: Piece, b: Piece { a == b or wanted[a] is none or wanted[a] != wanted[b] }
+  proved require every piece: Piece {
+    if wanted[piece] is some(spot) and spot.is_slot() {
+      destination == spot or is_parked_in(layout, piece, spot)
+    }
+  }
+
+  // **There's always a slot.**
+  claim never panics
+  claim pieces.are_separate(result)
   claim every piece: Piece {
     if wanted[piece] is some(spot) { result[piece] == spot } else { result[piece].is_slot() }
   }
@@ -32,8 +48,31 @@ pub fn park_the_rest(layout: Layout, wanted: [Spot?; piece_count]) -> [Spot; pie
       }
     }
 
-    homes[piece] = wanted[piece] else choose_slot(layout, piece, taken)
-    taken.add(homes[piece])
+    invariant every done in 0..piece { taken.has(homes[done]) }
+    invariant every spot: Spot {
+      if wanted.has(spot) { taken.has(spot) }
+    }
+
+    invariant every a in 0..piece {
+      (wanted[a] is not none or not wanted.has(homes[a]))
+        and every b in 0..a { homes[a] != homes[b] }
+    }
+
+    invariant is_accounted_for(taken, layout, homes, piece, destination)
+
+    proof has_free_slot(taken, layout, homes, piece, destination)
+    home = wanted[piece] else choose_slot(layout, piece, taken)
+    prove if wanted[piece] is none and own_slot(layout, piece, destination) is some(slot) {
+      is_parked_in(layout, piece, slot) and not wanted.has(slot) and home == slot
+    }
+
+    prove if home.is_slot() and destination != home and layout.is_free(home) {
+      own_slot(layout, piece, destination) is none
+    }
+
+    homes[piece] = home
+    prove homes[piece] == home
+    taken.add(home)
   }
 
   homes
@@ -42,6 +81,9 @@ pub fn park_the_rest(layout: Layout, wanted: [Spot?; piece_count]) -> [Spot; pie
 // A piece that's parked stays where it is. Otherwise Red's go beside file a and Black's beside
 // file i, and the outer column fills first, so that the way to it stays open.
 fn choose_slot(layout: Layout, piece: Piece, taken: Set<Spot>) -> Spot {
+  proved require layout.centers[piece] is not none and has_slot(layout, taken)
+
+  claim never panics
   claim result.is_slot() and not taken.has(result)
   claim layout.is_free(result) or is_parked_in(layout, piece, result)
   claim every slot: Spot {
@@ -56,4 +98,66 @@ fn choose_slot(layout: Layout, piece: Piece, taken: Set<Spot>) -> Spot {
     geometry.spots.filter(spot => spot.is_slot() and layout.is_free(spot) and not taken.has(spot))
   free.min_by(slot => ((slot.column - outer_column).abs(), center.distance_squared(slot.center())))
     else panic("there are more slots than pieces")
+}
+
+spec fn has_slot(layout: Layout, taken: Set<Spot>) -> Bool {
+  any spot in geometry.spots {
+    spot.is_slot() and layout.is_free(spot) and not taken.has(spot)
+  }
+}
+
+// Returns the slot that a piece is in, unless it has to give that up.
+spec fn own_slot(layout: Layout, piece: Piece, destination: Spot?) -> Spot? {
+  spot = try layout.centers[piece]?.spot()
+  if spot.is_slot() and destination != spot { spot } else { none }
+}
+
+// Whether each empty slot that's taken is the destination, or went to a piece that had no slot.
+spec fn is_accounted_for(
+  taken: Set<Spot>,
+  layout: Layout,
+  homes: [Spot; piece_count],
+  done: Int,
+  destination: Spot?,
+) -> Bool {
+  every slot in taken {
+    if slot.is_slot() and destination != slot and layout.is_free(slot) {
+      any piece: Piece {
+        piece < done and homes[piece] == slot and own_slot(layout, piece, destination) is none
+      }
+    }
+  }
+}
+
+// So each piece uses up at most one slot.
+proof fn has_free_slot(
+  taken: Set<Spot>,
+  layout: Layout,
+  homes: [Spot; piece_count],
+  done: Int,
+  destination: Spot?,
+) {
+  require is_accounted_for(taken, layout, homes, done, destination)
+
+  claim has_slot(layout, taken)
+
+  spec used = pieces.all.map(piece => some(own_slot(layout, piece, destination) else homes[piece]))
+    + [destination]
+  prove every piece: Piece {
+    used[piece] == (own_slot(layout, piece, destination) else homes[piece])
+  }
+
+  prove every slot: Spot {
+    if slot.is_slot() and not layout.is_free(slot) { used.has(slot) }
+  } by {
+    if layout.piece_on(slot) is some(piece) {
+      prove used[piece] == slot or used[piece_count] == slot
+    }
+  }
+
+  prove every slot in taken {
+    if slot.is_slot() { used.has(slot) }
+  }
+
+  geometry.some_slot_is_left(used)
 }

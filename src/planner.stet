@@ -88,7 +88,7 @@ fn take_to_waypoint(edit mechanism: Mechanism, piece: Piece, purpose: Purpose) {
 // Takes each piece to its home, and leaves alone those that are there.
 pub fn arrange(edit mechanism: Mechanism, homes: [Spot; piece_count]) {
   require Set.of(homes).size == piece_count  // Two pieces would take turns at one home forever.
-  proved require mechanism.planned.is_settled()
+  proved require mechanism.planned.is_settled() and pieces.are_separate(homes)
 
   claim mechanism.now == old mechanism.now
   claim every piece: Piece { mechanism.planned.centers[piece] == homes[piece].center() }
