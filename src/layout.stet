@@ -178,6 +178,10 @@ pub spec fn Layout.is_settled(self) -> Bool {
   every piece: Piece { @is_on_waypoint(piece) }
 }
 
+pub spec fn Layout.is_on_spots(self) -> Bool {
+  every piece: Piece { @centers[piece] is some(center) and tracks.is_spot(center) }
+}
+
 pub spec fn Layout.others_are_on_spots(self, piece: Piece) -> Bool {
   every other: Piece {
     other == piece or (@centers[other] is some(center) and tracks.is_spot(center))

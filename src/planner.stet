@@ -90,6 +90,8 @@ pub fn arrange(edit mechanism: Mechanism, homes: [Spot; piece_count]) {
   require Set.of(homes).size == piece_count  // Two pieces would take turns at one home forever.
   proved require mechanism.planned.is_settled() and pieces.are_separate(homes)
 
+  // **The plan comes to an end,** even if the pieces form rings.
+  claim terminates
   claim mechanism.now == old mechanism.now
   claim every piece: Piece { mechanism.planned.centers[piece] == homes[piece].center() }
   claim every piece: Piece {
@@ -102,9 +104,16 @@ pub fn arrange(edit mechanism: Mechanism, homes: [Spot; piece_count]) {
     }
 
     invariant mechanism.planned.is_settled()
+    decreases (
+      Int(not mechanism.planned.is_on_spots()),
+      count_away(mechanism.planned, homes),
+      Int(are_all_taken(mechanism.planned, homes)),
+    )
 
     piece = next_to_carry(mechanism, homes) else return
+    spec before = mechanism.planned
     carry(edit mechanism, piece, next_stop(mechanism.planned, piece, homes[piece]))
+    proof carrying_helps(before, mechanism.planned, piece, homes)
   }
 }
 
@@ -116,6 +125,9 @@ fn next_to_carry(mechanism: Mechanism, homes: [Spot; piece_count]) -> Piece? {
   claim if result is some(piece) {
     mechanism.planned.others_are_on_spots(piece)
       and mechanism.planned.centers[piece] != homes[piece].center()
+      and (not mechanism.planned.is_on_spots()
+        or mechanism.planned.is_free(homes[piece])
+        or are_all_taken(mechanism.planned, homes))
   } else {
     every piece: Piece { mechanism.planned.centers[piece] == homes[piece].center() }
   }
@@ -135,7 +147,13 @@ fn next_to_carry(mechanism: Mechanism, homes: [Spot; piece_count]) -> Piece? {
 
 // Returns the piece's home, or if that's taken, a free spot where it can wait.
 fn next_stop(layout: Layout, piece: Piece, home: Spot) -> Spot {
+  proved require layout.is_settled()
+
+  claim never panics
+  claim layout.is_free(result) and if layout.is_free(home) { result == home }
+
   if layout.is_free(home) { return home }
+  proof some_spot_is_free(layout)
   center = layout.center(piece)
   free = geometry.spots.filter(spot => layout.is_free(spot))
   free.min_by(spot => center.steps_to(spot.center()) + spot.center().steps_to(home.center()))
@@ -193,4 +211,50 @@ proof fn only_one_is_in_a_clearing(layout: Layout, piece: Piece) {
   require layout.is_settled(), layout.centers[piece] is some(center) and tracks.is_middle(center)
 
   claim layout.others_are_on_spots(piece)
+}
+
+proof fn some_spot_is_free(layout: Layout) {
+  claim any spot in geometry.spots { layout.is_free(spot) }
+
+  spec used = pieces.all.map(piece => layout.centers[piece]?.spot())
+  prove every spot: Spot { layout.is_free(spot) or used.has(spot) } by {
+    if layout.piece_on(spot) is some(piece) { prove used[piece] == spot }
+  }
+
+  geometry.some_slot_is_left(used)
+}
+
+spec fn count_away(layout: Layout, homes: [Spot; piece_count]) -> Int {
+  pieces.all.count(piece => layout.centers[piece] != homes[piece].center())
+}
+
+spec fn are_all_taken(layout: Layout, homes: [Spot; piece_count]) -> Bool {
+  every piece: Piece { not layout.is_free(homes[piece]) }
+}
+
+// A piece that's carried home is one fewer to carry. If it can only step aside, it frees a home.
+proof fn carrying_helps(before: Layout, after: Layout, piece: Piece, homes: [Spot; piece_count]) {
+  require pieces.are_separate(homes), after.differs_only_in(piece, before)
+  require before.centers[piece] != homes[piece].center(),
+    after.centers[piece] != before.centers[piece]
+
+  claim count_away(after, homes)
+    == count_away(before, homes) - Int(after.centers[piece] == homes[piece].center())
+  claim if are_all_taken(before, homes)
+      and every other: Piece { after.centers[piece] != homes[other].center() } {
+    not are_all_taken(after, homes)
+  }
+
+  count_differs_at(
+    pieces.all,
+    piece,
+    it => after.centers[it] != homes[it].center(),
+    it => before.centers[it] != homes[it].center(),
+  )
+  if are_all_taken(before, homes) {
+    pigeonhole_in_range(pieces.all, it => before.piece_on(homes[it]) else 0, 0, piece_count)
+    if pieces.all.first_where(it => before.piece_on(homes[it]) == piece) is some(owner) {
+      prove after.is_free(homes[owner])
+    }
+  }
 }
