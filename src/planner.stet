@@ -1,9 +1,10 @@
 // Plans the strokes that take the pieces where they belong.
 import ./geometry { Point, Spot }
+import ./lanes { Nudge }
 import ./layout { Layout }
 import ./mechanism { Mechanism, Purpose }
 import ./pieces { Piece, piece_count }
-import ./route { Nudge }
+import ./route
 import ./tracks
 
 // Whether a plan ends with a piece on this spot, and does no more than nudge it meanwhile.
@@ -189,7 +190,7 @@ fn carry(edit mechanism: Mechanism, piece: Piece, goal: Spot) {
 fn squeeze(edit mechanism: Mechanism, piece: Piece, to: Point, first: Nudge, second: Nudge) {
   proved require mechanism.planned.others_are_on_spots(piece)
   proved require mechanism.planned.centers[piece] is some(from)
-    and route.is_squeeze(mechanism.planned, piece, from, to, first, second)
+    and lanes.is_squeeze(mechanism.planned, piece, from, to, first, second)
 
   claim mechanism.now == old mechanism.now and mechanism.planned.centers[piece] == to
   claim leaves_others(mechanism, piece, old mechanism)
