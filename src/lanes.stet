@@ -13,13 +13,18 @@ const line_cost = pitch
 const diagonal_cost = 29
 const open_gap_cost = pitch + 1  // Of two equal routes, take the one along the board's lines.
 const squeeze_cost = pitch + 200
+pub const max_cost = squeeze_cost
+
+// A spot has up to 12 lanes, and the clearing beside it has up to 4.
+pub const max_lanes = 16 * geometry.spots.size
 
 pub data Nudge { piece: Piece, to: Point }
 
 // A straight part of a route, and the two pieces that have to make way for it, if any do.
 pub data Leg { to: Point, nudges: (Nudge, Nudge)? = none }
 
-pub data Lane { from: Point, leg: Leg, cost: u32 }
+pub type Lane { pub readonly from: Point, pub readonly leg: Leg, pub readonly cost: u32 }
+  claim tracks.is_lane(@from, @leg.to) and @cost <= max_cost
 
 pub fn Lane.direction(self) -> (Int, Int) { @from.direction_to(@leg.to) }
 
@@ -69,6 +74,40 @@ pub spec fn are_passable(lanes: [Lane], obstacles: Obstacles) -> Bool {
   }
 }
 
+// Whether no lane is missing that a piece might need, to get from one waypoint to another.
+pub spec fn are_complete(lanes: [Lane], obstacles: Obstacles) -> Bool {
+  every point: Point { has_lanes_of(point, lanes, obstacles) }
+}
+
+// A free spot is joined to the clearings around it. A clearing is joined to the next, unless
+// there's a free spot beside the gap.
+spec fn has_lanes_of(from: Point, lanes: [Lane], obstacles: Obstacles) -> Bool {
+  every to: Point {
+    if tracks.is_middle(to) and tracks.is_lane(from, to) { gets_to(from, to, lanes, obstacles) }
+  }
+}
+
+pub spec fn gets_to(from: Point, clearing: Point, lanes: [Lane], obstacles: Obstacles) -> Bool {
+  if tracks.is_spot(from) {
+    obstacles.on(from) is not none
+      or (has_lane(lanes, from, clearing) and has_lane(lanes, clearing, from))
+  } else {
+    has_lane(lanes, from, clearing) or any side: Point {
+      tracks.flanks(side, from, clearing) and obstacles.on(side) is none
+    }
+  }
+}
+
+pub spec fn has_lane(lanes: [Lane], from: Point, to: Point) -> Bool {
+  any lane in lanes { lane.from == from and lane.leg.to == to }
+}
+
+spec fn extends(lanes: [Lane], before: [Lane]) -> Bool {
+  every from: Point, to: Point {
+    if has_lane(before, from, to) { has_lane(lanes, from, to) }
+  }
+}
+
 // The pieces that a traveler has to get past.
 pub type Obstacles {
   by_center: Map<Point, Piece>,
@@ -93,20 +132,38 @@ pub fn Obstacles.new(layout: Layout, traveler: Piece) -> Obstacles {
   Obstacles { by_center, layout: proof_only(layout), traveler: proof_only(traveler) }
 }
 
-fn Obstacles.on(self, center: Point) -> Piece? { @by_center.get(center) }
+pub fn Obstacles.on(self, center: Point) -> Piece? { @by_center.get(center) }
 
 const straights: [(Int, Int); 4] = [(1, 0), (0, 1), (-1, 0), (0, -1)]
 const diagonals: [(Int, Int); 4] = [(1, 1), (-1, 1), (-1, -1), (1, -1)]
 
 pub fn open_lanes(obstacles: Obstacles) -> List<Lane> {
-  claim are_passable(result, obstacles)
+  claim never panics
+  claim are_passable(result, obstacles) and are_complete(result, obstacles)
+  claim result.size <= max_lanes
 
   var lanes = List<Lane>()
-  for spot in geometry.spots {
+  lanes.reserve(max_lanes)
+  for index, spot in geometry.spots {
+    invariant lanes.size <= 16 * index
+    invariant every done in geometry.spots[..index] {
+      has_lanes_of(done.center(), lanes, obstacles)
+        and has_lanes_of(done.center().offset(half, half), lanes, obstacles)
+    }
+
     center = spot.center()
     if obstacles.on(center) is none { add_lanes_of_spot(edit lanes, obstacles, spot) }
     if spot.column < geometry.file_count + 1 and spot.rank < geometry.rank_count - 1 {
       add_lanes_of_clearing(edit lanes, obstacles, center.offset(half, half))
+    }
+  }
+
+  prove every point: Point { has_lanes_of(point, lanes, obstacles) } by {
+    geometry.every_spot_is_listed()
+    if tracks.is_waypoint(point) {
+      spec spot = Spot { column: point.x.floor_div(pitch), rank: point.y.floor_div(pitch) }
+      prove geometry.spots.has(spot)
+      prove point == spot.center() or point == spot.center().offset(half, half)
     }
   }
 
@@ -115,16 +172,27 @@ pub fn open_lanes(obstacles: Obstacles) -> List<Lane> {
 
 fn add_lanes_of_spot(edit lanes: List<Lane>, obstacles: Obstacles, spot: Spot) {
   proved require are_passable(lanes, obstacles) and obstacles.on(spot.center()) is none
-  claim are_passable(lanes, obstacles)
+
+  claim never panics
+  claim are_passable(lanes, obstacles) and has_lanes_of(spot.center(), lanes, obstacles)
+  claim extends(lanes, old lanes) and lanes.size <= old lanes.size + 12
 
   from = spot.center()
-  for (dx, dy) in straights {
+  for index, (dx, dy) in straights {
+    invariant extends(lanes, old lanes) and lanes.size <= old lanes.size + index
+
     if spot.neighbor(dx, dy)?.center() is some(to) and obstacles.on(to) is none {
       add_open_lane(edit lanes, proof_only(obstacles), from, to, line_cost)
     }
   }
 
-  for (dx, dy) in diagonals {
+  for index, (dx, dy) in diagonals {
+    invariant extends(lanes, old lanes) and lanes.size <= old lanes.size + 4 + 2 * index
+    invariant every done in 0..index {
+      spec to = from.offset(diagonals[done].0 * half, diagonals[done].1 * half)
+      if tracks.is_middle(to) { gets_to(from, to, lanes, obstacles) }
+    }
+
     if spot.neighbor(dx, dy) is none { continue }
     clearing = from.offset(dx * half, dy * half)
     add_open_lane(edit lanes, proof_only(obstacles), from, clearing, diagonal_cost)
@@ -134,15 +202,25 @@ fn add_lanes_of_spot(edit lanes: List<Lane>, obstacles: Obstacles, spot: Spot) {
 
 fn add_lanes_of_clearing(edit lanes: List<Lane>, obstacles: Obstacles, from: Point) {
   proved require are_passable(lanes, obstacles) and tracks.is_middle(from)
-  claim are_passable(lanes, obstacles)
 
-  for (dx, dy) in straights {
+  claim never panics
+  claim are_passable(lanes, obstacles) and has_lanes_of(from, lanes, obstacles)
+  claim extends(lanes, old lanes) and lanes.size <= old lanes.size + 4
+
+  for index, (dx, dy) in straights {
+    invariant extends(lanes, old lanes) and lanes.size <= old lanes.size + index
+    invariant every done in 0..index {
+      spec next = from.offset(straights[done].0 * pitch, straights[done].1 * pitch)
+      if tracks.is_middle(next) { gets_to(from, next, lanes, obstacles) }
+    }
+
     gap = from.offset(dx * half, dy * half)
     left = gap.offset(-dy * half, dx * half)
     right = gap.offset(dy * half, -dx * half)
     to = gap.offset(dx * half, dy * half)
     if not is_clearing(to) { continue }
 
+    prove tracks.flanks(left, from, to) and tracks.flanks(right, from, to)
     match (obstacles.on(left), obstacles.on(right)) {
       (none, none) => add_open_lane(edit lanes, proof_only(obstacles), from, to, open_gap_cost)
       (some(on_left), some(on_right)) => {
@@ -165,14 +243,16 @@ fn add_open_lane(
   to: Point,
   cost: u32,
 ) {
-  proved require are_passable(lanes, obstacles) and tracks.is_lane(from, to)
+  proved require are_passable(lanes, obstacles) and tracks.is_lane(from, to) and cost <= max_cost
   proved require every point: Point {
     if tracks.is_spot(point) and (point == from or point == to or tracks.flanks(point, from, to)) {
       obstacles.on(point) is none
     }
   }
 
-  claim are_passable(lanes, obstacles)
+  claim never panics
+  claim are_passable(lanes, obstacles) and has_lane(lanes, from, to)
+  claim extends(lanes, old lanes) and lanes.size == old lanes.size + 1
 
   prove every point: Point {
     if point.lies_on(from, to) { is_free(obstacles.layout, obstacles.traveler, point) }

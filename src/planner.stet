@@ -163,7 +163,8 @@ fn next_stop(layout: Layout, piece: Piece, home: Spot) -> Spot {
 
 // Takes one piece to a free spot.
 fn carry(edit mechanism: Mechanism, piece: Piece, goal: Spot) {
-  proved require mechanism.planned.others_are_on_spots(piece)
+  proved require mechanism.planned.is_settled() and mechanism.planned.others_are_on_spots(piece)
+  proved require mechanism.planned.is_free(goal)
 
   claim mechanism.now == old mechanism.now and mechanism.planned.centers[piece] == goal.center()
 

@@ -1,7 +1,9 @@
 // Finds one piece's cheapest way to a spot, along the lanes that are open to it.
-import graph
+import graph { ShortestPaths }
 import ./geometry { Point, Spot, pitch }
-import ./lanes { Lane, Leg, Obstacles, are_passable, open_lanes }
+import ./lanes {
+  Lane, Leg, Obstacles, are_complete, are_passable, gets_to, max_cost, max_lanes, open_lanes,
+}
 import ./layout { Layout }
 import ./pieces { Piece }
 import ./tracks { half }
@@ -13,8 +15,13 @@ spec fn is_route(legs: [Leg], layout: Layout, piece: Piece, start: Point) -> Boo
   every index, leg in legs { leg.is_passable(layout, piece, end_of(legs[..index], start)) }
 }
 
-// The piece has to be on a waypoint, and `goal` has to be free.
 pub fn find(layout: Layout, piece: Piece, goal: Spot) -> List<Leg> {
+  proved require layout.is_settled() and layout.is_free(goal)
+
+  // **There's always a route.**
+  claim never panics except [path_is_broken]
+  claim terminates
+
   // **Each leg is clear,** once its two pieces are nudged, and the last one ends on the goal.
   claim layout.centers[piece] is some(start)
     and is_route(result, layout, piece, start)
@@ -22,17 +29,28 @@ pub fn find(layout: Layout, piece: Piece, goal: Spot) -> List<Leg> {
 
   obstacles = Obstacles(layout, piece)
   lanes = open_lanes(obstacles)
+  start = layout.center(piece)
+  paths = search(lanes, start)
+  proof reaches_every_free_spot(paths, lanes, obstacles, start, goal.center())
+  path = paths.path(node(goal.center())) else panic("every free spot can be reached")
+
+  chosen = path.edges.map(edge => lanes[edge])
+  if not leads(chosen, start, goal.center()) { path_is_broken() }
+  join_straight_lanes(chosen, proof_only(obstacles), proof_only(start))
+}
+
+// The graph library doesn't claim that a path's edges join up, so each route checks that.
+pub fn path_is_broken() -> never { panic("a path's edges don't join up") }
+
+fn search(lanes: [Lane], start: Point) -> ShortestPaths {
+  proved require tracks.is_waypoint(start) and lanes.size <= max_lanes
+
+  claim never panics
+  claim result.edge_count == lanes.size and reaches(result, start, 0) and follows(result, lanes)
+
   edges = lanes.map(lane => (node(lane.from), node(lane.leg.to)))
   network = graph.Network.from_edges(node_count, edges) else panic("each waypoint has a node")
-  start = node(layout.center(piece))
-  path = network.shortest_path(start, node(goal.center()), lanes.map(lane => lane.cost))
-    else panic("every free spot can be reached")
-
-  // The search doesn't claim that its edges join up, so that's checked here.
-  chosen = path.edges.map(edge => lanes[edge])
-  if not leads(chosen, layout.center(piece), goal.center()) { panic("a path's edges join up") }
-
-  join_straight_lanes(chosen, proof_only(obstacles), proof_only(layout.center(piece)))
+  network.shortest_paths([node(start)], lanes.map(lane => lane.cost))
 }
 
 fn leads(lanes: [Lane], start: Point, goal: Point) -> Bool {
@@ -60,6 +78,8 @@ const nodes_per_row = 2 * (geometry.file_count + 4) - 1
 const node_count = nodes_per_row * (2 * geometry.rank_count - 1)
 
 fn node(waypoint: Point) -> Int {
+  claim if tracks.is_waypoint(waypoint) { 0 <= result < node_count }
+
   waypoint.y / half * nodes_per_row + (waypoint.x + 2 * pitch) / half
 }
 
@@ -96,4 +116,101 @@ fn join_straight_lanes(
   }
 
   legs
+}
+
+// ## Why there's always a route
+
+// The search would take a large enough cost for no path at all, so the proofs keep below this.
+const cost_limit = 100_000
+
+spec fn reaches(paths: ShortestPaths, point: Point, cost: Int) -> Bool {
+  tracks.is_waypoint(point) and paths.cost(node(point)) is some(found) and found <= cost
+}
+
+// Whether the search went along each lane whose beginning it reached.
+spec fn follows(paths: ShortestPaths, lanes: [Lane]) -> Bool {
+  every lane in lanes {
+    if paths.cost(node(lane.from)) is some(cost) and cost <= cost_limit {
+      reaches(paths, lane.leg.to, cost + max_cost)
+    }
+  }
+}
+
+proof fn reaches_every_free_spot(
+  paths: ShortestPaths,
+  lanes: [Lane],
+  obstacles: Obstacles,
+  start: Point,
+  goal: Point,
+) {
+  require are_complete(lanes, obstacles), follows(paths, lanes), reaches(paths, start, 0)
+  require obstacles.on(start) is none, tracks.is_spot(goal), obstacles.on(goal) is none
+
+  claim reaches(paths, goal, cost_limit)
+
+  spec first = if tracks.is_middle(start) { start } else { clearing_beside(start) }
+  spec last = clearing_beside(goal)
+  prove first == start or gets_to(start, first, lanes, obstacles)
+  prove gets_to(goal, last, lanes, obstacles)
+  reaches_every_clearing(paths, lanes, obstacles, first, last, max_cost)
+}
+
+spec fn clearing_beside(spot: Point) -> Point {
+  Point {
+    x: if spot.x > 0 { spot.x - half } else { spot.x + half },
+    y: if spot.y > 0 { spot.y - half } else { spot.y + half },
+  }
+}
+
+// Each gap on the way takes one lane, or two by the free spot beside it.
+proof fn reaches_every_clearing(
+  paths: ShortestPaths,
+  lanes: [Lane],
+  obstacles: Obstacles,
+  from: Point,
+  to: Point,
+  cost: Int,
+) {
+  spec gaps = ((to.x - from.x).abs() + (to.y - from.y).abs()) / pitch
+
+  require are_complete(lanes, obstacles), follows(paths, lanes), reaches(paths, from, cost)
+  require tracks.is_middle(from), tracks.is_middle(to), cost + 2 * max_cost * gaps <= cost_limit
+  decreases gaps
+
+  claim reaches(paths, to, cost + 2 * max_cost * gaps)
+
+  if from != to {
+    spec next = if from.x == to.x {
+      from.offset(0, (to.y - from.y).sign() * pitch)
+    } else {
+      from.offset((to.x - from.x).sign() * pitch, 0)
+    }
+
+    reaches_next_clearing(paths, lanes, obstacles, from, next, cost)
+    reaches_every_clearing(paths, lanes, obstacles, next, to, cost + 2 * max_cost)
+  }
+}
+
+proof fn reaches_next_clearing(
+  paths: ShortestPaths,
+  lanes: [Lane],
+  obstacles: Obstacles,
+  from: Point,
+  to: Point,
+  cost: Int,
+) {
+  require are_complete(lanes, obstacles), follows(paths, lanes), reaches(paths, from, cost)
+  require tracks.is_gap(from, to), cost + max_cost <= cost_limit
+
+  claim reaches(paths, to, cost + 2 * max_cost)
+
+  prove gets_to(from, to, lanes, obstacles)
+  prove every side: Point {
+    if tracks.flanks(side, from, to) and obstacles.on(side) is none {
+      reaches(paths, to, cost + 2 * max_cost)
+    }
+  } by {
+    prove gets_to(side, from, lanes, obstacles) and gets_to(side, to, lanes, obstacles)
+    prove reaches(paths, side, cost + max_cost)
+  }
 }
