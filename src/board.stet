@@ -10,6 +10,7 @@ import ./pieces { Piece, piece_count }
 import ./planner
 import ./position { Position }
 import ./refusal { Refusal }
+import ./route
 import ./sensors { Sensors }
 import ./tracks
 
@@ -240,16 +241,22 @@ fn Board.start(edit self, take order: Order) {
 
   plan(order, edit @mechanism, edit @homes)
   @order = order
-  @order_number += 1
+  @order_number = count_on(@order_number, 1)
   @steps_done = 0
   @steps_planned = @mechanism.steps_left()
   @last_step = max(@time, @hand_gone)
 }
 
+// This stands alone so that claims can except the overflow of a 64-bit count, and nothing else.
+pub fn count_on(count: Int, more: Int) -> Int { count + more }
+
 // Plans an order from the sensed position. That has to wait until every piece is on the board.
 fn plan(order: Order, edit mechanism: Mechanism, edit homes: [Spot; piece_count]) {
   proved require mechanism.strokes.is_empty() and bystanders_rest(order, mechanism, homes)
 
+  // **There's always a plan.**
+  claim never panics except [route.path_is_broken]
+  claim terminates
   claim bystanders_rest(order, mechanism, homes)
   claim every piece: Piece {
     spec home = (old homes)[piece]
@@ -339,6 +346,6 @@ pub fn Board.place(edit self, piece: Piece, spot: Spot) {
 
   if @order is some(order) and not @mechanism.now.has_piece_in_hand() {
     plan(order, edit @mechanism, edit @homes)
-    @steps_planned = @steps_done + @mechanism.steps_left()
+    @steps_planned = count_on(@steps_done, @mechanism.steps_left())
   }
 }

@@ -1,14 +1,19 @@
 // Carries out a request, and words its reply. Nothing here waits.
-import ./board { Board }
+import ./board { Board, count_on }
 import ./layout { Layout }
 import ./mechanism { Stroke }
 import ./pieces { Piece }
 import ./position
 import ./protocol { Request }
 import ./refusal { Refusal }
+import ./route
 import ./sensors { Report, Sensors }
 
 pub fn run(edit board: Board, request: Request, time: MonotonicTime) -> Text {
+  // **No request panics,** unless the graph library is wrong or a count overflows.
+  claim never panics except [route.path_is_broken, count_on, Sensors.record]
+  claim terminates
+
   board.advance(time)
   match request {
     :move(from, to) => {

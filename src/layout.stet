@@ -104,7 +104,7 @@ pub fn Layout.spot_under(self, piece: Piece) -> Spot? {
 
 pub fn Layout.is_free(self, spot: Spot) -> Bool { @piece_on(spot) is none }
 
-pub fn Layout.center(self, piece: Piece) -> Point {
+pub inline fn Layout.center(self, piece: Piece) -> Point {
   @centers[piece] else panic("the magnet isn't given a piece that's in a hand")
 }
 

@@ -166,6 +166,7 @@ spec fn distance(magnet: Point, strokes: [Stroke]) -> Int {
 }
 
 pub fn Mechanism.steps_left(self) -> Int {
+  claim never panics
   claim result == @distance_left()
 
   var steps = 0, magnet = @magnet

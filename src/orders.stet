@@ -140,6 +140,11 @@ fn choose_pieces(layout: Layout, wanted: Position) -> [Spot?; piece_count] {
       if chosen[other] is some(there) { pairs[..index].has((other, there)) }
     }
 
+    // The pieces that are in place come first.
+    prove every pair in pairs[..=index] {
+      not pair.1.is_slot() and reluctance(layout, pair) <= reluctance(layout, (piece, spot))
+    }
+
     prove if is_in_place(layout, (piece, spot)) {
       every pair in pairs[..index] { is_in_place(layout, pair) }
     }

@@ -25,6 +25,7 @@ pub fn settle(edit mechanism: Mechanism) {
   proved require mechanism.strokes.is_empty() and not mechanism.now.has_piece_in_hand()
 
   spec start = old mechanism.planned
+  claim never panics
   claim mechanism.now == old mechanism.now and mechanism.planned.is_settled()
   claim every piece: Piece { mechanism.planned.centers[piece] == start.stop_of(piece) }
 
@@ -71,6 +72,7 @@ pub fn settle(edit mechanism: Mechanism) {
 fn take_to_waypoint(edit mechanism: Mechanism, piece: Piece, purpose: Purpose) {
   proved require mechanism.planned.may_stop(piece)
 
+  claim never panics
   claim mechanism.now == old mechanism.now
   claim mechanism.planned.differs_only_in(piece, old mechanism.planned)
   claim mechanism.planned.centers[piece] == (old mechanism.planned).stop_of(piece)
@@ -93,6 +95,7 @@ pub fn arrange(edit mechanism: Mechanism, homes: [Spot; piece_count]) {
 
   // **The plan comes to an end,** even if the pieces form rings.
   claim terminates
+  claim never panics except [route.path_is_broken]
   claim mechanism.now == old mechanism.now
   claim every piece: Piece { mechanism.planned.centers[piece] == homes[piece].center() }
   claim every piece: Piece {
@@ -123,6 +126,7 @@ pub fn arrange(edit mechanism: Mechanism, homes: [Spot; piece_count]) {
 fn next_to_carry(mechanism: Mechanism, homes: [Spot; piece_count]) -> Piece? {
   proved require mechanism.planned.is_settled()
 
+  claim never panics
   claim if result is some(piece) {
     mechanism.planned.others_are_on_spots(piece)
       and mechanism.planned.centers[piece] != homes[piece].center()
@@ -166,6 +170,7 @@ fn carry(edit mechanism: Mechanism, piece: Piece, goal: Spot) {
   proved require mechanism.planned.is_settled() and mechanism.planned.others_are_on_spots(piece)
   proved require mechanism.planned.is_free(goal)
 
+  claim never panics except [route.path_is_broken]
   claim mechanism.now == old mechanism.now and mechanism.planned.centers[piece] == goal.center()
 
   // **Every nudged piece is put back.**
@@ -193,6 +198,7 @@ fn squeeze(edit mechanism: Mechanism, piece: Piece, to: Point, first: Nudge, sec
   proved require mechanism.planned.centers[piece] is some(from)
     and lanes.is_squeeze(mechanism.planned, piece, from, to, first, second)
 
+  claim never panics
   claim mechanism.now == old mechanism.now and mechanism.planned.centers[piece] == to
   claim leaves_others(mechanism, piece, old mechanism)
 

@@ -17,6 +17,8 @@ pub type Request =
   | pieces
 
 pub fn parse(line: [u8]) -> Request {
+  claim never panics
+
   text = line.utf8() else fail Refusal.unknown
   match text.words().list() {
     ["MOVE", from, to] => :move(parse_spot(from), parse_spot(to))
