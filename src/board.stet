@@ -170,10 +170,6 @@ pub fn Board.advance(edit self, time: MonotonicTime) {
   if @is_disturbed() { return }
 
   while not @mechanism.strokes.is_empty() and @last_step + @step_time <= time {
-    invariant every piece: Piece {
-      if (old self).is_resting(piece) { @is_resting(piece) }
-    }
-
     decreases @mechanism.distance_left()
 
     @mechanism.step()

@@ -108,7 +108,6 @@ pub proof fn some_slot_is_left(used: [Spot?]) {
   claim any spot in spots { spot.is_slot() and not used.has(spot) }
 
   spec slots = spots[..20] + spots[110..]
-  prove slots.all(spot => spot.is_slot()) and slots.all_distinct(spot => some(spot))
   if every slot in slots { used.has(slot) } { pigeonhole(slots, spot => some(spot), used) }
 }
 

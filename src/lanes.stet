@@ -163,7 +163,6 @@ pub fn open_lanes(obstacles: Obstacles) -> List<Lane> {
     if tracks.is_waypoint(point) {
       spec spot = Spot { column: point.x.floor_div(pitch), rank: point.y.floor_div(pitch) }
       prove geometry.spots.has(spot)
-      prove point == spot.center() or point == spot.center().offset(half, half)
     }
   }
 

@@ -117,7 +117,7 @@ pub fn Layout.slide(edit self, piece: Piece, goal: Point) {
   claim @differs_only_in(piece, old self)
   claim @has_way(piece, goal)
 
-  proof geometry.after_a_step(@center(piece), goal)
+  proof geometry.after_a_step(@center(piece), goal)  // The rest of a clear way is clear.
   if not @put(piece, @center(piece).toward(goal)) { panic("a sliding piece would touch another") }
 }
 
@@ -299,6 +299,6 @@ proof fn apart_during_a_step(x: Int, y: Int, dx: Int, dy: Int, part: Int, whole:
   // The squared distance is a weighted mean of those at the two ends, less a dip of at most 1/2.
   prove scaled_x * scaled_x + scaled_y * scaled_y
     == at_start * (whole * rest) + at_end * (whole * part) - (dx * dx + dy * dy) * (part * rest)
-  mul_monotonic(28 * 28 + 1, at_start, whole * rest)
+  mul_monotonic(28 * 28 + 1, at_start, whole * rest)  // Both ends are needed.
   mul_monotonic(28 * 28 + 1, at_end, whole * part)
 }

@@ -76,7 +76,6 @@ pub fn Mechanism.add_stroke(edit self, piece: Piece, to: Point, purpose: Purpose
   from = @planned.center(piece)
   if from == to { return }
   while @planned.center(piece) != to {
-    invariant @planned.has_way(piece, to)
     decreases @planned.center(piece).steps_to(to)
 
     @planned.slide(piece, to)
@@ -118,7 +117,7 @@ pub fn Mechanism.step(edit self) {
   }
 
   @now.slide(stroke.piece, stroke.to)
-  proof layout.step_is_safe(old @now, @now, stroke.piece)
+  proof layout.step_is_safe(old @now, @now, stroke.piece)  // Only this piece has moved.
   @magnet = @now.center(stroke.piece)
   if @magnet == stroke.to {
     _ = @strokes.remove(0)

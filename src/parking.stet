@@ -66,12 +66,7 @@ pub fn park_the_rest(
       is_parked_in(layout, piece, slot) and not wanted.has(slot) and home == slot
     }
 
-    prove if home.is_slot() and destination != home and layout.is_free(home) {
-      own_slot(layout, piece, destination) is none
-    }
-
     homes[piece] = home
-    prove homes[piece] == home
     taken.add(home)
   }
 

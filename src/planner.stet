@@ -36,16 +36,11 @@ pub fn settle(edit mechanism: Mechanism) {
 
   prove every piece: Piece, spot: Spot {
     if mechanism.keeps(piece, spot) { start.stop_of(piece) == spot.center() }
-  } by {
-    tracks.nudged_piece_stops_on_its_spot(start.center(piece))
   }
 
   // A piece that's in a gap has to be out of it before the gap closes.
   for piece in 0..piece_count {
     invariant every other: Piece { mechanism.planned.stop_of(other) == start.stop_of(other) }
-    invariant every other: Piece, spot: Spot {
-      if (old mechanism).keeps(other, spot) { mechanism.keeps(other, spot) }
-    }
 
     invariant every done in 0..piece { not mechanism.planned.is_in_gap(done) }
 
@@ -107,7 +102,6 @@ pub fn arrange(edit mechanism: Mechanism, homes: [Spot; piece_count]) {
       if stays_on(old mechanism, piece, homes[piece]) { stays_on(mechanism, piece, homes[piece]) }
     }
 
-    invariant mechanism.planned.is_settled()
     decreases (
       Int(not mechanism.planned.is_on_spots()),
       count_away(mechanism.planned, homes),
@@ -182,7 +176,6 @@ fn carry(edit mechanism: Mechanism, piece: Piece, goal: Spot) {
     invariant leaves_others(mechanism, piece, old mechanism)
     invariant mechanism.planned.centers[piece] == route.end_of(legs[..index], start)
 
-    prove leg.is_passable(old mechanism.planned, piece, route.end_of(legs[..index], start))
     prove leg.is_passable(mechanism.planned, piece, route.end_of(legs[..index], start))
     match leg.nudges {
       none => mechanism.add_stroke(piece, leg.to, :carry)

@@ -55,7 +55,6 @@ pub fn parse(fen: Str) -> Position {
 
   var placements = List<Placement>()
   for index, row in rows {
-    invariant are_on_separate_points(placements)
     invariant placements.all(it => it.spot.rank >= rank_count - index)
 
     placements.append(parse_row(row, rank_count - 1 - index))
@@ -71,7 +70,6 @@ fn parse_row(row: Str, rank: geometry.Rank) -> List<Placement> {
 
   var placements = List<Placement>(), file = 0
   for letter in row.bytes {
-    invariant are_on_separate_points(placements)
     invariant placements.all(it => it.spot.rank == rank and it.spot.column < file)
 
     if file >= file_count { fail Refusal.bad }

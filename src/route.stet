@@ -95,7 +95,6 @@ fn join_straight_lanes(
 
   var legs = List<Leg>()
   for index, lane in lanes {
-    invariant is_route(legs, obstacles.layout, obstacles.traveler, start)
     invariant if index < lanes.size {
       spec from = end_of(legs, start)
       lanes[index].leg.is_passable(obstacles.layout, obstacles.traveler, from)
@@ -151,7 +150,6 @@ proof fn reaches_every_free_spot(
   spec first = if tracks.is_middle(start) { start } else { clearing_beside(start) }
   spec last = clearing_beside(goal)
   prove first == start or gets_to(start, first, lanes, obstacles)
-  prove gets_to(goal, last, lanes, obstacles)
   reaches_every_clearing(paths, lanes, obstacles, first, last, max_cost)
 }
 
@@ -205,12 +203,11 @@ proof fn reaches_next_clearing(
   claim reaches(paths, to, cost + 2 * max_cost)
 
   prove gets_to(from, to, lanes, obstacles)
+
+  // If there's no lane through the gap, there are two by way of the free spot beside it.
   prove every side: Point {
     if tracks.flanks(side, from, to) and obstacles.on(side) is none {
       reaches(paths, to, cost + 2 * max_cost)
     }
-  } by {
-    prove gets_to(side, from, lanes, obstacles) and gets_to(side, to, lanes, obstacles)
-    prove reaches(paths, side, cost + max_cost)
   }
 }

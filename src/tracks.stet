@@ -116,10 +116,6 @@ proof fn outside_the_circle(dx: Int, dy: Int) {
   require dx >= 0, dy >= 0, dx > 28 or dy > 28 or dx + dy >= 40
 
   claim dx * dx + dy * dy > 28 * 28
-
-  if dx <= 28 and dy <= 28 {
-    prove dx * dx + dy * dy > 28 * 28 by { cases dx }
-  }
 }
 
 // A stopped piece has a clear way to its nearest waypoint, if the one in a gap goes first.
@@ -133,15 +129,12 @@ pub proof fn way_to_waypoint_is_clear(from: Point, point: Point, other: Point) {
 
   way_to_waypoint_is_on_track(from, point)
   if is_spot(from) {
-    prove point == from
+    prove point == from  // It has nowhere to go.
   } else if is_spot(other) {
     way_is_clear_of_spot(from, point, other)
   } else if is_near_spot(from) {
-    prove is_near_spot(point)
-    prove is_near_spot(other) or is_middle(other)
     way_back_is_clear(from, point, other)
   } else {
-    prove passes(from, other)
     way_out_of_gap_is_clear(from, point, other)
   }
 }
@@ -176,12 +169,6 @@ proof fn way_out_of_gap_is_clear(from: Point, point: Point, other: Point) {
 // Whether a piece has yet to reach the clearing that's its nearest waypoint.
 pub spec fn is_in_gap(point: Point) -> Bool {
   is_middle(nearest_waypoint(point)) and not is_middle(point)
-}
-
-pub proof fn nudged_piece_stops_on_its_spot(point: Point) {
-  claim every spot: Spot {
-    if is_by(point, spot) { nearest_waypoint(point) == spot.center() }
-  }
 }
 
 pub proof fn stops_on_waypoint(point: Point) {
