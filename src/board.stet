@@ -70,11 +70,28 @@ pub type Board {
   claim every method { @step_time == old @step_time }
   claim every piece in @toyed_with { @mechanism.now.centers[piece] is none }
 
+  // A move's two spots can't each mean more than one piece.
+  claim if @order is none {
+    every a: Piece, b: Piece {
+      a == b or not (@counts_as_on(a, @homes[a]) and @counts_as_on(b, @homes[a]))
+    }
+  }
+
+  // Only time moves the magnet, and only that or a hand moves a piece.
+  claim every method except [advance] {
+    @mechanism.magnet == old @mechanism.magnet and @time == old @time
+  }
+  claim every method except [advance, lift, place] { @mechanism.now == old @mechanism.now }
+
   // **Only a hand is reported.**
   claim every method except [lift, place] { @sensors == old @sensors }
 
   // Nothing cuts short the wait for a hand to withdraw.
   claim every method except [place] { @hand_gone == old @hand_gone }
+
+spec fn Board.counts_as_on(self, piece: Piece, spot: Spot) -> Bool {
+  @homes[piece] == spot and (@mechanism.now.centers[piece] is not none or @toyed_with.has(piece))
+}
 
 // When the magnet will have finished, in microseconds, if no hand disturbs it again.
 spec fn Board.finish_time(self) -> Int { @after_steps(@last_step, @mechanism.distance_left()) }
@@ -197,6 +214,17 @@ pub fn Board.move(edit self, from: Spot, to: Spot) {
       and ((old @mechanism).now.is_free(to) or move.captured == (old @mechanism).now.piece_on(to))
   }
 
+  // That goes for a piece that a hand is toying with, too.
+  claim succeeds
+    == (old @order is none
+      and from != to
+      and any piece: Piece { (old self).counts_as_on(piece, from) })
+  claim if succeeds and @order is some(:move(move)) {
+    (old self).counts_as_on(move.piece, from) and every piece: Piece {
+      (move.captured == piece) == (old self).counts_as_on(piece, to)
+    }
+  }
+
   // **A move leaves the rest of the game alone,** and the parked pieces too.
   claim every piece: Piece {
     spec home = (old @homes)[piece]
@@ -213,6 +241,10 @@ pub fn Board.move(edit self, from: Spot, to: Spot) {
 
 // A piece that a hand is toying with still counts as being on its spot.
 fn Board.occupant(self, spot: Spot) -> Piece? {
+  proved require @order is none
+
+  claim every piece: Piece { (result == piece) == @counts_as_on(piece, spot) }
+
   @mechanism.now.piece_on(spot) else @toyed_with.first_where(piece => @homes[piece] == spot)
 }
 
