@@ -1,4 +1,6 @@
 // What a caller can ask the magnet to do, and where each piece belongs once that's done.
+part proofs/orders
+
 import ./geometry { Spot }
 import ./layout { Layout }
 import ./parking
@@ -196,24 +198,4 @@ spec fn is_matching(chosen: [Spot?; piece_count], wanted: Position) -> Bool {
   (every piece: Piece {
     if chosen[piece] is some(spot) { wanted.wants(piece, spot) }
   }) and every a: Piece, b: Piece { a == b or chosen[a] is none or chosen[a] != chosen[b] }
-}
-
-// A position has no more points of a kind than there are pieces. So once all those pieces have been
-// chosen, each of the points has one.
-proof fn none_is_left_over(chosen: [Spot?; piece_count], wanted: Position, placement: Placement) {
-  require is_matching(chosen, wanted), wanted.placements.has(placement)
-
-  claim chosen.has(placement.spot) or any piece: Piece {
-    pieces.letter(piece) == placement.letter and chosen[piece] is none
-  }
-
-  spec alike = pieces.all.filter(piece => pieces.letter(piece) == placement.letter)
-  spec points = wanted.placements.filter(it => it.letter == placement.letter)
-  if every piece in alike { chosen[piece] is not none } {
-    pigeonhole(
-      alike,
-      piece => Placement { letter: placement.letter, spot: chosen[piece] else placement.spot },
-      points,
-    )
-  }
 }

@@ -1,0 +1,58 @@
+// Why the slots never run out.
+part of parking
+
+// Returns the slot that a piece is in, unless it has to give that up.
+spec fn own_slot(layout: Layout, piece: Piece, destination: Spot?) -> Spot? {
+  spot = try layout.centers[piece]?.spot()
+  if spot.is_slot() and destination != spot { spot } else { none }
+}
+
+// Whether each empty slot that's taken is the destination, or went to a piece that had no slot.
+spec fn is_accounted_for(
+  taken: Set<Spot>,
+  layout: Layout,
+  homes: [Spot; piece_count],
+  done: Int,
+  destination: Spot?,
+) -> Bool {
+  every slot in taken {
+    if slot.is_slot() and destination != slot and layout.is_free(slot) {
+      any piece: Piece {
+        piece < done and homes[piece] == slot and own_slot(layout, piece, destination) is none
+      }
+    }
+  }
+}
+
+// So each piece uses up at most one slot.
+proof fn has_free_slot(
+  taken: Set<Spot>,
+  layout: Layout,
+  homes: [Spot; piece_count],
+  done: Int,
+  destination: Spot?,
+) {
+  require is_accounted_for(taken, layout, homes, done, destination)
+
+  claim has_slot(layout, taken)
+
+  spec used = pieces.all.map(piece => some(own_slot(layout, piece, destination) else homes[piece]))
+    + [destination]
+  prove every piece: Piece {
+    used[piece] == (own_slot(layout, piece, destination) else homes[piece])
+  }
+
+  prove every slot: Spot {
+    if slot.is_slot() and not layout.is_free(slot) { used.has(slot) }
+  } by {
+    if layout.piece_on(slot) is some(piece) {
+      prove used[piece] == slot or used[piece_count] == slot
+    }
+  }
+
+  prove every slot in taken {
+    if slot.is_slot() { used.has(slot) }
+  }
+
+  geometry.some_slot_is_left(used)
+}
