@@ -56,9 +56,7 @@ fn search(lanes: [Lane], start: Point) -> ShortestPaths {
 }
 
 fn leads(lanes: [Lane], start: Point, goal: Point) -> Bool {
-  claim if result {
-    are_joined(lanes, start) and (lanes.last()?.leg.to else start) == goal
-  }
+  claim result == (are_joined(lanes, start) and (lanes.last()?.leg.to else start) == goal)
 
   var at = start
   for lane in lanes {
