@@ -8,7 +8,7 @@
 
 ## Rules that must always hold
 1. A moving piece never touches another piece.
-2. Every nudged piece ends up back on its point.
+2. Every nudged piece ends up back on its point, or in its own slot.
 3. Nothing moves while a hand is on the board, and the motion goes on from where the pieces really are.
 4. No piece is ever created or lost.
 5. A move or a position that the board has accepted does appear, however crowded the board is.

@@ -59,16 +59,26 @@ Six seconds later:
 
 ## What's proved
 
+- **Pieces never touch,** at any instant of any step. Every stroke that the planner asks for is clear, and is still clear when its turn comes. That holds wherever a hand stops the magnet, and wherever it sets a piece down.
 - **No piece is created or lost.** Each of the 32 is always either on the board or in a hand. The magnet never changes which, and a hand changes only the piece that it takes or sets down.
-- **Every nudged piece goes back.** The plan for carrying a piece leaves all the others where they were, and when the board is idle, every piece that isn't in a hand is exactly on the spot where it belongs. Neither a move nor a hand changes which point of the game an uninvolved piece belongs on. That a parked piece keeps its slot is only tested.
-- **A finished move is the one that was ordered,** with its piece on its spot and its capture in a slot, whatever hands did meanwhile.
+- **Every nudged piece goes back.** When the board is idle, every piece that isn't in a hand is exactly on the spot where it belongs. A piece that an order isn't about keeps its own point or slot, whatever hands do to the others, and is never taken more than 10 mm from it on either axis. For `SETUP`, those are the pieces that are already in place, and the parked ones that it doesn't call into play.
+- **An idle board accepts any order:** a move of any piece to any other spot, or any position that the set can make.
+- **A finished order is the one that was given,** whatever hands did meanwhile. After `MOVE`, its piece is on its spot and its capture is in a slot. After `SETUP`, each point of the position has a piece of the right kind, and every other piece is in a slot.
+- **The magnet gets there,** however crowded the board is. There's always a free slot and a route, and planning always ends. Once no piece is in a hand, an order is finished in just the steps that `steps=` has left, at the set speed, however often it's polled. A step's time is rounded down to a microsecond.
 - **Nothing moves while a piece is in a hand,** or for a second after one is set down. A step moves only the piece over the magnet, by at most a millimeter on each axis.
-- **Each lift and placing of a piece is recorded,** and nothing that the magnet does is.
+- **Each lift and placing adds exactly one report,** and nothing else adds any. A lift's report names a spot whose sensor saw the piece, or none if no sensor did. A lift is refused only if the piece is in a hand already, and a placing only if it isn't or there's no room.
+- **Reading a request and carrying it out can't panic,** unless a 64-bit count overflows or the check below fails.
+
+The proofs of the board's rules begin at a request that has been read, and end at the board's state.
 
 ## What's checked at run time
 
-**Pieces never touch.** It's proved that the board never holds two pieces that touch, and that pieces which are apart before and after a step are apart during it. But that rests on a check of every step. Each plan is rehearsed before anything moves, and one that would collide ends its caller's connection and changes nothing.
+**That the path from the graph library joins up,** from the piece to its goal. It's proved that the search reaches the goal, but the library doesn't claim that the edges it returns form a path. If the check ever failed, the request would end its caller's connection and change nothing.
+
+Each stroke is also still rehearsed before anything moves, though it's proved that the rehearsal passes.
 
 ## What's only tested
 
-That the planner always finds a plan which passes that check, and that the magnet finishes it in the time that polls predict. The tests try solid blocks of pieces, a hand at each millimeter of a squeeze between two pieces, and long random sessions against a model. Also only tested are that `SETUP` produces its position, the spot that a sensor names for a lifted piece, the reading of requests and the wording of replies.
+- That a request's words, including a FEN, are read as the right order, and that the replies show the board's state. Random sessions give orders and move hands at any moment, and compare every reply with a model.
+- Which slot a piece is parked in, which of several like pieces `SETUP` chooses, that routes are short, and the words `carry`, `nudge` and `restore` on strokes.
+- Connections, callers that act at the same time, and shutdown.
