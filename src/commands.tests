@@ -231,6 +231,27 @@ test "a whole position is set up despite a hand" {
   expect park.changes().is_empty()
 }
 
+test "a piece that's stopped over a slot on its way to a point isn't swapped for a parked one" {
+  var park = Park()
+  park.play("MOVE i0 x9")
+  expect park.send("SETUP rnbakabnr/R8/1c5c1/p1p1p1p1p/9/9/P1P1P1P1P/1C5C1/9/1NBAKABN1") == "OK 2"
+  park.time += 400ms
+  expect park.send("PIECES").lines().has("red-chariot-1 x1 -40,40")
+  park.move_by_hand("e0", "e0")
+  park.finish()
+  expect park.changes() == ["red-chariot-1 a8", "red-chariot-2 x9"]
+}
+
+test "a capture that's stopped over the inner column goes on to the outer one" {
+  var park = Park()
+  expect park.send("MOVE b2 b9") == "OK 1"
+  park.time += 680ms
+  expect park.send("PIECES").lines().has("black-horse-1 y9 360,360")
+  park.move_by_hand("e0", "e0")
+  park.finish()
+  expect park.changes() == ["red-cannon-1 b9", "black-horse-1 z9"]
+}
+
 test "a move that arrives while its pieces are in a hand waits for them" {
   var park = Park()
   for line in ["LIFT b2", "LIFT b9"] { _ = park.send(line) }
