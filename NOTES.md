@@ -18,6 +18,7 @@
 - The board carries out one order at a time. Another gets `ERR busy` until it's idle, and an order can't be withdrawn.
 - `MOVE` may capture a piece of either side, and may begin or end in a slot. A slot's occupant is moved to another slot.
 - Red's pieces are parked beside file a and Black's beside file i, in the nearest free slot of the outer column, and then of the inner one. If that side is full, they use the other.
+- A piece is parked once it reaches the slot that was chosen for it, or a hand puts it in one. One that a pause stops over some other slot is still on its way.
 - `SETUP` leaves a piece that's in place where it is, and brings a parked piece back only if there are too few of its kind in play.
 - The magnet goes around blockers if the detour is shorter than the work of nudging them.
 - After a pause, a piece that's between spots first goes to the nearest spot or middle of a square, even if that's backward. The total in `steps=` changes with the new plan.

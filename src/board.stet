@@ -6,6 +6,7 @@ import ./geometry { Spot }
 import ./layout { Layout }
 import ./mechanism { Mechanism }
 import ./orders { Move, Order }
+import ./parking { Parking }
 import ./pieces { Piece, piece_count }
 import ./planner
 import ./position { Position }
@@ -27,6 +28,8 @@ pub type Board {
 
   // Where each piece belongs. An order or a hand changes that, and a nudge doesn't.
   pub readonly homes: [Spot; piece_count],
+
+  parking: Parking = Parking(),  // As of the latest plan.
 
   // The lifted pieces whose homes no other piece has been put on since.
   toyed_with: List<Piece> = [],
@@ -267,7 +270,7 @@ pub fn Board.set_up(edit self, wanted: Position) {
 fn Board.start(edit self, take order: Order) {
   proved require @order is none
 
-  plan(order, edit @mechanism, edit @homes)
+  plan(order, edit @mechanism, edit @parking, edit @homes)
   @order = order
   @order_number = count_on(@order_number, 1)
   @steps_done = 0
@@ -279,7 +282,12 @@ fn Board.start(edit self, take order: Order) {
 pub fn count_on(count: Int, more: Int) -> Int { count + more }
 
 // Plans an order from the sensed position. That has to wait until every piece is on the board.
-fn plan(order: Order, edit mechanism: Mechanism, edit homes: [Spot; piece_count]) {
+fn plan(
+  order: Order,
+  edit mechanism: Mechanism,
+  edit parking: Parking,
+  edit homes: [Spot; piece_count],
+) {
   proved require mechanism.strokes.is_empty() and bystanders_rest(order, mechanism, homes)
 
   // **There's always a plan.**
@@ -296,7 +304,8 @@ fn plan(order: Order, edit mechanism: Mechanism, edit homes: [Spot; piece_count]
 
   if mechanism.now.has_piece_in_hand() { return }
   planner.settle(edit mechanism)
-  homes = order.homes_after(mechanism.planned, homes)
+  parking.update(mechanism.planned, homes)
+  homes = order.homes_after(mechanism.planned, parking, homes)
   planner.arrange(edit mechanism, homes)
 }
 
@@ -373,7 +382,7 @@ pub fn Board.place(edit self, piece: Piece, spot: Spot) {
   @last_step = @hand_gone
 
   if @order is some(order) and not @mechanism.now.has_piece_in_hand() {
-    plan(order, edit @mechanism, edit @homes)
+    plan(order, edit @mechanism, edit @parking, edit @homes)
     @steps_planned = count_on(@steps_done, @mechanism.steps_left())
   }
 }

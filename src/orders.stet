@@ -3,7 +3,7 @@ part proofs/orders
 
 import ./geometry { Spot }
 import ./layout { Layout }
-import ./parking
+import ./parking { Parking, park_the_rest }
 import ./pieces { Piece, piece_count }
 import ./position { Placement, Position }
 
@@ -45,8 +45,13 @@ pub spec fn Order.is_bystander(self, piece: Piece, home: Spot) -> Bool {
 }
 
 // Returns where each piece belongs once this order is done.
-pub fn Order.homes_after(self, layout: Layout, homes: [Spot; piece_count]) -> [Spot; piece_count] {
-  proved require not layout.has_piece_in_hand()
+pub fn Order.homes_after(
+  self,
+  layout: Layout,
+  parking: Parking,
+  homes: [Spot; piece_count],
+) -> [Spot; piece_count] {
+  proved require not layout.has_piece_in_hand() and parking.is_current(layout, homes)
   proved require every piece: Piece {
     if @is_bystander(piece, homes[piece]) { layout.centers[piece] == homes[piece].center() }
   }
@@ -67,14 +72,19 @@ pub fn Order.homes_after(self, layout: Layout, homes: [Spot; piece_count]) -> [S
   }
 
   match self {
-    :move(move) => move.homes_after(layout, homes)
-    :set_up(wanted) => homes_in(wanted, layout)
+    :move(move) => move.homes_after(layout, parking, homes)
+    :set_up(wanted) => homes_in(wanted, layout, parking)
   }
 }
 
 // The piece goes to its spot, its capture is parked, and the others keep their homes.
-fn Move.homes_after(self, layout: Layout, homes: [Spot; piece_count]) -> [Spot; piece_count] {
-  proved require not layout.has_piece_in_hand()
+fn Move.homes_after(
+  self,
+  layout: Layout,
+  parking: Parking,
+  homes: [Spot; piece_count],
+) -> [Spot; piece_count] {
+  proved require not layout.has_piece_in_hand() and parking.is_current(layout, homes)
   proved require every piece: Piece {
     piece == @piece or homes[piece].is_slot() or layout.centers[piece] == homes[piece].center()
   }
@@ -84,7 +94,7 @@ fn Move.homes_after(self, layout: Layout, homes: [Spot; piece_count]) -> [Spot; 
   var wanted: [Spot?; piece_count] =
     pieces.map(piece => if @needs_slot(piece, layout, homes[piece]) { none } else { homes[piece] })
   wanted[@piece] = @to
-  parking.park_the_rest(layout, wanted, proof_only(@to))
+  park_the_rest(layout, parking, wanted, proof_only(@to))
 }
 
 // Since the move began, a hand may have set a piece on its destination, or taken the slot that a
@@ -93,30 +103,31 @@ fn Move.needs_slot(self, piece: Piece, layout: Layout, home: Spot) -> Bool {
   @captured == piece or home == @to or (home.is_slot() and layout.centers[piece] != home.center())
 }
 
-fn homes_in(wanted: Position, layout: Layout) -> [Spot; piece_count] {
-  proved require not layout.has_piece_in_hand()
+fn homes_in(wanted: Position, layout: Layout, parking: Parking) -> [Spot; piece_count] {
+  proved require not layout.has_piece_in_hand() and parking.agrees_with(layout)
 
   claim never panics
   claim wanted.is_done_at(result) and pieces.are_separate(result)
   claim every piece: Piece, spot: Spot {
     if layout.centers[piece] == spot.center()
-        and (wanted.wants(piece, spot) or (spot.is_slot() and result[piece].is_slot())) {
+        and (wanted.wants(piece, spot)
+          or (parking.slots[piece] == spot and result[piece].is_slot())) {
       result[piece] == spot
     }
   }
 
-  chosen = choose_pieces(layout, wanted)
+  chosen = choose_pieces(layout, parking, wanted)
   prove every placement in wanted.placements {
     chosen.find(placement.spot) is some(piece) and pieces.letter(piece) == placement.letter
   }
 
-  parking.park_the_rest(layout, chosen, proof_only(none))
+  park_the_rest(layout, parking, chosen, proof_only(none))
 }
 
 // Decides which of the like pieces takes each of a position's points. The nearest pairs are matched
 // first, so a piece that's in place stays. A parked piece only comes back if none in play is left.
-fn choose_pieces(layout: Layout, wanted: Position) -> [Spot?; piece_count] {
-  proved require not layout.has_piece_in_hand()
+fn choose_pieces(layout: Layout, parking: Parking, wanted: Position) -> [Spot?; piece_count] {
+  proved require not layout.has_piece_in_hand() and parking.agrees_with(layout)
 
   claim never panics
   claim is_matching(result, wanted)
@@ -128,7 +139,7 @@ fn choose_pieces(layout: Layout, wanted: Position) -> [Spot?; piece_count] {
   }
 
   var pairs = possible_pairs(wanted)
-  pairs.sort_by(pair => reluctance(layout, pair))
+  pairs.sort_by(pair => reluctance(layout, parking, pair))
 
   var chosen: [Spot?; piece_count] = [none; piece_count]
   for index, (piece, spot) in pairs {
@@ -144,7 +155,8 @@ fn choose_pieces(layout: Layout, wanted: Position) -> [Spot?; piece_count] {
 
     // The pieces that are in place come first.
     prove every pair in pairs[..=index] {
-      not pair.1.is_slot() and reluctance(layout, pair) <= reluctance(layout, (piece, spot))
+      not pair.1.is_slot()
+        and reluctance(layout, parking, pair) <= reluctance(layout, parking, (piece, spot))
     }
 
     prove if is_in_place(layout, (piece, spot)) {
@@ -166,13 +178,14 @@ spec fn is_in_place(layout: Layout, pair: (Piece, Spot)) -> Bool {
 }
 
 // The lower this is, the sooner a piece is matched with a point.
-fn reluctance(layout: Layout, pair: (Piece, Spot)) -> (Bool, Int) {
+fn reluctance(layout: Layout, parking: Parking, pair: (Piece, Spot)) -> (Bool, Int) {
   claim result.1 >= 0
-  claim if not pair.1.is_slot() { (result == (false, 0)) == is_in_place(layout, pair) }
+  claim if parking.agrees_with(layout) and not pair.1.is_slot() {
+    (result == (false, 0)) == is_in_place(layout, pair)
+  }
 
   (piece, spot) = pair
-  center = layout.center(piece)
-  (center.spot()?.is_slot() else false, center.distance_squared(spot.center()))
+  (parking.slots[piece] is not none, layout.center(piece).distance_squared(spot.center()))
 }
 
 fn possible_pairs(wanted: Position) -> List<(Piece, Spot)> {

@@ -5,22 +5,56 @@ import ./geometry { Spot }
 import ./layout { Layout }
 import ./pieces { Piece, piece_count }
 
-pub spec fn is_parked_in(layout: Layout, piece: Piece, slot: Spot) -> Bool {
-  slot.is_slot() and layout.centers[piece] == slot.center()
+// The slot that each piece is parked in, if it is. The sensors alone can't tell, since a route may
+// cross a slot, and a hand may stop the magnet just then.
+pub type Parking { pub readonly slots: [Spot?; piece_count] }
+  claim every piece: Piece {
+    if @slots[piece] is some(slot) { slot.is_slot() }
+  }
+
+pub fn Parking.new() -> Parking { Parking { slots: [none; piece_count] } }
+
+// Whether the parked pieces are in their slots, and include all whose home is the slot they're in.
+pub spec fn Parking.is_current(self, layout: Layout, homes: [Spot; piece_count]) -> Bool {
+  @agrees_with(layout) and every piece: Piece {
+    if homes[piece].is_slot() and layout.centers[piece] == homes[piece].center() {
+      @slots[piece] == homes[piece]
+    }
+  }
+}
+
+pub spec fn Parking.agrees_with(self, layout: Layout) -> Bool {
+  every piece: Piece {
+    if @slots[piece] is some(slot) { layout.centers[piece] == slot.center() }
+  }
+}
+
+// A piece is parked from when it reaches the slot where it belongs, until it leaves that slot.
+pub fn Parking.update(edit self, layout: Layout, homes: [Spot; piece_count]) {
+  claim @is_current(layout, homes)
+  claim every piece: Piece {
+    @slots[piece] is none or @slots[piece] == homes[piece] or @slots[piece] == (old @slots)[piece]
+  }
+
+  @slots = pieces.map(piece => {
+    slot = try layout.centers[piece]?.spot()
+    if slot.is_slot() and (homes[piece] == slot or @slots[piece] == slot) { slot } else { none }
+  })
 }
 
 // Returns a home for every piece: the one that's wanted for it, or else a slot of its own.
 // The only slot that may be wanted for a piece that isn't in it is `destination`.
 pub fn park_the_rest(
   layout: Layout,
+  parking: Parking,
   wanted: [Spot?; piece_count],
   destination: ProofOnly<Spot?>,
 ) -> [Spot; piece_count] {
-  proved require not layout.has_piece_in_hand()
+  proved require not layout.has_piece_in_hand() and parking.agrees_with(layout)
   proved require every a: Piece, b: Piece { a == b or wanted[a] is none or wanted[a] != wanted[b] }
   proved require every piece: Piece {
     if wanted[piece] is some(spot) and spot.is_slot() {
-      destination == spot or is_parked_in(layout, piece, spot)
+      destination == spot or parking.slots[piece] == spot
     }
   }
 
@@ -33,7 +67,7 @@ pub fn park_the_rest(
 
   // A piece that's parked keeps its slot, unless that's wanted.
   claim every piece: Piece, slot: Spot {
-    if wanted[piece] is none and is_parked_in(layout, piece, slot) and not wanted.has(slot) {
+    if wanted[piece] is none and parking.slots[piece] == slot and not wanted.has(slot) {
       result[piece] == slot
     }
   }
@@ -45,7 +79,7 @@ pub fn park_the_rest(
     }
 
     invariant every other: Piece, slot: Spot {
-      if wanted[other] is none and is_parked_in(layout, other, slot) and not wanted.has(slot) {
+      if wanted[other] is none and parking.slots[other] == slot and not wanted.has(slot) {
         if other < piece { homes[other] == slot } else { not taken.has(slot) }
       }
     }
@@ -60,12 +94,12 @@ pub fn park_the_rest(
         and every b in 0..a { homes[a] != homes[b] }
     }
 
-    invariant is_accounted_for(taken, layout, homes, piece, destination)
+    invariant is_accounted_for(taken, parking, homes, piece, destination)
 
-    proof has_free_slot(taken, layout, homes, piece, destination)
-    home = wanted[piece] else choose_slot(layout, piece, taken)
-    prove if wanted[piece] is none and own_slot(layout, piece, destination) is some(slot) {
-      is_parked_in(layout, piece, slot) and not wanted.has(slot) and home == slot
+    proof has_free_slot(taken, parking, homes, piece, destination)
+    home = wanted[piece] else choose_slot(layout, parking, piece, taken)
+    prove if wanted[piece] is none and own_slot(parking, piece, destination) is some(slot) {
+      parking.slots[piece] == slot and not wanted.has(slot) and home == slot
     }
 
     homes[piece] = home
@@ -77,28 +111,29 @@ pub fn park_the_rest(
 
 // A piece that's parked stays where it is. Otherwise Red's go beside file a and Black's beside
 // file i, and the outer column fills first, so that the way to it stays open.
-fn choose_slot(layout: Layout, piece: Piece, taken: Set<Spot>) -> Spot {
-  proved require layout.centers[piece] is not none and has_slot(layout, taken)
+fn choose_slot(layout: Layout, parking: Parking, piece: Piece, taken: Set<Spot>) -> Spot {
+  proved require layout.centers[piece] is not none and has_slot(parking, taken)
 
   claim never panics
   claim result.is_slot() and not taken.has(result)
-  claim layout.is_free(result) or is_parked_in(layout, piece, result)
+  claim not parking.slots.has(result) or parking.slots[piece] == result
   claim every slot: Spot {
-    if is_parked_in(layout, piece, slot) and not taken.has(slot) { result == slot }
+    if parking.slots[piece] == slot and not taken.has(slot) { result == slot }
   }
 
-  center = layout.center(piece)
-  if center.spot() is some(spot) and spot.is_slot() and not taken.has(spot) { return spot }
+  if parking.slots[piece] is some(slot) and not taken.has(slot) { return slot }
 
+  center = layout.center(piece)
   outer_column = if pieces.set[piece].side is :red { -2 } else { geometry.file_count + 1 }
-  free =
-    geometry.spots.filter(spot => spot.is_slot() and layout.is_free(spot) and not taken.has(spot))
+  free = geometry.spots.filter(
+    spot => spot.is_slot() and not parking.slots.has(spot) and not taken.has(spot)
+  )
   free.min_by(slot => ((slot.column - outer_column).abs(), center.distance_squared(slot.center())))
     else panic("there are more slots than pieces")
 }
 
-spec fn has_slot(layout: Layout, taken: Set<Spot>) -> Bool {
+spec fn has_slot(parking: Parking, taken: Set<Spot>) -> Bool {
   any spot in geometry.spots {
-    spot.is_slot() and layout.is_free(spot) and not taken.has(spot)
+    spot.is_slot() and not parking.slots.has(spot) and not taken.has(spot)
   }
 }

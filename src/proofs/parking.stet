@@ -1,24 +1,23 @@
 // Why the slots never run out.
 part of parking
 
-// Returns the slot that a piece is in, unless it has to give that up.
-spec fn own_slot(layout: Layout, piece: Piece, destination: Spot?) -> Spot? {
-  spot = try layout.centers[piece]?.spot()
-  if spot.is_slot() and destination != spot { spot } else { none }
+// Returns the slot that a piece is parked in, unless it has to give that up.
+spec fn own_slot(parking: Parking, piece: Piece, destination: Spot?) -> Spot? {
+  if parking.slots[piece] == destination { none } else { parking.slots[piece] }
 }
 
 // Whether each empty slot that's taken is the destination, or went to a piece that had no slot.
 spec fn is_accounted_for(
   taken: Set<Spot>,
-  layout: Layout,
+  parking: Parking,
   homes: [Spot; piece_count],
   done: Int,
   destination: Spot?,
 ) -> Bool {
   every slot in taken {
-    if slot.is_slot() and destination != slot and layout.is_free(slot) {
+    if slot.is_slot() and destination != slot and not parking.slots.has(slot) {
       any piece: Piece {
-        piece < done and homes[piece] == slot and own_slot(layout, piece, destination) is none
+        piece < done and homes[piece] == slot and own_slot(parking, piece, destination) is none
       }
     }
   }
@@ -27,25 +26,25 @@ spec fn is_accounted_for(
 // So each piece uses up at most one slot.
 proof fn has_free_slot(
   taken: Set<Spot>,
-  layout: Layout,
+  parking: Parking,
   homes: [Spot; piece_count],
   done: Int,
   destination: Spot?,
 ) {
-  require is_accounted_for(taken, layout, homes, done, destination)
+  require is_accounted_for(taken, parking, homes, done, destination)
 
-  claim has_slot(layout, taken)
+  claim has_slot(parking, taken)
 
-  spec used = pieces.all.map(piece => some(own_slot(layout, piece, destination) else homes[piece]))
+  spec used = pieces.all.map(piece => some(own_slot(parking, piece, destination) else homes[piece]))
     + [destination]
   prove every piece: Piece {
-    used[piece] == (own_slot(layout, piece, destination) else homes[piece])
+    used[piece] == (own_slot(parking, piece, destination) else homes[piece])
   }
 
   prove every slot: Spot {
-    if slot.is_slot() and not layout.is_free(slot) { used.has(slot) }
+    if slot.is_slot() and parking.slots.has(slot) { used.has(slot) }
   } by {
-    if layout.piece_on(slot) is some(piece) {
+    if parking.slots.find(slot) is some(piece) {
       prove used[piece] == slot or used[piece_count] == slot
     }
   }
