@@ -7,21 +7,25 @@ import tasks
 
 const caller_count = 200
 
-// Enough to fill the system's buffers, so that the server has to hold the rest.
-const request_count = 300
+// Each is about 8 MB of replies. That fills the system's buffers, so the server has to hold some.
+const floods: List<(Text, Int)> = [("PLAN", 4_000), ("PIECES", 8_000), ("SENSORS", 300)]
+
+const crowded = "9/9/1rnbakab1/1nrccppp1/1ppPPPPP1/1CCRNBAK1/1ABNR4/9/9/9"
 
 fn main() {
   program = Env.get("PROGRAM") else panic("PROGRAM isn't set")
   port = settings.port("PORT") else panic("PORT isn't set")
-  command = exec.any_program(program, ["--listen", "127.0.0.1:{port}"])
+  command = exec.any_program(program, ["--listen", "127.0.0.1:{port}", "--speed", "1"])
   memory = exec.EnvVar { name: "STET_MEMORY", value: "16M" }
   start = exec.Start { output: :pipe, error: :inherit, settings: [memory] }
   :started(server) = exec.start(command, start) else panic("the server didn't start")
   if Exec.stream(server, :output)?.next() is none { panic("the server didn't start") }
 
+  // This makes the listings long.
   hand = net.connect("127.0.0.1", port)
   hand.add("LIFT c9\nPLACE black-elephant-1 c9\n".repeat(500).bytes)
-  expect_lines(hand, 1_000)
+  hand.add("SETUP {crowded}\n".bytes)
+  expect_replies(hand, 1_001)
 
   var callers = List<net.Conn>()
   for _ in 0..caller_count {
@@ -30,9 +34,11 @@ fn main() {
   }
 
   if callers.size < 20 { panic("only {callers.size} callers were let in") }
-  for caller in callers { caller.add("SENSORS\n".repeat(request_count).bytes) }
-  _ = tasks.sleep(3s)
-  for caller in callers { expect_lines(caller, request_count * 1_001) }
+  for (request, count) in floods {
+    for caller in callers { caller.add("{request}\n".repeat(count).bytes) }
+    _ = tasks.sleep(2s)
+    for caller in callers { expect_replies(caller, count) }
+  }
 }
 
 fn is_let_in(caller: net.Conn) -> Bool {
@@ -40,14 +46,15 @@ fn is_let_in(caller: net.Conn) -> Bool {
   var reply = List<u8>()
   while not reply.ends_with("\n") { reply.extend(caller.next() else panic("no reply")) }
   if reply == "ERR full\n" { return false }
-  if not reply.starts_with("OK idle") { panic("POLL got {reply.utf8_lossy()}") }
+  if not reply.starts_with("OK") { panic("POLL got {reply.utf8_lossy()}") }
   true
 }
 
-fn expect_lines(caller: net.Conn, expected: Int) {
-  var lines = 0
-  while lines < expected {
-    bytes = caller.next() else panic("a caller was cut off after {lines} lines")
-    lines += bytes.count(byte => byte == '\n')
+// The only capital K in these replies is that of each OK.
+fn expect_replies(caller: net.Conn, expected: Int) {
+  var replies = 0
+  while replies < expected {
+    bytes = caller.next() else panic("a caller was cut off after {replies} replies")
+    replies += bytes.count(byte => byte == 'K')
   }
 }
