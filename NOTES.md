@@ -28,3 +28,4 @@
 - A sensor sees a piece whose center is within 14 mm, so `POSITION` shows a nudged piece on its point, and a traveling one on a point that it's passing.
 - The latest 1,000 sensor reports are kept. `SENSORS` alone lists those, and asking for older ones gets `ERR forgotten`.
 - The server closes a connection after `ERR unknown`, after a line of over 1,024 bytes (`ERR too_long`), when it has too many (`ERR full`), and after 30 minutes of silence.
+- It lets in one caller for each 512 KB of its memory limit, if it has the file descriptors for them.
