@@ -39,6 +39,8 @@ fn main() {
     _ = tasks.sleep(2s)
     for caller in callers { expect_replies(caller, count) }
   }
+
+  _ = exec.stop(server, :term, 10s)
 }
 
 fn is_let_in(caller: net.Conn) -> Bool {
