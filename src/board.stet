@@ -40,9 +40,10 @@ pub type Board {
   pub readonly steps_planned: Int = 0,  // For the latest order, including those that are done.
 
   step_time: Duration,
-  time: MonotonicTime = MonotonicTime.distant_past(),       // As of the latest `advance`.
+  pub readonly time: MonotonicTime = MonotonicTime.distant_past(),  // As of the latest `advance`.
   last_step: MonotonicTime = MonotonicTime.distant_past(),  // The next is due `step_time` later.
-  hand_gone: MonotonicTime = MonotonicTime.distant_past(),  // When the last hand is out of the way.
+  // When the last hand is out of the way.
+  pub readonly hand_gone: MonotonicTime = MonotonicTime.distant_past(),
 }
   // **When the magnet has finished, every piece is where it belongs,** unless a hand has it.
   claim if @order is none {

@@ -14,6 +14,13 @@ pub fn run(edit board: Board, request: Request, time: MonotonicTime) -> Text {
   claim never panics except [route.path_is_broken, count_on, Sensors.record]
   claim terminates
 
+  // The board catches up with the clock first.
+  claim board.time == time
+  claim before Board.lift(_, _) { Board.advance(_, time) returned _ }
+
+  // **Each request does what it says,** or else is refused for a reason that the board shows.
+  claim if succeeds { has_obeyed(board, request, old board) } else { may_refuse(board, request) }
+
   board.advance(time)
   match request {
     :move(from, to) => {
@@ -36,6 +43,43 @@ pub fn run(edit board: Board, request: Request, time: MonotonicTime) -> Text {
     :poll => "OK {describe_progress(board)}"
     :plan => listing(board.mechanism.strokes.map(describe_stroke))
     :pieces => listing(pieces.all.map(piece => describe_piece(board.mechanism.now, piece)))
+  }
+}
+
+spec fn has_obeyed(board: Board, request: Request, before: Board) -> Bool {
+  is_ordered = board.order_number == before.order_number + 1 and board.sensors == before.sensors
+  report = if board.sensors.latest == before.sensors.latest + 1 {
+    board.sensors.kept.last()
+  } else {
+    none
+  }
+
+  match request {
+    :move(from, to) => is_ordered
+      and board.order is some(:move(move))
+      and before.homes[move.piece] == from
+      and move.to == to
+    :set_up(wanted) => is_ordered and board.order == :set_up(wanted)
+    :lift_from(spot) => report is some(:lifted(_, from)) and from == spot
+    :lift(piece) => report is some(:lifted(lifted, _)) and lifted == piece
+    :place(piece, spot) => report == :placed(piece, spot) and board.hand_gone == board.time + 1s
+    :sensors(_) | :position | :poll | :plan | :pieces => board.order_number == before.order_number
+      and board.sensors == before.sensors
+      and board.homes == before.homes
+  }
+}
+
+spec fn may_refuse(board: Board, request: Request) -> Bool {
+  now = board.mechanism.now
+  match request {
+    :move(from, to) => board.order is not none or from == to or now.is_free(from)
+    :set_up(_) => board.order is not none
+    :lift_from(spot) => every piece: Piece { not layout.is_sensed(now.centers[piece], spot) }
+    :lift(piece) => now.centers[piece] is none
+    :place(piece, spot) => now.centers[piece] is not none or not now.has_room(piece, spot.center())
+    :sensors(some(after)) =>
+      not (max(0, board.sensors.latest - 1_000) <= after <= board.sensors.latest)
+    :sensors(none) | :position | :poll | :plan | :pieces => false
   }
 }
 

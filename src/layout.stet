@@ -73,6 +73,9 @@ fn Layout.covers(self, piece: Piece, spot: Spot) -> Bool {
 
 // The claims have their own wording of that.
 pub spec fn is_sensed(center: Point?, spot: Spot) -> Bool {
+  // So no piece is over two sensors.
+  claim if result and center is some(at) { at.steps_to(spot.center()) <= 14 }
+
   at = center else return false
   (dx, dy) = (at.x - 40 * spot.column, at.y - 40 * spot.rank)
   dx * dx + dy * dy <= 14 * 14
