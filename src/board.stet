@@ -60,6 +60,11 @@ pub type Board {
     @mechanism.now.has_piece_in_hand() or order.is_done_at(@homes)
   }
 
+  // **Every plan parks pieces in turn, and brings none back needlessly.**
+  claim if @order is some(order) {
+    @mechanism.now.has_piece_in_hand() or order.parks_properly(@parking, @homes)
+  }
+
   // **During a move, the rest of the game is never more than a nudge out of place.**
   claim if @order is some(order) { bystanders_rest(order, @mechanism, @homes) }
 
@@ -295,6 +300,21 @@ fn plan(
   claim never panics except [route.path_is_broken]
   claim terminates
   claim bystanders_rest(order, mechanism, homes)
+  claim mechanism.now.has_piece_in_hand() or order.parks_properly(parking, homes)
+
+  // **A piece that's resting in its slot counts as parked, and one that's crossing a slot
+  // doesn't.**
+  claim mechanism.now.has_piece_in_hand() or every piece: Piece {
+    spec home = (old homes)[piece]
+    if home.is_slot() and (old mechanism).keeps(piece, home) {
+      parking.slots[piece] == home
+    } else {
+      parking.slots[piece] is none
+        or parking.slots[piece] == home
+        or parking.slots[piece] == (old parking).slots[piece]
+    }
+  }
+
   claim every piece: Piece {
     spec home = (old homes)[piece]
     if (old mechanism).keeps(piece, home) {

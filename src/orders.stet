@@ -44,6 +44,16 @@ pub spec fn Order.is_bystander(self, piece: Piece, home: Spot) -> Bool {
   self is :move(move) and piece != move.piece and not home.is_slot()
 }
 
+// Whether these homes follow the rules of parking. A move may send its own piece to any slot.
+pub spec fn Order.parks_properly(self, parking: Parking, homes: [Spot; piece_count]) -> Bool {
+  opaque
+  match self {
+    :move(move) => every piece: Piece { piece == move.piece or parking.is_in_turn(piece, homes) }
+    :set_up(_) => parking.is_last_resort(homes)
+      and every piece: Piece { parking.is_in_turn(piece, homes) }
+  }
+}
+
 // Returns where each piece belongs once this order is done.
 pub fn Order.homes_after(
   self,
@@ -58,6 +68,7 @@ pub fn Order.homes_after(
 
   claim never panics
   claim @is_done_at(result) and pieces.are_separate(result)
+  claim @parks_properly(parking, result) by { unfold @parks_properly(parking, result) }
   claim every piece: Piece {
     if layout.centers[piece] == homes[piece].center() {
       @allows(piece, homes[piece], result[piece])
@@ -108,6 +119,7 @@ fn homes_in(wanted: Position, layout: Layout, parking: Parking) -> [Spot; piece_
 
   claim never panics
   claim wanted.is_done_at(result) and pieces.are_separate(result)
+  claim parking.is_last_resort(result) and every piece: Piece { parking.is_in_turn(piece, result) }
   claim every piece: Piece, spot: Spot {
     if layout.centers[piece] == spot.center()
         and (wanted.wants(piece, spot)
@@ -130,7 +142,7 @@ fn choose_pieces(layout: Layout, parking: Parking, wanted: Position) -> [Spot?; 
   proved require not layout.has_piece_in_hand() and parking.agrees_with(layout)
 
   claim never panics
-  claim is_matching(result, wanted)
+  claim is_matching(result, wanted) and prefers_those_in_play(result, parking)
   claim every placement in wanted.placements { result.has(placement.spot) }
   claim every piece: Piece, spot: Spot {
     if wanted.wants(piece, spot) and layout.centers[piece] == spot.center() {
@@ -143,7 +155,7 @@ fn choose_pieces(layout: Layout, parking: Parking, wanted: Position) -> [Spot?; 
 
   var chosen: [Spot?; piece_count] = [none; piece_count]
   for index, (piece, spot) in pairs {
-    invariant is_matching(chosen, wanted)
+    invariant is_matching(chosen, wanted) and prefers_those_in_play(chosen, parking)
     invariant every pair in pairs[..index] { chosen[pair.0] is not none or chosen.has(pair.1) }
     invariant every pair in pairs[..index] {
       if is_in_place(layout, pair) { chosen[pair.0] == pair.1 }
@@ -163,6 +175,9 @@ fn choose_pieces(layout: Layout, parking: Parking, wanted: Position) -> [Spot?; 
       every pair in pairs[..index] { is_in_place(layout, pair) }
     }
 
+    // The parked pieces come last.
+    proof those_in_play_come_first(pairs, index, parking, wanted)
+
     if chosen[piece] is none and not chosen.has(spot) { chosen[piece] = spot }
   }
 
@@ -173,13 +188,23 @@ fn choose_pieces(layout: Layout, parking: Parking, wanted: Position) -> [Spot?; 
   chosen
 }
 
+spec fn prefers_those_in_play(chosen: [Spot?; piece_count], parking: Parking) -> Bool {
+  every parked: Piece, other: Piece {
+    if parking.slots[parked] is not none
+        and parking.slots[other] is none
+        and pieces.letter(parked) == pieces.letter(other) {
+      chosen[parked] is none or chosen[other] is not none
+    }
+  }
+}
+
 spec fn is_in_place(layout: Layout, pair: (Piece, Spot)) -> Bool {
   layout.centers[pair.0] == pair.1.center()
 }
 
 // The lower this is, the sooner a piece is matched with a point.
 fn reluctance(layout: Layout, parking: Parking, pair: (Piece, Spot)) -> (Bool, Int) {
-  claim result.1 >= 0
+  claim result.0 == (parking.slots[pair.0] is not none) and result.1 >= 0
   claim if parking.agrees_with(layout) and not pair.1.is_slot() {
     (result == (false, 0)) == is_in_place(layout, pair)
   }

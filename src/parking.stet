@@ -42,6 +42,35 @@ pub fn Parking.update(edit self, layout: Layout, homes: [Spot; piece_count]) {
   })
 }
 
+// Whether a parked piece is only brought back if all those like it that are in play stay in play.
+pub spec fn Parking.is_last_resort(self, homes: [Spot; piece_count]) -> Bool {
+  every parked: Piece, other: Piece {
+    if @slots[parked] is not none
+        and @slots[other] is none
+        and pieces.letter(parked) == pieces.letter(other) {
+      homes[parked].is_slot() or not homes[other].is_slot()
+    }
+  }
+}
+
+// Whether a piece that's sent to a slot passes up no spare one in a column that comes first for it.
+pub spec fn Parking.is_in_turn(self, piece: Piece, homes: [Spot; piece_count]) -> Bool {
+  not homes[piece].is_slot() or @slots[piece] == homes[piece] or every slot: Spot {
+    if slot.is_slot() and comes_first(piece, slot, homes[piece]) {
+      homes.has(slot) or @slots.has(slot)
+    }
+  }
+}
+
+// Red fills the columns from w to z, and Black from z to w.
+spec fn comes_first(piece: Piece, slot: Spot, other: Spot) -> Bool {
+  if pieces.set[piece].side is :red {
+    slot.column < other.column
+  } else {
+    slot.column > other.column
+  }
+}
+
 // Returns a home for every piece: the one that's wanted for it, or else a slot of its own.
 // The only slot that may be wanted for a piece that isn't in it is `destination`.
 pub fn park_the_rest(
@@ -72,6 +101,10 @@ pub fn park_the_rest(
     }
   }
 
+  claim every piece: Piece {
+    wanted[piece] is not none or parking.is_in_turn(piece, result)
+  }
+
   var homes = pieces.opening, taken = Set.of(wanted.filter_map(spot => spot))
   for piece in 0..piece_count {
     invariant every done in 0..piece {
@@ -92,6 +125,18 @@ pub fn park_the_rest(
     invariant every a in 0..piece {
       (wanted[a] is not none or not wanted.has(homes[a]))
         and every b in 0..a { homes[a] != homes[b] }
+    }
+
+    invariant every spot in taken {
+      wanted.has(spot) or any done in 0..piece { homes[done] == spot }
+    }
+
+    invariant every done in 0..piece {
+      wanted[done] is not none or parking.slots[done] == homes[done] or every slot: Spot {
+        if slot.is_slot() and comes_first(done, slot, homes[done]) {
+          taken.has(slot) or parking.slots.has(slot)
+        }
+      }
     }
 
     invariant is_accounted_for(taken, parking, homes, piece, destination)
@@ -121,6 +166,13 @@ fn choose_slot(layout: Layout, parking: Parking, piece: Piece, taken: Set<Spot>)
     if parking.slots[piece] == slot and not taken.has(slot) { result == slot }
   }
 
+  claim parking.slots[piece] == result or every slot: Spot {
+    if slot.is_slot() and comes_first(piece, slot, result) {
+      taken.has(slot) or parking.slots.has(slot)
+    }
+  }
+
+  proof geometry.every_spot_is_listed()
   if parking.slots[piece] is some(slot) and not taken.has(slot) { return slot }
 
   center = layout.center(piece)

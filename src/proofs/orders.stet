@@ -20,3 +20,30 @@ proof fn none_is_left_over(chosen: [Spot?; piece_count], wanted: Position, place
     )
   }
 }
+
+// By the time that a parked piece is offered a point, so have all those like it that are in play.
+proof fn those_in_play_come_first(
+  pairs: [(Piece, Spot)],
+  index: Int,
+  parking: Parking,
+  wanted: Position,
+) {
+  require 0 <= index < pairs.size
+  require wanted.wants(pairs[index].0, pairs[index].1)
+  require every placement in wanted.placements {
+    every piece: Piece {
+      pieces.letter(piece) != placement.letter or pairs.has((piece, placement.spot))
+    }
+  }
+
+  require every later in index..pairs.size {
+    parking.slots[pairs[index].0] is none or parking.slots[pairs[later].0] is not none
+  }
+
+  spec (piece, spot) = (pairs[index].0, pairs[index].1)
+  claim parking.slots[piece] is none or every other: Piece {
+    if parking.slots[other] is none and pieces.letter(other) == pieces.letter(piece) {
+      pairs[..index].has((other, spot))
+    }
+  }
+}
