@@ -189,8 +189,9 @@ pub fn Board.advance(edit self, time: MonotonicTime) {
       }
   }
 
-  // Until then, it has made every step that's due.
+  // Until then, it has made every step that's due, and none that isn't.
   claim if @status() is :moving { time < @last_step + @step_time }
+  claim @steps_done == old @steps_done or @last_step <= time
 
   @time = time
   if @is_disturbed() { return }

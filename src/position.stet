@@ -15,9 +15,11 @@ spec fn are_on_separate_points(placements: [Placement]) -> Bool {
   placements.all(it => not it.spot.is_slot()) and placements.all_distinct(it => it.spot)
 }
 
+// The claims do their own counting, and don't rely on `count_in_set`.
 spec fn are_in_the_set(placements: [Placement]) -> Bool {
   every placement in placements {
-    placements.count(other => other.letter == placement.letter) <= count_in_set(placement.letter)
+    placements.count(other => other.letter == placement.letter)
+      <= pieces.all.count(piece => pieces.letter(piece) == placement.letter)
   }
 }
 
