@@ -252,6 +252,38 @@ test "a capture that's stopped over the inner column goes on to the outer one" {
   expect park.changes() == ["red-cannon-1 b9", "black-horse-1 z9"]
 }
 
+test "a hand can't put a nudged piece back until the piece in the gap is lifted too" {
+  var park = Park()
+  park.play("SETUP 9/9/9/9/9/pppppPPPP/4K4/9/9/9")
+  expect park.send("MOVE e3 f5") == "OK 2"
+  for _ in 0..10_000 {
+    if park.send("PIECES").lines().has("red-general-1 between 180,160") { break }
+    park.time += 1ms
+  }
+
+  nudged = park.send("LIFT e4").trim_prefix("OK ")
+  expect park.send("PLACE {nudged} e4") == "ERR blocked"
+  expect park.send("LIFT red-general-1") == "OK red-general-1"
+  for line in ["PLACE {nudged} e4", "PLACE red-general-1 e3"] { expect park.send(line) == "OK" }
+  park.finish()
+  expect park.send("POSITION") == "OK 9/9/9/9/5K3/pppppPPPP/9/9/9/9"
+}
+
+test "a piece that's stopped on a diagonal goes to the nearer spot, unless it's just halfway" {
+  var park = Park()
+  expect park.send("MOVE a0 b1") == "OK 1"
+  (steps, stroke) = each(
+    (19, "restore red-chariot-1 19,19 0,0"),
+    (20, "carry red-chariot-1 20,20 40,40"),
+    (21, "restore red-chariot-1 21,21 40,40"),
+  )
+  park.time += 1ms * steps
+  expect park.send("LIFT e0") == "OK red-general-1"
+  expect park.send("PLAN") == "OK 0"
+  expect park.send("PLACE red-general-1 e0") == "OK"
+  expect park.send("PLAN").lines()[1] == stroke
+}
+
 test "a move that arrives while its pieces are in a hand waits for them" {
   var park = Park()
   for line in ["LIFT b2", "LIFT b9"] { _ = park.send(line) }
