@@ -19,7 +19,7 @@ data Stroke { purpose: Text, piece: Piece, from: Point, to: Point }
 pub type Model {
   pub centers: [Point?; piece_count],
   homes: [Spot?; piece_count],    // It's none for a lifted piece whose spot another has taken.
-  resting: [Spot?; piece_count],  // It's none for a piece that's being carried between spots.
+  resting: [Spot?; piece_count],  // It's none for a piece that's between spots, or crossing a slot.
   magnet: Point = Point { x: 0, y: 0 },
   strokes: List<Stroke> = [],
   order: Order? = none,
@@ -85,7 +85,9 @@ fn Model.step(edit self) {
   expect @has_room(piece, @magnet)
   @centers[piece] = @magnet
   if @magnet.x % 40 == 0 and @magnet.y % 40 == 0 {
-    @resting[piece] = spot_at(@magnet)
+    spot = spot_at(@magnet) else panic("a piece has left the board")
+    is_crossing = spot.is_slot() and @homes[piece] != spot and @resting[piece] != spot
+    @resting[piece] = if is_crossing { none } else { spot }
   } else if purpose == "carry" {
     @resting[piece] = none
   }

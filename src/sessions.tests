@@ -155,6 +155,10 @@ test "every reply is the model's, on an open board and in a crowd" {
   expect seen == Set.of(Event.all)
 }
 
+test "every reply is the model's, when a hand stops a piece exactly on a slot that it's crossing" {
+  _ = play_session(-2, 10, 119)
+}
+
 // ## A small world
 
 // With three pieces and three spots, one of them a slot, nearly every action meets another.
