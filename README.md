@@ -64,10 +64,12 @@ Six seconds later:
 - **Every nudged piece goes back.** When the board is idle, every piece that isn't in a hand is exactly on the spot where it belongs. A piece that an order isn't about keeps its own point or slot, whatever hands do to the others, and is never taken more than 10 mm from it on either axis. For `SETUP`, those are the pieces that are already in place, and the parked ones that it doesn't call into play.
 - **An idle board accepts any order:** a move of any piece to any other spot, or any position that the set can make.
 - **A finished order is the one that was given,** whatever hands did meanwhile. After `MOVE`, its piece is on its spot and its capture is in a slot. After `SETUP`, each point of the position has a piece of the right kind, and every other piece is in a slot.
-- **The magnet gets there,** however crowded the board is. There's always a free slot and a route, and planning always ends. Once no piece is in a hand, an order is finished in just the steps that `steps=` has left, at the set speed, however often it's polled. A step's time is rounded down to a microsecond.
+- **Parking follows the rules,** in every plan, even one that's made after a pause. Red's pieces fill the columns from w to z and Black's from z to w, passing over only the slots that other pieces are parked in or bound for. `SETUP` never brings a parked piece back while it parks one of the same kind that's in play.
+- **The magnet gets there,** however crowded the board is. There's always a free slot and a route, and planning always ends. Once no piece is in a hand, an order is finished in just the steps that `steps=` has left, at the set speed, however often it's polled, and no step is early. A step's time is rounded down to a microsecond.
 - **Nothing moves while a piece is in a hand,** or for a second after one is set down. A step moves only the piece over the magnet, by at most a millimeter on each axis.
-- **Each lift and placing adds exactly one report,** and nothing else adds any. A lift's report names a spot whose sensor saw the piece, or none if no sensor did. A lift is refused only if the piece is in a hand already, and a placing only if it isn't or there's no room.
-- **Reading a request and carrying it out can't panic,** unless a 64-bit count overflows or the check below fails.
+- **Each lift and placing adds exactly one report,** and nothing else adds any. A lift's report names a spot whose sensor saw the piece, or none if no sensor did. A lift is refused only if the piece is in a hand already or the spot's sensor sees none, and a placing only if the piece isn't in a hand or there's no room.
+- **Each request does what it says,** to the board as it is at that moment. One that only looks gives no order, adds no report and is never refused, apart from `SENSORS n` with a number that's out of range.
+- **Reading a request and carrying it out can't panic,** unless a 64-bit count overflows, memory runs out or the check below fails.
 
 The proofs of the board's rules begin at a request that has been read, and end at the board's state.
 
@@ -80,5 +82,5 @@ Each stroke is also still rehearsed before anything moves, though it's proved th
 ## What's only tested
 
 - That a request's words, including a FEN, are read as the right order, and that the replies show the board's state. Random sessions give orders and move hands at any moment, and compare every reply with a model.
-- Which slot a piece is parked in, which of several like pieces `SETUP` chooses, that routes are short, and the words `carry`, `nudge` and `restore` on strokes.
-- Connections, callers that act at the same time, and shutdown.
+- That a piece is parked in the nearest slot of its column, that `SETUP` chooses the nearest of several like pieces, that routes are short, and the words `carry`, `nudge` and `restore` on strokes.
+- Connections, callers that act at the same time, slow readers where memory is short, and shutdown.
