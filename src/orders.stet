@@ -68,7 +68,7 @@ pub fn Order.homes_after(
 
   claim never panics
   claim @is_done_at(result) and pieces.are_separate(result)
-  claim @parks_properly(parking, result) by { unfold @parks_properly(parking, result) }
+  claim @parks_properly(parking, result)
   claim every piece: Piece {
     if layout.centers[piece] == homes[piece].center() {
       @allows(piece, homes[piece], result[piece])

@@ -139,6 +139,7 @@ pub fn park_the_rest(
       }
     }
 
+    // Each piece uses up at most one slot, so one is always left.
     invariant is_accounted_for(taken, parking, homes, piece, destination)
 
     proof has_free_slot(taken, parking, homes, piece, destination)

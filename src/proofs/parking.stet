@@ -41,6 +41,7 @@ proof fn has_free_slot(
     used[piece] == (own_slot(parking, piece, destination) else homes[piece])
   }
 
+  // A slot that's parked in is its piece's own, or else the destination.
   prove every slot: Spot {
     if slot.is_slot() and parking.slots.has(slot) { used.has(slot) }
   } by {

@@ -50,7 +50,7 @@ pub proof fn way_to_waypoint_is_clear(from: Point, point: Point, other: Point) {
   } else if is_near_spot(from) {
     way_back_is_clear(from, point, other)
   } else {
-    way_out_of_gap_is_clear(from, point, other)
+    way_out_of_gap_is_clear(from, point, other)  // It's passing the other, which is nudged.
   }
 }
 
