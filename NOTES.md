@@ -1,11 +1,8 @@
 # Notes
 
 ## Open questions
-- **Should the board remember its position across a restart?** SPEC.md doesn't ask for saved data, so it doesn't. It starts in the opening position, and a caller sends the position that it wants. Orders and reports are numbered from 1 again, so a caller that goes on with `SENSORS n` misses the first n reports, and gets `ERR ahead` only while there are fewer than n. The alternative is to save the board, or to give each run a name that replies show.
-- **Who may connect?** SPEC.md has no sign-in, so anyone who can reach the address may move pieces, or stop the board by lifting one.
-- **Can a hand leave a piece between points?** The sensors are taken to be under the points and the parking slots, so a hand sets a piece down on one of those. While another piece is in the gap beside it, a lifted piece doesn't fit back on its own point, and the magnet waits. The hand has to lift that one too, or choose another spot. The alternative is to let it be set down just where it was.
-- **If a hand moves a piece while the magnet is working, whose word counts?** The order's, for the pieces that it's about, and the hand's for all the others. A whole position is about every piece.
-- **Does the speed have to be exact?** A step's time is rounded down to a microsecond. That's exact at the default, and up to 1% fast near 10,000 mm a second. The alternative is to carry the remainder from step to step.
+- **Should a lifted piece leave play when a hand puts the current move's own piece, or its capture, on its point?** It does, since another has been put there, though the magnet will take that one away again. So the record says `hand remove`, and then `hand add` when the lifted piece is set on a point. The alternative is to let it go on counting.
+- **Which refusal comes first, if both the number and the order after `AT` are malformed?** The number's. So `AT two MOVE e3` and `AT MOVE e3 e4` get `ERR bad`, and the alternative is `ERR args`.
 
 ## Rules that must always hold
 1. A moving piece never touches another piece.
@@ -14,8 +11,15 @@
 4. No piece is ever created or lost.
 5. A move or a position that the board has accepted does appear, however crowded the board is.
 6. A piece that's moved by hand is reported, and one that's moved by the magnet isn't mistaken for it.
+7. The record never misleads. Whenever the board is idle with no piece in a hand, it shows the latest entry's position, or the opening if there's no entry.
+8. Each entry says truly how its position follows from the one before, and the magnet's work is never listed as a hand's.
 
 ## Other rules
+- Nothing is saved, the record included. After a restart, orders, reports and entries are numbered from 1 again, so a number from before it may mean something else to `SENSORS`, `GAME` or `AT`.
+- There's no sign-in. Anyone who can reach the address may move pieces, take moves back, or stop the board by lifting a piece.
+- A hand sets a piece down only on a spot with room. While another piece is in the gap beside it, a lifted piece doesn't fit back on its own point, so the hand has to lift that one too, or choose another spot.
+- If a hand moves a piece while the magnet is working, the order's word counts for the pieces that it's about, and the hand's for all the others. A whole position is about every piece.
+- A step's time is rounded down to a microsecond. That's exact at the default speed, and up to 1% fast near 10,000 mm a second.
 - The board carries out one order at a time. Another gets `ERR busy` until it's idle, and an order can't be withdrawn.
 - `MOVE` may capture a piece of either side, and may begin or end in a slot. A slot's occupant is moved to another slot.
 - Red's pieces are parked beside file a and Black's beside file i, in the nearest free slot of the outer column, and then of the inner one. If that side is full, they use the other.
@@ -28,6 +32,12 @@
 - An order is accepted while a piece is in a hand, and waits. For `MOVE`, a lifted piece counts as being on the spot where it belongs, unless another has been put there since, even briefly.
 - A lifted piece stays in the hand if its connection closes. Any caller may set it down.
 - A sensor sees a piece whose center is within 14 mm, so `POSITION` shows a nudged piece on its point, and a traveling one on a point that it's passing.
-- The latest 1,000 sensor reports are kept. `SENSORS` alone lists those, and asking for older ones gets `ERR forgotten`.
+- The latest 1,000 sensor reports are kept, and the latest 1,000 entries of the record. `SENSORS` or `GAME` alone lists those. Asking for older ones gets `ERR forgotten`, and a number past the latest gets `ERR ahead`.
+- The game's position is the FEN of the points as they will be once the current order is finished. A lifted piece counts as on its point until it's set down, or another is put or ordered there.
+- Each request that changes the game's position adds one entry, at once, and nothing else adds any. So a placing that the current order will wholly reverse adds none, and nor does a parked piece that takes the place of one like it. Entries never change.
+- An entry is a `move` if a piece went to an empty point, and a `capture` if another counted there, even one in a hand. It's a `remove` if a piece left play, and an `add` if one came into play, in place of any that was there.
+- A hand's move is also a `capture` if the entry just before it is a `hand remove` of its destination. `UNDO` takes those two back together.
+- `UNDO` takes back the latest entry, whoever made it, that isn't an `undo` and hasn't been taken back. It works in every way as a `SETUP` of the position before that. It's refused with `ERR busy`, else with `ERR nothing`, else with `ERR forgotten` if an entry that it would take back is no longer kept.
+- After `AT n`, a malformed order is refused as it is without it, and so is a position with too many pieces. `stale` comes next, before `same`, `busy`, `empty`, `nothing` and `forgotten`. `AT` without both a number and an order gets `ERR args`, and a malformed number or any other word in the order's place gets `ERR bad`.
 - The server closes a connection after `ERR unknown`, after a line of over 1,024 bytes (`ERR too_long`), when it has too many (`ERR full`), and after 30 minutes of silence. It also does if a line takes over 30 seconds to arrive, or a reply goes unread for a minute. A blank line is unknown, and a last line with no newline is ignored.
 - The server lets in one caller for each 512 KB of its memory limit, if it has the file descriptors for them.
