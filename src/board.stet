@@ -3,6 +3,7 @@
 // Nothing runs in the background. Each request first calls `advance`, which makes the steps that
 // have come due since the last one.
 import ./geometry { Spot }
+import ./journal { Journal }
 import ./layout { Layout }
 import ./mechanism { Mechanism }
 import ./orders { Move, Order }
@@ -12,7 +13,7 @@ import ./planner
 import ./position { Position }
 import ./refusal { Refusal }
 import ./route
-import ./sensors { Sensors }
+import ./sensors { Report }
 import ./tracks
 
 pub type Speed = Int where 1 <= it <= 10_000  // In steps of a millimeter per second.
@@ -24,7 +25,7 @@ pub type Status = idle | moving | paused
 
 pub type Board {
   pub readonly mechanism: Mechanism,
-  pub readonly sensors: Sensors = Sensors(),
+  pub readonly sensors: Journal<Report> = Journal(),
 
   // Where each piece belongs. An order or a hand changes that, and a nudge doesn't.
   pub readonly homes: [Spot; piece_count],
@@ -358,7 +359,7 @@ pub fn Board.lift(edit self, piece: Piece) {
   }
 
   if @mechanism.now.centers[piece] is none { fail Refusal.lifted }
-  @sensors.record(:lifted(piece, @mechanism.now.spot_under(piece)))
+  @sensors.add(:lifted(piece, @mechanism.now.spot_under(piece)))
   @mechanism.lift(piece)
   @toyed_with.push(piece)
 }
@@ -397,7 +398,7 @@ pub fn Board.place(edit self, piece: Piece, spot: Spot) {
 
   if @mechanism.now.centers[piece] is not none { fail Refusal.not_lifted }
   if not @mechanism.place(piece, spot) { fail Refusal.blocked }
-  @sensors.record(:placed(piece, spot))
+  @sensors.add(:placed(piece, spot))
   @homes[piece] = spot
   @toyed_with.retain(other => @homes[other] != spot)
   @hand_gone = @time + withdrawal_time

@@ -1,5 +1,6 @@
 // Carries out a request, and words its reply. Nothing here waits.
 import ./board { Board, count_on }
+import ./journal { Journal }
 import ./layout { Layout }
 import ./mechanism { Stroke }
 import ./pieces { Piece }
@@ -7,11 +8,11 @@ import ./position
 import ./protocol { Request }
 import ./refusal { Refusal }
 import ./route
-import ./sensors { Report, Sensors }
+import ./sensors { Report }
 
 pub fn run(edit board: Board, request: Request, time: MonotonicTime) -> Text {
   // **No request panics,** unless the graph library is wrong or a count overflows.
-  claim never panics except [route.path_is_broken, count_on, Sensors.record]
+  claim never panics except [route.path_is_broken, count_on, Journal.add]
   claim terminates
 
   // The board catches up with the clock first.
@@ -38,7 +39,7 @@ pub fn run(edit board: Board, request: Request, time: MonotonicTime) -> Text {
       board.place(piece, spot)
       "OK"
     }
-    :sensors(after) => list_reports(board.sensors, after else board.sensors.forgotten())
+    :sensors(after) => list_after(board.sensors, after, describe_report)
     :position => "OK {position.sensed(board.mechanism.now)}"
     :poll => "OK {describe_progress(board)}"
     :plan => listing(board.mechanism.strokes.map(describe_stroke))
@@ -116,11 +117,15 @@ fn describe_stroke(stroke: Stroke) -> Text {
   "{stroke.purpose.name} {pieces.set[stroke.piece].name} {stroke.from} {stroke.to}"
 }
 
-fn list_reports(sensors: Sensors, after: Int) -> Text {
+// With no number, it lists all that's kept.
+fn list_after<T: Equal + Copy + Owned>(
+  journal: Journal<T>,
+  number: Int?,
+  describe: fn(T) -> Text,
+) -> Text {
+  after = number else journal.forgotten()
   var lines = List<Text>()
-  for index, report in sensors.after(after) {
-    lines.push("{after + index + 1} {describe_report(report)}")
-  }
+  for index, item in journal.after(after) { lines.push("{after + index + 1} {describe(item)}") }
 
   listing(lines)
 }
