@@ -37,6 +37,26 @@ pub fn Position.new(take placements: List<Placement>) -> Position {
   Position { placements }
 }
 
+// The position in which each piece is on its point, or out of play if it has none. It's listed in
+// a FEN's order, since `SETUP` breaks ties by that.
+pub fn Position.of_pieces(points: [Spot?; piece_count]) -> Position {
+  var placements = pieces.all.filter_map(piece => Placement {
+    letter: pieces.letter(piece),
+    spot: try points[piece],
+  })
+
+  placements.sort_by(it => (-it.spot.rank, it.spot.column))
+  Position { placements }
+}
+
+pub fn Position.is_taken(self, spot: Spot) -> Bool { @placements.any(it => it.spot == spot) }
+
+// Whether the two have the same FEN.
+pub fn Position.matches(self, other: Position) -> Bool {
+  @placements.all(it => other.placements.has(it))
+    and other.placements.all(it => @placements.has(it))
+}
+
 pub spec fn Position.wants(self, piece: Piece, spot: Spot) -> Bool {
   @placements.has(Placement { letter: pieces.letter(piece), spot })
 }
@@ -91,19 +111,29 @@ fn parse_row(row: Str, rank: geometry.Rank) -> List<Placement> {
 
 fn count_in_set(letter: u8) -> Int { pieces.all.count(piece => pieces.letter(piece) == letter) }
 
+pub fn Position.fen(self) -> Text {
+  var letters: [[u8?; file_count]; rank_count] = [[none; file_count]; rank_count]
+  for it in @placements { letters[it.spot.rank][it.spot.column] = it.letter }
+  write_fen(spot => letters[spot.rank][spot.column])
+}
+
 // Writes what the sensors under the game's points see.
 pub fn sensed(layout: Layout) -> Text {
+  write_fen(spot => pieces.letter(try layout.piece_over(spot)))
+}
+
+fn write_fen(letter_on: fn(Spot) -> u8?) -> Text {
   var rows = List<Text>()
   for rank in reverse 0..rank_count {
     var row = "", empty = 0
     for column in 0..file_count {
-      piece = layout.piece_over(Spot { column, rank }) else {
+      letter = letter_on(Spot { column, rank }) else {
         empty += 1
         continue
       }
 
       if empty > 0 { row.add_int(empty) }
-      row.push_char(Char(pieces.letter(piece)))
+      row.push_char(Char(letter))
       empty = 0
     }
 
