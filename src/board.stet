@@ -11,6 +11,7 @@ import ./parking { Parking }
 import ./pieces { Piece, piece_count }
 import ./planner
 import ./position { Position }
+import ./record { Record }
 import ./refusal { Refusal }
 import ./route
 import ./sensors { Report }
@@ -26,6 +27,7 @@ pub type Status = idle | moving | paused
 pub type Board {
   pub readonly mechanism: Mechanism,
   pub readonly sensors: Journal<Report> = Journal(),
+  pub readonly record: Record = Record(),
 
   // Where each piece belongs. An order or a hand changes that, and a nudge doesn't.
   pub readonly homes: [Spot; piece_count],
@@ -248,6 +250,9 @@ pub fn Board.move(edit self, from: Spot, to: Spot) {
   if @order is not none { fail Refusal.busy }
   piece = @occupant(from) else fail Refusal.empty
   @start(:move(Move { piece, to, captured: @occupant(to) }))
+
+  points = game_points(@order, @mechanism.now, @toyed_with, @homes)
+  @record.note_move(:order, from.unless_slot(), to.unless_slot(), Position.of_pieces(points))
 }
 
 // A piece that a hand is toying with still counts as being on its spot.
@@ -273,6 +278,7 @@ pub fn Board.set_up(edit self, wanted: Position) {
 
   if @order is not none { fail Refusal.busy }
   @start(:set_up(wanted))
+  @record.note_set_up(wanted)
 }
 
 fn Board.start(edit self, take order: Order) {
@@ -397,6 +403,7 @@ pub fn Board.place(edit self, piece: Piece, spot: Spot) {
   }
 
   if @mechanism.now.centers[piece] is not none { fail Refusal.not_lifted }
+  from = game_points(@order, @mechanism.now, @toyed_with, @homes)[piece]
   if not @mechanism.place(piece, spot) { fail Refusal.blocked }
   @sensors.add(:placed(piece, spot))
   @homes[piece] = spot
@@ -404,8 +411,40 @@ pub fn Board.place(edit self, piece: Piece, spot: Spot) {
   @hand_gone = @time + withdrawal_time
   @last_step = @hand_gone
 
+  // A whole position is about every piece, so a hand can't change how it ends.
+  if @order is not some(:set_up(_)) {
+    points = game_points(@order, @mechanism.now, @toyed_with, @homes)
+
+    // If the piece ends up where it would have, it can only have ousted a lifted one from `spot`.
+    if points[piece] == from {
+      @record.note_move(:hand, spot.unless_slot(), none, Position.of_pieces(points))
+    } else {
+      @record.note_move(:hand, from, points[piece], Position.of_pieces(points))
+    }
+  }
+
   if @order is some(order) and not @mechanism.now.has_piece_in_hand() {
     plan(order, edit @mechanism, edit @parking, edit @homes)
     @steps_planned = count_on(@steps_done, @mechanism.steps_left())
   }
+}
+
+// ## The game's position
+
+// The point where each piece counts once the current move, if there is one, is finished.
+fn game_points(
+  order: Order?,
+  now: Layout,
+  toyed_with: [Piece],
+  homes: [Spot; piece_count],
+) -> [Spot?; piece_count] {
+  pieces.map(piece => {
+    spot: Spot? = if now.centers[piece] is not none or toyed_with.has(piece) {
+      homes[piece]
+    } else {
+      none
+    }
+
+    if order is some(:move(move)) { move.point_for(piece, spot) } else { spot?.unless_slot() }
+  })
 }

@@ -6,6 +6,7 @@ import ./mechanism { Stroke }
 import ./pieces { Piece }
 import ./position
 import ./protocol { Request }
+import ./record { Entry }
 import ./refusal { Refusal }
 import ./route
 import ./sensors { Report }
@@ -40,6 +41,7 @@ pub fn run(edit board: Board, request: Request, time: MonotonicTime) -> Text {
       "OK"
     }
     :sensors(after) => list_after(board.sensors, after, describe_report)
+    :game(after) => list_after(board.record.entries.value, after, describe_entry)
     :position => "OK {position.sensed(board.mechanism.now)}"
     :poll => "OK {describe_progress(board)}"
     :plan => listing(board.mechanism.strokes.map(describe_stroke))
@@ -64,7 +66,8 @@ spec fn has_obeyed(board: Board, request: Request, before: Board) -> Bool {
     :lift_from(spot) => report is some(:lifted(_, from)) and from == spot
     :lift(piece) => report is some(:lifted(lifted, _)) and lifted == piece
     :place(piece, spot) => report == :placed(piece, spot) and board.hand_gone == board.time + 1s
-    :sensors(_) | :position | :poll | :plan | :pieces => board.order_number == before.order_number
+    :sensors(_) | :game(_) | :position | :poll | :plan | :pieces => board.order_number
+        == before.order_number
       and board.sensors == before.sensors
       and board.homes == before.homes
   }
@@ -80,7 +83,9 @@ spec fn may_refuse(board: Board, request: Request) -> Bool {
     :place(piece, spot) => now.centers[piece] is not none or not now.has_room(piece, spot.center())
     :sensors(some(after)) =>
       not (max(0, board.sensors.latest - 1_000) <= after <= board.sensors.latest)
-    :sensors(none) | :position | :poll | :plan | :pieces => false
+    :game(some(after)) =>
+      not (max(0, board.record.entries.latest - 1_000) <= after <= board.record.entries.latest)
+    :sensors(none) | :game(none) | :position | :poll | :plan | :pieces => false
   }
 }
 
@@ -136,4 +141,16 @@ fn describe_report(report: Report) -> Text {
     :lifted(piece, none) => "lifted {pieces.set[piece].name} between"
     :placed(piece, spot) => "placed {pieces.set[piece].name} {spot}"
   }
+}
+
+fn describe_entry(entry: Entry) -> Text {
+  what: Text = match entry.change {
+    :move(from, to) => "move {from} {to}"
+    :capture(from, to) => "capture {from} {to}"
+    :remove(point) => "remove {point}"
+    :add(point) => "add {point}"
+    :set_up => "setup"
+  }
+
+  "{entry.who.name} {what} {entry.position.fen()}"
 }

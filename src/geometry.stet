@@ -122,6 +122,10 @@ pub fn Spot.parse(name: Str) -> Spot? {
 
 pub fn Spot.is_slot(self) -> Bool { not (0 <= @column < file_count) }
 
+pub fn Spot.unless_slot(self) -> Spot? {
+  if @is_slot() { none } else { self }
+}
+
 pub fn Spot.center(self) -> Point { Point { x: @column * pitch, y: @rank * pitch } }
 
 pub fn Spot.neighbor(self, columns: Int, ranks: Int) -> Spot? {

@@ -23,6 +23,12 @@ spec fn Move.is_done_at(self, homes: [Spot; piece_count]) -> Bool {
     and if @captured is some(victim) { victim == @piece or homes[victim].is_slot() }
 }
 
+// The point where this move leaves a piece that counts as being on `spot`, if it stays in play.
+pub fn Move.point_for(self, piece: Piece, spot: Spot?) -> Spot? {
+  if piece == @piece { return @to.unless_slot() }
+  if @captured == piece or spot == @to { none } else { spot?.unless_slot() }
+}
+
 // Whether this order has to leave a piece on the spot where it stands.
 pub spec fn Order.spares(self, piece: Piece, spot: Spot) -> Bool {
   match self {

@@ -11,6 +11,7 @@ pub type Request =
   | lift(Piece)
   | place(Piece, Spot)
   | sensors(after: Int?)
+  | game(after: Int?)
   | position
   | poll
   | plan
@@ -31,7 +32,9 @@ pub fn parse(line: [u8]) -> Request {
     }
     ["PLACE", piece, spot] => :place(parse_piece(piece), parse_spot(spot))
     ["SENSORS"] => :sensors(none)
-    ["SENSORS", after] => :sensors(after.parse_digits(10) else fail Refusal.bad)
+    ["SENSORS", after] => :sensors(parse_number(after))
+    ["GAME"] => :game(none)
+    ["GAME", after] => :game(parse_number(after))
     ["POSITION"] => :position
     ["POLL"] => :poll
     ["PLAN"] => :plan
@@ -42,8 +45,11 @@ pub fn parse(line: [u8]) -> Request {
 }
 
 fn is_command(word: Str) -> Bool {
-  word is "MOVE" | "SETUP" | "LIFT" | "PLACE" | "SENSORS" | "POSITION" | "POLL" | "PLAN" | "PIECES"
+  word is "MOVE" | "SETUP" | "LIFT" | "PLACE" | "SENSORS" | "GAME" | "POSITION" | "POLL" | "PLAN"
+    | "PIECES"
 }
+
+fn parse_number(word: Str) -> Int { word.parse_digits(10) else fail Refusal.bad }
 
 fn parse_spot(word: Str) -> Spot { Spot.parse(word) else fail Refusal.bad }
 

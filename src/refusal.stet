@@ -10,5 +10,5 @@ pub type Refusal =
   | lifted      // The piece is in a hand already.
   | not_lifted  // The piece isn't in a hand.
   | blocked     // The piece would touch another if it were set down there.
-  | ahead       // There's no such report yet. The server may have restarted.
-  | forgotten   // Some of the reports that were asked for are no longer kept.
+  | ahead       // There's no such report or entry yet. The server may have restarted.
+  | forgotten   // Some of the reports or entries that it needs are no longer kept.
