@@ -281,6 +281,13 @@ pub fn Board.set_up(edit self, wanted: Position) {
   @record.note_set_up(wanted)
 }
 
+// Begins to set up the position before the latest entry that can be taken back.
+pub fn Board.undo(edit self) {
+  if @order is not none { fail Refusal.busy }
+  @record.undo()
+  @start(:set_up(@record.position.value))
+}
+
 fn Board.start(edit self, take order: Order) {
   proved require @order is none
 

@@ -33,6 +33,10 @@ pub fn run(edit board: Board, request: Request, time: MonotonicTime) -> Text {
       board.set_up(wanted)
       "OK {board.order_number}"
     }
+    :undo => {
+      board.undo()
+      "OK {board.order_number}"
+    }
     :lift_from(spot) =>
       lift(edit board, board.mechanism.now.piece_over(spot) else fail Refusal.empty)
     :lift(piece) => lift(edit board, piece)
@@ -63,6 +67,7 @@ spec fn has_obeyed(board: Board, request: Request, before: Board) -> Bool {
       and before.homes[move.piece] == from
       and move.to == to
     :set_up(wanted) => is_ordered and board.order == :set_up(wanted)
+    :undo => is_ordered and board.order == :set_up(board.record.position.value)
     :lift_from(spot) => report is some(:lifted(_, from)) and from == spot
     :lift(piece) => report is some(:lifted(lifted, _)) and lifted == piece
     :place(piece, spot) => report == :placed(piece, spot) and board.hand_gone == board.time + 1s
@@ -78,6 +83,7 @@ spec fn may_refuse(board: Board, request: Request) -> Bool {
   match request {
     :move(from, to) => board.order is not none or from == to or now.is_free(from)
     :set_up(_) => board.order is not none
+    :undo => board.order is not none or not board.record.can_undo()
     :lift_from(spot) => every piece: Piece { not layout.is_sensed(now.centers[piece], spot) }
     :lift(piece) => now.centers[piece] is none
     :place(piece, spot) => now.centers[piece] is not none or not now.has_room(piece, spot.center())
@@ -150,6 +156,7 @@ fn describe_entry(entry: Entry) -> Text {
     :remove(point) => "remove {point}"
     :add(point) => "add {point}"
     :set_up => "setup"
+    :undo => "undo"
   }
 
   "{entry.who.name} {what} {entry.position.fen()}"

@@ -46,6 +46,8 @@ test "a refused request is told why" {
     ("GAME 0 0", "args"),
     ("GAME -1", "bad"),
     ("GAME 1", "ahead"),
+    ("UNDO 1", "args"),
+    ("UNDO", "nothing"),
     ("SETUP", "args"),
     ("SETUP 9/9/9/9/9/9/9/9/9", "bad"),
     ("SETUP 9/9/9/9/9/9/9/9/9/9/9", "bad"),
@@ -484,4 +486,128 @@ test "the latest 1,000 entries are kept" {
   expect park.send("GAME").starts_with("OK 1000\n2 hand move a1 a0 {opening}\n")
   expect park.send("GAME 1") == park.send("GAME")
   expect park.send("GAME 0") == "ERR forgotten"
+}
+
+// ## Taking back
+
+test "a capture by hand is taken back, and the magnet's work isn't reported" {
+  var park = Park()
+  park.send_all(["LIFT b9", "LIFT b2", "PLACE red-cannon-1 b9", "PLACE black-horse-1 z9"])
+  expect park.send("UNDO") == "OK 1"
+  expect park.send("GAME 1") == "OK 1\n2 order undo {opening}"
+  expect park.send("UNDO") == "ERR busy"
+
+  park.finish()
+  expect park.send("POSITION") == "OK {opening}"
+  expect park.send("SENSORS").starts_with("OK 4\n")
+  expect park.send("UNDO") == "ERR nothing"
+}
+
+test "a removal and the capture that completes it are taken back together" {
+  var park = Park()
+  park.send_all(["LIFT b9", "PLACE black-horse-1 z9", "LIFT b2", "PLACE red-cannon-1 b9", "UNDO"])
+  park.expect_record([
+    "1 hand remove b9 {horse_removed}",
+    "2 hand capture b2 b9 {horse_taken}",
+    "3 order undo {opening}",
+  ])
+  park.finish()
+  expect park.send("UNDO") == "ERR nothing"
+}
+
+test "a removal isn't completed once an undo has come between" {
+  var park = Park()
+  park.move_by_hand("b9", "z9")
+  park.move_by_hand("a0", "a1")
+  park.play("UNDO")
+  park.move_by_hand("b2", "b9")
+  park.play("UNDO")
+  expect park.send("GAME 3")
+    == "OK 2\n4 hand move b2 b9 {horse_taken}\n5 order undo {horse_removed}"
+}
+
+test "each undo goes further back" {
+  var park = Park()
+  generals = "4k4/9/9/9/9/9/9/9/9/4K4"
+  for line in ["MOVE h2 e2", "MOVE h9 g7", "UNDO", "SETUP {generals}", "UNDO", "UNDO"] {
+    park.play(line)
+    park.expect_last_entry_on_board()
+  }
+
+  expect park.send("UNDO") == "ERR nothing"
+  expect park.send("GAME 2").lines() == [
+    "OK 4",
+    "3 order undo {cannon_centered}",
+    "4 order setup {generals}",
+    "5 order undo {cannon_centered}",
+    "6 order undo {opening}",
+  ]
+}
+
+test "an undo is planned as a SETUP is, even while a piece is in a hand" {
+  var park = Park()
+  tied = "9/9/9/9/3P5/9/5P3/9/9/4K4"
+  for line in ["SETUP {tied}", "SETUP 9/9/9/9/9/4P4/9/9/9/4K4"] { park.play(line) }
+  park.send_all(["LIFT e0"])
+
+  var other = copy park
+  expect park.send("UNDO") == other.send("SETUP {tied}")
+  for line in ["POLL", "PLACE red-general-1 e1", "POLL", "PLAN"] {
+    expect park.send(line) == other.send(line)
+  }
+}
+
+fn Park.undo_times(edit self, times: Int) {
+  for _ in 0..times { @play("UNDO") }
+}
+
+test "an entry that's no longer kept can't be taken back" {
+  var park = Park()
+  park.shuffle_chariot(each(1_000, 1_001, 2_500))
+  park.undo_times(500)
+  listed = park.send("GAME")
+  for _ in 0..2 { expect park.send("UNDO") == "ERR forgotten" }
+  expect park.send("GAME") == listed
+}
+
+test "a forgotten entry is still there to take back, after all that followed it has been" {
+  var park = Park()
+  park.move_by_hand("i0", "i1")
+  for _ in 0..500 {
+    park.shuffle_chariot(1)
+    park.play("UNDO")
+  }
+
+  expect park.send("UNDO") == "ERR forgotten"
+}
+
+test "there's nothing to take back, if all that's forgotten was taken back" {
+  var park = Park()
+  for _ in 0..600 {
+    park.shuffle_chariot(1)
+    park.play("UNDO")
+  }
+
+  expect park.send("UNDO") == "ERR nothing"
+}
+
+test "the oldest entry that's kept can be taken back, but not a capture without its removal" {
+  var park = Park()
+  is_paired = each(false, true)
+  park.move_by_hand("b9", "z9")
+  park.move_by_hand("b2", if is_paired { "b9" } else { "b3" })
+
+  // These 999 entries make the second one the oldest.
+  park.move_by_hand("h9", "z8")
+  park.move_by_hand("h2", "h9")
+  park.shuffle_chariot(498)
+  park.undo_times(499)
+  expect park.send("GAME").starts_with("OK 1000\n2 hand ")
+
+  if not is_paired {
+    park.play("UNDO")
+    expect park.send("POSITION") == "OK {horse_removed}"
+  }
+
+  expect park.send("UNDO") == "ERR forgotten"
 }

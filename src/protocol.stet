@@ -7,6 +7,7 @@ import ./refusal { Refusal }
 pub type Request =
   | move(from: Spot, to: Spot)
   | set_up(Position)
+  | undo
   | lift_from(Spot)
   | lift(Piece)
   | place(Piece, Spot)
@@ -25,6 +26,7 @@ pub fn parse(line: [u8]) -> Request {
     ["MOVE", from, to] => :move(parse_spot(from), parse_spot(to))
     // The rest of a FEN, such as whose turn it is, doesn't matter to the board.
     ["SETUP", fen, ..] => :set_up(position.parse(fen))
+    ["UNDO"] => :undo
     ["LIFT", word] => if Spot.parse(word) is some(spot) {
       :lift_from(spot)
     } else {
@@ -45,8 +47,8 @@ pub fn parse(line: [u8]) -> Request {
 }
 
 fn is_command(word: Str) -> Bool {
-  word is "MOVE" | "SETUP" | "LIFT" | "PLACE" | "SENSORS" | "GAME" | "POSITION" | "POLL" | "PLAN"
-    | "PIECES"
+  word is "MOVE" | "SETUP" | "UNDO" | "LIFT" | "PLACE" | "SENSORS" | "GAME" | "POSITION" | "POLL"
+    | "PLAN" | "PIECES"
 }
 
 fn parse_number(word: Str) -> Int { word.parse_digits(10) else fail Refusal.bad }

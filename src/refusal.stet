@@ -6,6 +6,7 @@ pub type Refusal =
   | busy        // The magnet hasn't finished its last order.
   | same        // The move would begin and end on one spot.
   | empty       // There's no piece on that spot.
+  | nothing     // There's no entry left to take back.
   | too_many    // The position has more pieces of some kind than the set does.
   | lifted      // The piece is in a hand already.
   | not_lifted  // The piece isn't in a hand.
