@@ -25,16 +25,14 @@ pub fn run(edit board: Board, request: Request, time: MonotonicTime) -> Text {
 
   board.advance(time)
   match request {
-    :move(from, to) => {
-      board.move(from, to)
-      "OK {board.order_number}"
-    }
-    :set_up(wanted) => {
-      board.set_up(wanted)
-      "OK {board.order_number}"
-    }
-    :undo => {
-      board.undo()
+    :order(instruction, seen) => {
+      if seen is some(number) and number != board.record.entries.latest { fail Refusal.stale }
+      match instruction {
+        :move(from, to) => board.move(from, to)
+        :set_up(wanted) => board.set_up(wanted)
+        :undo => board.undo()
+      }
+
       "OK {board.order_number}"
     }
     :lift_from(spot) =>
@@ -62,12 +60,12 @@ spec fn has_obeyed(board: Board, request: Request, before: Board) -> Bool {
   }
 
   match request {
-    :move(from, to) => is_ordered
-      and board.order is some(:move(move))
-      and before.homes[move.piece] == from
-      and move.to == to
-    :set_up(wanted) => is_ordered and board.order == :set_up(wanted)
-    :undo => is_ordered and board.order == :set_up(board.record.position.value)
+    :order(instruction, seen) => is_ordered and not is_stale(seen, before) and match instruction {
+      :move(from, to) =>
+        board.order is some(:move(move)) and before.homes[move.piece] == from and move.to == to
+      :set_up(wanted) => board.order == :set_up(wanted)
+      :undo => board.order == :set_up(board.record.position.value)
+    }
     :lift_from(spot) => report is some(:lifted(_, from)) and from == spot
     :lift(piece) => report is some(:lifted(lifted, _)) and lifted == piece
     :place(piece, spot) => report == :placed(piece, spot) and board.hand_gone == board.time + 1s
@@ -81,9 +79,13 @@ spec fn has_obeyed(board: Board, request: Request, before: Board) -> Bool {
 spec fn may_refuse(board: Board, request: Request) -> Bool {
   now = board.mechanism.now
   match request {
-    :move(from, to) => board.order is not none or from == to or now.is_free(from)
-    :set_up(_) => board.order is not none
-    :undo => board.order is not none or not board.record.can_undo()
+    :order(instruction, seen) => is_stale(seen, board)
+      or board.order is not none
+      or match instruction {
+        :move(from, to) => from == to or now.is_free(from)
+        :set_up(_) => false
+        :undo => not board.record.can_undo()
+      }
     :lift_from(spot) => every piece: Piece { not layout.is_sensed(now.centers[piece], spot) }
     :lift(piece) => now.centers[piece] is none
     :place(piece, spot) => now.centers[piece] is not none or not now.has_room(piece, spot.center())
@@ -93,6 +95,10 @@ spec fn may_refuse(board: Board, request: Request) -> Bool {
       not (max(0, board.record.entries.latest - 1_000) <= after <= board.record.entries.latest)
     :sensors(none) | :game(none) | :position | :poll | :plan | :pieces => false
   }
+}
+
+spec fn is_stale(seen: Int?, board: Board) -> Bool {
+  seen is not none and seen != board.record.entries.latest
 }
 
 fn lift(edit board: Board, piece: Piece) -> Text {

@@ -567,6 +567,7 @@ test "an entry that's no longer kept can't be taken back" {
   park.undo_times(500)
   listed = park.send("GAME")
   for _ in 0..2 { expect park.send("UNDO") == "ERR forgotten" }
+  expect park.send("AT 0 UNDO") == "ERR stale"
   expect park.send("GAME") == listed
 }
 
@@ -610,4 +611,61 @@ test "the oldest entry that's kept can be taken back, but not a capture without 
   }
 
   expect park.send("UNDO") == "ERR forgotten"
+}
+
+// ## Ordering only on the position that you saw
+
+test "an order is only taken after the entry that its caller saw" {
+  var park = Park()
+  park.send_all(["LIFT e6", "PLACE black-soldier-3 e5"])
+  for (line, reply) in [
+    ("AT 0 MOVE e3 e4", "ERR stale"),
+    ("AT 2 MOVE e3 e4", "ERR stale"),
+    ("AT 1 MOVE e3 e4", "OK 1"),
+    ("AT 1 UNDO", "ERR stale"),
+    ("AT 2 UNDO", "ERR busy"),
+    ("AT 2", "ERR args"),
+    ("AT 0 MOVE e3", "ERR args"),
+    ("AT 2 POLL", "ERR bad"),
+    ("AT two UNDO", "ERR bad"),
+    ("AT 0 MOVE e3 j4", "ERR bad"),
+  ] {
+    expect (line, park.send(line)) == (line, reply)
+  }
+
+  expect park.story() == ["hand move e6 e5", "order move e3 e4"]
+  for line in ["AT 2 UNDO", "AT 3 SETUP {opening} w - - 0 1"] {
+    park.finish()
+    park.send_all([line])
+  }
+
+  expect park.send("GAME 3") == "OK 1\n4 order setup {opening}"
+}
+
+test "stale comes after a malformed order, and before the other refusals" {
+  var park = Park()
+  for (line, refusal) in [
+    ("AT", "args"),
+    ("AT UNDO", "args"),
+    ("AT 1 UNDO now", "args"),
+    ("AT 1 SETUP", "args"),
+    ("AT -1 UNDO", "bad"),
+    ("AT 99999999999999999999 UNDO", "bad"),
+    ("AT two MOVE e3", "bad"),
+    ("AT MOVE e3 e4", "bad"),
+    ("AT 0 HELLO", "bad"),
+    ("AT 0 LIFT a0", "bad"),
+    ("AT 0 AT 0 UNDO", "bad"),
+    ("AT 1 SETUP 9", "bad"),
+    ("AT 1 SETUP KK7/9/9/9/9/9/9/9/9/9", "too_many"),
+    ("AT 1 SETUP {opening}", "stale"),
+    ("AT 1 MOVE a0 a0", "stale"),
+    ("AT 0 MOVE a0 a0", "same"),
+    ("AT 1 MOVE a1 a2", "stale"),
+    ("AT 0 MOVE a1 a2", "empty"),
+    ("AT 1 UNDO", "stale"),
+    ("AT 0 UNDO", "nothing"),
+  ] {
+    expect (line, park.send(line)) == (line, "ERR {refusal}")
+  }
 }

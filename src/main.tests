@@ -47,6 +47,32 @@ test "of several moves that arrive at once, one is carried out" {
   })
 }
 
+test "of several orders after the same entry, one is taken, and the others are stale" {
+  with_server(() => {
+    for line in ["LIFT e6", "PLACE black-soldier-3 e5"] { _ = send("park", line) }
+    orders = ["MOVE a0 a1", "UNDO", "SETUP 9/9/9/9/9/9/9/9/9/9"]
+    replies = simulate(only: [], () => tasks.map(orders, order => send(order, "AT 1 {order}")))
+    expect replies.sorted() == ["ERR stale", "ERR stale", "OK 1"]
+    expect send("park", "GAME 1").starts_with("OK 1\n2 order ")
+  })
+}
+
+test "an order that races a hand is either listed first or stale" {
+  with_server(() => {
+    _ = send("park", "LIFT e6")
+    (reply, _) = simulate(
+      only: [],
+      () => tasks.all(
+        () => send("friend", "AT 0 MOVE e3 e4"),
+        () => send("park", "PLACE black-soldier-3 e5"),
+      ),
+    )
+    listed = send("friend", "GAME")
+    expect (reply == "OK 1" and listed.starts_with("OK 2\n1 order move e3 e4 "))
+      or (reply == "ERR stale" and listed.starts_with("OK 1\n1 hand move e6 e5 "))
+  })
+}
+
 test "of several hands that reach for one piece, one gets it" {
   with_server(() => {
     replies = simulate(only: [], () => tasks.map_index(3, i => send("hand-{i}", "LIFT a0")))
@@ -75,6 +101,7 @@ test "a hand and a move may come in any order, and a piece outlasts its hand's c
 test "a line that isn't a command closes the connection, and the lines after it aren't run" {
   with_server(() => {
     expect send("stranger", "PIECES please") == "ERR args"
+    expect send("stranger", "AT 0 HELLO") == "ERR bad"
     reply = write_bytes("stranger", "HELLO\nPIECES\n", 1s)
     expect reply.bytes() == "ERR unknown\n"
     expect reply.is_closed()

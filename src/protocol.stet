@@ -4,10 +4,10 @@ import ./pieces { Piece }
 import ./position { Position }
 import ./refusal { Refusal }
 
+pub type Instruction = move(from: Spot, to: Spot) | set_up(Position) | undo
+
 pub type Request =
-  | move(from: Spot, to: Spot)
-  | set_up(Position)
-  | undo
+  | order(Instruction, seen: Int?)  // `seen` is the latest entry that the caller knows of.
   | lift_from(Spot)
   | lift(Piece)
   | place(Piece, Spot)
@@ -22,11 +22,13 @@ pub fn parse(line: [u8]) -> Request {
   claim never panics
 
   text = line.utf8() else fail Refusal.unknown
-  match text.words().list() {
-    ["MOVE", from, to] => :move(parse_spot(from), parse_spot(to))
-    // The rest of a FEN, such as whose turn it is, doesn't matter to the board.
-    ["SETUP", fen, ..] => :set_up(position.parse(fen))
-    ["UNDO"] => :undo
+  words = text.words().list()
+  match words {
+    ["MOVE" | "SETUP" | "UNDO", ..] => :order(parse_instruction(words), none)
+    ["AT", number, _, ..] => {
+      seen = parse_number(number)
+      :order(parse_instruction(words[2..]), seen)
+    }
     ["LIFT", word] => if Spot.parse(word) is some(spot) {
       :lift_from(spot)
     } else {
@@ -47,8 +49,18 @@ pub fn parse(line: [u8]) -> Request {
 }
 
 fn is_command(word: Str) -> Bool {
-  word is "MOVE" | "SETUP" | "UNDO" | "LIFT" | "PLACE" | "SENSORS" | "GAME" | "POSITION" | "POLL"
-    | "PLAN" | "PIECES"
+  word is "AT" | "LIFT" | "PLACE" | "SENSORS" | "GAME" | "POSITION" | "POLL" | "PLAN" | "PIECES"
+}
+
+fn parse_instruction(words: [Str]) -> Instruction {
+  match words {
+    ["MOVE", from, to] => :move(parse_spot(from), parse_spot(to))
+    // The rest of a FEN, such as whose turn it is, doesn't matter to the board.
+    ["SETUP", fen, ..] => :set_up(position.parse(fen))
+    ["UNDO"] => :undo
+    ["MOVE" | "SETUP" | "UNDO", ..] => fail Refusal.args
+    else => fail Refusal.bad
+  }
 }
 
 fn parse_number(word: Str) -> Int { word.parse_digits(10) else fail Refusal.bad }

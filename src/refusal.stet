@@ -3,6 +3,7 @@ pub type Refusal =
   | unknown     // There's no such command.
   | args        // It has the wrong number of arguments.
   | bad         // An argument is malformed.
+  | stale       // The latest entry isn't the one that came after AT.
   | busy        // The magnet hasn't finished its last order.
   | same        // The move would begin and end on one spot.
   | empty       // There's no piece on that spot.
