@@ -16,6 +16,8 @@ type Order = move(piece: Piece, to: Spot, captured: Piece?) | set_up(Letters)
 
 data Stroke { purpose: Text, piece: Piece, from: Point, to: Point }
 
+data Entry { words: Text, letters: Letters, is_taken_back: Bool = false }
+
 pub type Model {
   pub centers: [Point?; piece_count],
   homes: [Spot?; piece_count],    // It's none for a lifted piece whose spot another has taken.
@@ -28,6 +30,7 @@ pub type Model {
   steps_planned: Int = 0,
   ticks_to_wait: Int = 0,
   pub reports: List<Text> = [],
+  entries: List<Entry> = [],  // The model forgets none.
 }
 
 pub fn Model.new() -> Model {
@@ -101,11 +104,32 @@ pub fn Model.move(edit self, from: Spot, to: Spot) -> Text {
   if from == to { return "ERR same" }
   if @order is not none { return "ERR busy" }
   piece = @homes.find(from) else return "ERR empty"
+  var letters = @game_position()
+  letters.swap_remove(from)
+  if not to.is_slot() { letters[to] = pieces.set[piece].letter }
+  @note_move("order", letters, if to.is_slot() { none } else { to })
   @accept(:move(piece, to, @homes.find(to)))
 }
 
 pub fn Model.set_up(edit self, letters: Letters) -> Text {
-  if @order is not none { "ERR busy" } else { @accept(:set_up(letters)) }
+  if @order is not none { return "ERR busy" }
+  if letters != @game_position() { @entries.push(Entry { words: "order setup", letters }) }
+  @accept(:set_up(letters))
+}
+
+pub fn Model.undo(edit self) -> Text {
+  if @order is not none { return "ERR busy" }
+  last = @entries.find_last_where(it => it.words != "order undo" and not it.is_taken_back)
+    else return "ERR nothing"
+  is_paired = @entries[last].words.words().list() is ["hand", "capture", _, to]
+    and @entries.get(last - 1)?.words == "hand remove {to}"
+  first = if is_paired { last - 1 } else { last }
+  if first < @entries.size - 1_000 { return "ERR forgotten" }
+
+  for index in first..=last { @entries[index].is_taken_back = true }
+  letters = @position_after(first)
+  @entries.push(Entry { words: "order undo", letters })
+  @accept(:set_up(letters))
 }
 
 fn Model.accept(edit self, take order: Order) -> Text {
@@ -130,6 +154,7 @@ pub fn Model.place(edit self, piece: Piece, spot: Spot) -> Text {
   if @centers[piece] is not none { return "ERR not_lifted" }
   if not @has_room(piece, spot.center()) { return "ERR blocked" }
   @report("placed {name(piece)} {spot}")
+  @note_placing(piece, spot)
   for other in @in_hand() {
     if @homes[other] == spot { @homes[other] = none }
   }
@@ -142,6 +167,50 @@ pub fn Model.place(edit self, piece: Piece, spot: Spot) -> Text {
 }
 
 fn Model.report(edit self, words: Str) { @reports.push("{@reports.size + 1} {words}") }
+
+// ## The record
+
+pub fn Model.latest_entry(self) -> Int { @entries.size }
+
+fn Model.position_after(self, number: Int) -> Letters {
+  if number > 0 { return @entries[number - 1].letters }
+  Map.of(pieces.set, piece => (piece.start, piece.letter))
+}
+
+pub fn Model.game_position(self) -> Letters { @position_after(@entries.size) }
+
+fn Model.note_placing(edit self, piece: Piece, spot: Spot) {
+  if @order is some(:set_up(_)) { return }
+  is_ordered = @order is some(:move(mover, _, captured)) and (piece == mover or captured == piece)
+  var letters = @game_position()
+  if not is_ordered and @homes[piece] is some(home) and not @is_destination(home) {
+    letters.swap_remove(home)
+  }
+
+  if not @is_destination(spot) { letters.swap_remove(spot) }
+  stays = not is_ordered and not spot.is_slot() and not @is_destination(spot)
+  if stays { letters[spot] = pieces.set[piece].letter }
+  @note_move("hand", letters, if stays { spot } else { none })
+}
+
+fn Model.is_destination(self, spot: Spot) -> Bool { @order is some(:move(_, to, _)) and to == spot }
+
+// Finds the words for a change by comparing the two positions.
+fn Model.note_move(edit self, who: Str, letters: Letters, reached: Spot?) {
+  before = @game_position()
+  if letters == before { return }
+  what: Text = match (before.keys().filter(point => not letters.has(point)), reached) {
+    ([], some(to)) => "add {to}"
+    ([from], none) => "remove {from}"
+    ([from], some(to)) => {
+      was_put_aside = who == "hand" and @entries.last()?.words == "hand remove {to}"
+      if before.has(to) or was_put_aside { "capture {from} {to}" } else { "move {from} {to}" }
+    }
+    else => panic("no entry can describe this change")
+  }
+
+  @entries.push(Entry { words: "{who} {what}", letters })
+}
 
 // ## Plans
 
@@ -262,6 +331,16 @@ pub fn Model.sensors(self, after: Int?) -> Text {
   number = after else return listing(@reports.last_items(1_000))
   if number > @reports.size { return "ERR ahead" }
   if @reports.size - number > 1_000 { "ERR forgotten" } else { listing(@reports[number..]) }
+}
+
+pub fn Model.game(self, after: Int?) -> Text {
+  number = after else max(@entries.size - 1_000, 0)
+  if number > @entries.size { return "ERR ahead" }
+  if @entries.size - number > 1_000 { return "ERR forgotten" }
+  listing(List.filled_by(@entries.size - number, index => {
+    entry = @entries[number + index]
+    "{number + index + 1} {entry.words} {fen(entry.letters)}"
+  }))
 }
 
 fn listing(lines: [Text]) -> Text { "OK {lines.size}" + lines.map(line => "\n{line}").join("") }

@@ -16,6 +16,7 @@ type Session {
   rng: random.Rng,
   spots: List<Spot>,  // Where orders and hands aim. The fewer there are, the more crowded it gets.
   seen: Set<Event> = Set(),
+  takes_back: Bool = false,
 }
 
 fn Session.send(edit self, line: Str) -> Text { reply_to(edit @board, line, @time) }
@@ -32,6 +33,13 @@ fn Session.expect_same_view(edit self) {
   @expect_reply("PIECES", @model.pieces())
   after = max(@model.reports.size + @rng.between(-5, 1), 0)
   @expect_reply("SENSORS {after}", @model.sensors(after))
+  seen = max(@model.latest_entry() - 2, 0)
+  @expect_reply("GAME {seen}", @model.game(seen))
+
+  // The record never misleads.
+  if @model.is_idle() and @model.in_hand().is_empty() {
+    @expect_reply("POSITION", "OK {model.fen(@model.game_position())}")
+  }
 }
 
 // The board hears nothing meanwhile, so it has to catch up at the next request.
@@ -57,15 +65,33 @@ fn Session.any_spot(edit self) -> Spot {
   choice else panic("there are spots")
 }
 
-fn Session.note_order(edit self, reply: Str) {
+// Sends an order that the model has just answered, when its latest entry was `latest`.
+fn Session.order(edit self, line: Str, latest: Int, reply: Str) {
   if reply == "ERR busy" { @seen.add(:order_while_busy) }
   if reply.starts_with("OK") and not @model.in_hand().is_empty() { @seen.add(:order_while_lifted) }
+  if latest > 0 { expect @send("AT {latest - 1} {line}") == "ERR stale" }
+  @expect_reply(if latest % 2 == 0 { "AT {latest} {line}" } else { line }, reply)
 }
 
 fn Session.move(edit self, from: Spot, to: Spot) {
+  latest = @model.latest_entry()
   expected = @model.move(from, to)
-  @note_order(expected)
-  @expect_reply("MOVE {from} {to}", expected)
+  @order("MOVE {from} {to}", latest, expected)
+}
+
+fn Session.undo(edit self) {
+  latest = @model.latest_entry()
+  expected = @model.undo()
+  @order("UNDO", latest, expected)
+}
+
+fn Session.take_back(edit self) {
+  @undo()
+  while @rng.chance(0.6) {
+    @finish_order()
+    @expect_same_view()
+    @undo()
+  }
 }
 
 fn Session.set_up(edit self) {
@@ -76,9 +102,9 @@ fn Session.set_up(edit self) {
     if @rng.chance(share) and points.pop() is some(spot) { letters[spot] = piece.letter }
   }
 
+  latest = @model.latest_entry()
   expected = @model.set_up(letters)
-  @note_order(expected)
-  @expect_reply("SETUP {model.fen(letters)}", expected)
+  @order("SETUP {model.fen(letters)}", latest, expected)
 }
 
 // Half of the time, the hand goes for a piece that the magnet is about to move.
@@ -127,14 +153,15 @@ fn Session.play_round(edit self) {
       else => @wait_for_nudge()
     }
 
+    if @takes_back and @rng.chance(0.15) { @take_back() }
     @expect_same_view()
   }
 }
 
 // Plays in the columns from `first` to `last` of the upper six ranks.
-fn play_session(first: Int, last: Int, seed: u64) -> Set<Event> {
+fn play_session(first: Int, last: Int, seed: u64, takes_back: Bool = false) -> Set<Event> {
   spots = geometry.spots.filter(spot => first <= spot.column <= last and spot.rank >= 4)
-  var session = Session { time: Clock.monotonic(), rng: random.new(seed), spots }
+  var session = Session { time: Clock.monotonic(), rng: random.new(seed), spots, takes_back }
   session.set_up()
   for _ in 0..12 {
     if session.rng.chance(0.7) { session.finish_order() }
@@ -144,6 +171,7 @@ fn play_session(first: Int, last: Int, seed: u64) -> Set<Event> {
   session.finish_order()
   session.expect_same_view()
   session.expect_reply("SENSORS", session.model.sensors(none))
+  session.expect_reply("GAME", session.model.game(none))
   session.seen
 }
 
@@ -153,6 +181,12 @@ test "every reply is the model's, on an open board and in a crowd" {
   var seen = Set<Event>()
   for seed in 0..12 { seen.add_all(play_session(first, last, u64(seed))) }
   expect seen == Set.of(Event.all)
+}
+
+test "every reply is the model's, when moves are taken back" {
+  set_time_limit(120s)
+  (first, last) = each((-2, 10), (-2, 4), (4, 10))
+  for seed in 0..6 { _ = play_session(first, last, u64(seed), takes_back: true) }
 }
 
 test "every reply is the model's, when a hand stops a piece exactly on a slot that it's crossing" {
@@ -176,6 +210,8 @@ type Action =
   | toy_with(Pawn, Site)
   | move(Site, Site)
   | wait(u8)
+  | finish
+  | undo
 
 fn Site.spot(self) -> Spot { helpers.spot(@name) }
 
@@ -198,6 +234,8 @@ test "every reply is the model's, when hands and moves compete for three spots" 
       }
       :move(from, to) => session.move(from.spot(), to.spot())
       :wait(ticks) => session.wait(ticks)
+      :finish => session.finish_order()
+      :undo => session.undo()
     }
 
     session.expect_same_view()
@@ -205,4 +243,25 @@ test "every reply is the model's, when hands and moves compete for three spots" 
 
   session.finish_order()
   session.expect_same_view()
+}
+
+test "every reply is the model's, when more is played and taken back than the record keeps" {
+  set_time_limit(120s)
+  var session = Session {
+    time: Clock.monotonic(),
+    rng: random.new(u64(each(0..3))),
+    spots: geometry.spots,
+  }
+
+  while session.model.latest_entry() < 1_100 {
+    session.move_by_hand(Pawn.all[session.rng.below(3)], Site.all[session.rng.below(3)])
+  }
+
+  for _ in 0..600 {
+    session.finish_order()
+    session.undo()
+  }
+
+  expect session.send("UNDO") == "ERR forgotten"
+  session.expect_reply("GAME", session.model.game(none))
 }
