@@ -11,7 +11,7 @@ const max_line_size = 1_024
 
 pub const options: listener.Options = listener.Options {
   files_per_connection: 0,
-  // A slow reader holds over 64 KB of replies, and a full list of reports takes up to 40 KB a copy.
+  // A slow reader holds over 64 KB of replies, and a full record takes up to 110 KB a copy.
   memory_per_connection: 256 << 10,
   idle_timeout: 30m,  // A player may think for a long time.
   request_read_timeout: 30s,

@@ -33,6 +33,11 @@ fn main() {
   watch_until_idle(onlookers)
   expect_reply(friend, "POSITION", "OK {swapped}")
 
+  expect_reply(friend, "AT 1 UNDO", "ERR stale")
+  expect_reply(friend, "AT 2 UNDO", "OK 3")
+  watch_until_idle(onlookers)
+  expect_reply(friend, "POSITION", "OK {crowded}")
+
   // On Windows, :term is a kill.
   stopped = exec.stop(server, :term, 10s)
   if stopped is not :exited(0) and Process.system() is not :windows {

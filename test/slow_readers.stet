@@ -4,13 +4,20 @@ import exec
 import net
 import settings
 import tasks
+import /src/pieces
 
 const caller_count = 200
 
 // Each is about 8 MB of replies. That fills the system's buffers, so the server has to hold some.
-const floods: List<(Text, Int)> = [("PLAN", 4_000), ("PIECES", 8_000), ("SENSORS", 300)]
+const floods: List<(Text, Int)> = [
+  ("PLAN", 4_000),
+  ("PIECES", 8_000),
+  ("SENSORS", 300),
+  ("GAME", 80),
+]
 
-const crowded = "9/9/1rnbakab1/1nrccppp1/1ppPPPPP1/1CCRNBAK1/1ABNR4/9/9/9"
+// It has no red general, whose K would be counted as a reply.
+const crowded = "9/9/1rnbakab1/1nrccppp1/1ppPPPPP1/1CCRNBA2/1ABNR4/9/9/9"
 
 fn main() {
   program = Env.get("PROGRAM") else panic("PROGRAM isn't set")
@@ -23,9 +30,13 @@ fn main() {
 
   // This makes the listings long.
   hand = net.connect("127.0.0.1", port)
-  hand.add("LIFT c9\nPLACE black-elephant-1 c9\n".repeat(500).bytes)
+  spread_pieces(hand)
+  for turn in 0..1_000 {
+    hand.add("LIFT black-elephant-1\nPLACE black-elephant-1 b{9 - turn % 2}\n".bytes)
+  }
+
   hand.add("SETUP {crowded}\n".bytes)
-  expect_replies(hand, 1_001)
+  expect_replies(hand, 2_001)
 
   var callers = List<net.Conn>()
   for _ in 0..caller_count {
@@ -41,6 +52,18 @@ fn main() {
   }
 
   _ = exec.stop(server, :term, 10s)
+}
+
+// With a gap on each side of every piece, a FEN is as long as it can be.
+fn spread_pieces(hand: net.Conn) {
+  for piece in pieces.set { hand.add("LIFT {piece.name}\n".bytes) }
+  for index, piece in pieces.set {
+    // The red general is left out here too.
+    spot: Text = if index == 0 { "w0" } else { "{Char("bdfh"[index % 4])}{index / 4}" }
+    hand.add("PLACE {piece.name} {spot}\n".bytes)
+  }
+
+  expect_replies(hand, 2 * pieces.piece_count)
 }
 
 fn is_let_in(caller: net.Conn) -> Bool {
