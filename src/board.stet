@@ -2,6 +2,8 @@
 //
 // Nothing runs in the background. Each request first calls `advance`, which makes the steps that
 // have come due since the last one.
+part proofs/board
+
 import ./geometry { Spot }
 import ./journal { Journal }
 import ./layout { Layout }
@@ -10,7 +12,7 @@ import ./orders { Move, Order }
 import ./parking { Parking }
 import ./pieces { Piece, piece_count }
 import ./planner
-import ./position { Position }
+import ./position { Position, are_separate_points }
 import ./record { Record }
 import ./refusal { Refusal }
 import ./route
@@ -97,6 +99,21 @@ pub type Board {
 
   // **Only a hand is reported.**
   claim every method except [lift, place] { @sensors == old @sensors }
+
+  // **The record never misleads.** An idle board shows its position, unless a hand has a piece.
+  claim if @order is none and not @mechanism.now.has_piece_in_hand() {
+    @record.position.is_done_at(@homes)
+  }
+
+  // Until then, it has the position that the pieces will be in.
+  claim foresees(
+    @record.position.value,
+    @order,
+    points_of(@order, @mechanism.now, @toyed_with, @homes),
+  )
+
+  // **Only an order or a placing adds an entry,** and never the magnet or a lift.
+  claim every method except [move, set_up, undo, start, place] { @record == old @record }
 
   // Nothing cuts short the wait for a hand to withdraw.
   claim every method except [place] { @hand_gone == old @hand_gone }
@@ -207,6 +224,12 @@ pub fn Board.advance(edit self, time: MonotonicTime) {
     @steps_done += 1
   }
 
+  prove points_of(@order, @mechanism.now, @toyed_with, @homes)
+    == points_of(@order, old @mechanism.now, @toyed_with, @homes)
+  proof if @mechanism.strokes.is_empty() and @order is some(order) {
+    comes_true(@record.position.value, order, @mechanism.now, @toyed_with, @homes)
+  }
+
   if @mechanism.strokes.is_empty() { @order = none }
 }
 
@@ -246,13 +269,23 @@ pub fn Board.move(edit self, from: Spot, to: Spot) {
 
   claim if succeeds { @respects_all_but(none, old self) } else { self == old self }
 
+  claim if succeeds { @record.notes(:order, old @record) }
+
   if from == to { fail Refusal.same }
   if @order is not none { fail Refusal.busy }
   piece = @occupant(from) else fail Refusal.empty
-  @start(:move(Move { piece, to, captured: @occupant(to) }))
+  order: Order = :move(Move { piece, to, captured: @occupant(to) })
 
-  points = game_points(@order, @mechanism.now, @toyed_with, @homes)
-  @record.note_move(:order, from.unless_slot(), to.unless_slot(), Position.of_pieces(points))
+  points = game_points(order, @mechanism.now, @toyed_with, @homes)
+  spec was = points_of(none, @mechanism.now, @toyed_with, @homes)
+  prove @record.position.shows(was) and are_separate_points(was)
+  prove was[piece] == from.unless_slot() and points[piece] == to.unless_slot()
+  position = Position.of_pieces(points)
+  proof one_piece_moves(@record.position.value, position, was, points, piece)
+  var record = @record
+  record.note_move(:order, from.unless_slot(), to.unless_slot(), position)
+  prove record.position.shows(points)
+  @start(order, record)
 }
 
 // A piece that a hand is toying with still counts as being on its spot.
@@ -276,23 +309,52 @@ pub fn Board.set_up(edit self, wanted: Position) {
   // **A piece that's in place stays there,** and a parked one keeps its slot or comes into play.
   claim if succeeds { @respects_all_but(none, old self) }
 
+  claim if succeeds { @record.notes(:order, old @record) }
+
   if @order is not none { fail Refusal.busy }
-  @start(:set_up(wanted))
-  @record.note_set_up(wanted)
+  var record = @record
+  record.note_set_up(wanted)
+  @start(:set_up(wanted), record)
 }
 
 // Begins to set up the position before the latest entry that can be taken back.
 pub fn Board.undo(edit self) {
+  claim @mechanism.now == old @mechanism.now and @sensors == old @sensors
+  claim if succeeds and not @mechanism.now.has_piece_in_hand() { @sets_out_at_once() }
+  claim succeeds == (old @order is none and (old @record).can_undo())
+
+  // **It works as a `SETUP` does.**
+  claim if succeeds {
+    @record.undoes(old @record)
+      and @order == :set_up(@record.position.value)
+      and @respects_all_but(none, old self)
+  } else {
+    self == old self
+  }
+
   if @order is not none { fail Refusal.busy }
-  @record.undo()
-  @start(:set_up(@record.position.value))
+  var record = @record
+  record.undo()
+  @start(:set_up(record.position.value), record)
 }
 
-fn Board.start(edit self, take order: Order) {
+// `record` has this order's entry, if it makes one.
+fn Board.start(edit self, take order: Order, take record: Record) {
   proved require @order is none
+  proved require foresees(
+    record.position.value,
+    order,
+    points_of(order, @mechanism.now, @toyed_with, @homes),
+  )
 
   plan(order, edit @mechanism, edit @parking, edit @homes)
+  prove if order is :move(_) {
+    points_of(order, @mechanism.now, @toyed_with, @homes)
+      == points_of(order, @mechanism.now, @toyed_with, old @homes)
+  }
+
   @order = order
+  @record = record
   @order_number = count_on(@order_number, 1)
   @steps_done = 0
   @steps_planned = @mechanism.steps_left()
@@ -315,7 +377,10 @@ fn plan(
   claim never panics except [route.path_is_broken]
   claim terminates
   claim bystanders_rest(order, mechanism, homes)
+  claim mechanism.now.has_piece_in_hand() or order.is_done_at(homes)
   claim mechanism.now.has_piece_in_hand() or order.parks_properly(parking, homes)
+  claim mechanism.now.has_piece_in_hand()
+    or every piece: Piece { mechanism.planned.centers[piece] == homes[piece].center() }
 
   // **A piece that's resting in its slot counts as parked, and one that's crossing a slot
   // doesn't.**
@@ -335,6 +400,13 @@ fn plan(
     if (old mechanism).keeps(piece, home) {
       order.allows(piece, home, homes[piece])
         and if homes[piece] == home { mechanism.keeps(piece, home) }
+    }
+  }
+
+  // No plan changes the game's position.
+  claim if order is :move(move) {
+    every piece: Piece {
+      move.point_for(piece, homes[piece]) == move.point_for(piece, (old homes)[piece])
     }
   }
 
@@ -375,6 +447,8 @@ pub fn Board.lift(edit self, piece: Piece) {
   @sensors.add(:lifted(piece, @mechanism.now.spot_under(piece)))
   @mechanism.lift(piece)
   @toyed_with.push(piece)
+  prove points_of(@order, @mechanism.now, @toyed_with, @homes)
+    == points_of(@order, old @mechanism.now, old @toyed_with, @homes)
 }
 
 pub fn Board.place(edit self, piece: Piece, spot: Spot) {
@@ -409,34 +483,94 @@ pub fn Board.place(edit self, piece: Piece, spot: Spot) {
     }
   }
 
+  claim if succeeds { @record.notes(:hand, old @record) }
+
   if @mechanism.now.centers[piece] is not none { fail Refusal.not_lifted }
-  from = game_points(@order, @mechanism.now, @toyed_with, @homes)[piece]
+  was = game_points(@order, @mechanism.now, @toyed_with, @homes)
   if not @mechanism.place(piece, spot) { fail Refusal.blocked }
+  proof none_is_by(old @mechanism.now, piece, spot)
+  prove @order is some(:set_up(_)) or every other: Piece {
+    other == piece
+      or was[other] != spot
+      or @mechanism.now.centers[other] is none
+      or (@order is some(:move(move)) and other == move.piece)
+  }
+
   @sensors.add(:placed(piece, spot))
   @homes[piece] = spot
   @toyed_with.retain(other => @homes[other] != spot)
   @hand_gone = @time + withdrawal_time
   @last_step = @hand_gone
 
+  spec points = points_of(@order, @mechanism.now, @toyed_with, @homes)
+
   // A whole position is about every piece, so a hand can't change how it ends.
   if @order is not some(:set_up(_)) {
-    points = game_points(@order, @mechanism.now, @toyed_with, @homes)
-
-    // If the piece ends up where it would have, it can only have ousted a lifted one from `spot`.
-    if points[piece] == from {
-      @record.note_move(:hand, spot.unless_slot(), none, Position.of_pieces(points))
-    } else {
-      @record.note_move(:hand, from, points[piece], Position.of_pieces(points))
-    }
+    note_placing(
+      edit @record,
+      piece,
+      spot,
+      was,
+      game_points(@order, @mechanism.now, @toyed_with, @homes),
+    )
   }
 
   if @order is some(order) and not @mechanism.now.has_piece_in_hand() {
     plan(order, edit @mechanism, edit @parking, edit @homes)
+    prove if order is :move(_) {
+      points_of(@order, @mechanism.now, @toyed_with, @homes) == points
+    }
+
     @steps_planned = count_on(@steps_done, @mechanism.steps_left())
   }
 }
 
 // ## The game's position
+
+// Whether this is the position that the order will leave, with the pieces counting on `points`.
+spec fn foresees(position: Position, order: Order?, points: [Spot?; piece_count]) -> Bool {
+  opaque
+  if order is some(:set_up(wanted)) {
+    position.matches(wanted)
+  } else {
+    position.shows(points) and are_separate_points(points)
+  }
+}
+
+// The claims have their own wording of `game_points`.
+spec fn points_of(
+  order: Order?,
+  now: Layout,
+  toyed_with: [Piece],
+  homes: [Spot; piece_count],
+) -> [Spot?; piece_count] {
+  opaque
+
+  claim every piece: Piece {
+    result[piece] == point_of(piece, order, now, toyed_with, homes[piece])
+  }
+
+  pieces.map(piece => point_of(piece, order, now, toyed_with, homes[piece]))
+}
+
+spec fn point_of(
+  piece: Piece,
+  order: Order?,
+  now: Layout,
+  toyed_with: [Piece],
+  home: Spot,
+) -> Spot? {
+  if order is some(:move(move)) {
+    if piece == move.piece {
+      return if move.to.is_slot() { none } else { move.to }
+    }
+
+    if move.captured == piece or home == move.to { return none }
+  }
+
+  is_ousted = now.centers[piece] is none and not toyed_with.has(piece)
+  if is_ousted or home.is_slot() { none } else { home }
+}
 
 // The point where each piece counts once the current move, if there is one, is finished.
 fn game_points(
@@ -445,6 +579,8 @@ fn game_points(
   toyed_with: [Piece],
   homes: [Spot; piece_count],
 ) -> [Spot?; piece_count] {
+  claim result == points_of(order, now, toyed_with, homes)
+
   pieces.map(piece => {
     spot: Spot? = if now.centers[piece] is not none or toyed_with.has(piece) {
       homes[piece]
@@ -454,4 +590,37 @@ fn game_points(
 
     if order is some(:move(move)) { move.point_for(piece, spot) } else { spot?.unless_slot() }
   })
+}
+
+// `was` and `points` are where the pieces counted before and after this one was set on `spot`.
+fn note_placing(
+  edit record: Record,
+  piece: Piece,
+  spot: Spot,
+  was: [Spot?; piece_count],
+  points: [Spot?; piece_count],
+) {
+  proved require record.position.shows(was)
+    and are_separate_points(was)
+    and are_separate_points(points)
+  proved require every other: Piece {
+    other == piece or points[other] == was[other] or (was[other] == spot and points[other] is none)
+  }
+
+  proved require points[piece] == was[piece] or every other: Piece {
+    other == piece or points[other] == if was[other] == points[piece] { none } else { was[other] }
+  }
+
+  claim never panics except [Journal.add]
+  claim record.position.shows(points) and record.notes(:hand, old record)
+
+  position = Position.of_pieces(points)
+  if points[piece] != was[piece] {
+    proof one_piece_moves(record.position.value, position, was, points, piece)
+    record.note_move(:hand, was[piece], points[piece], position)
+  } else {
+    // It ends up where it would have, so it can only have ousted a lifted piece.
+    proof one_piece_may_leave(record.position.value, position, was, points, spot)
+    record.note_move(:hand, spot.unless_slot(), none, position)
+  }
 }

@@ -6,7 +6,7 @@ import ./mechanism { Stroke }
 import ./pieces { Piece }
 import ./position
 import ./protocol { Request }
-import ./record { Entry }
+import ./record { Entry, Record }
 import ./refusal { Refusal }
 import ./route
 import ./sensors { Report }
@@ -22,6 +22,12 @@ pub fn run(edit board: Board, request: Request, time: MonotonicTime) -> Text {
 
   // **Each request does what it says,** or else is refused for a reason that the board shows.
   claim if succeeds { has_obeyed(board, request, old board) } else { may_refuse(board, request) }
+
+  claim if succeeds {
+    is_recorded(board.record, request, old board.record)
+  } else {
+    board.record == old board.record
+  }
 
   board.advance(time)
   match request {
@@ -73,6 +79,15 @@ spec fn has_obeyed(board: Board, request: Request, before: Board) -> Bool {
         == before.order_number
       and board.sensors == before.sensors
       and board.homes == before.homes
+  }
+}
+
+spec fn is_recorded(record: Record, request: Request, before: Record) -> Bool {
+  match request {
+    :order(:undo, _) => record.undoes(before)
+    :order(_, _) => record.notes(:order, before)
+    :place(_, _) => record.notes(:hand, before)
+    else => record == before
   }
 }
 

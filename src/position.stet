@@ -40,16 +40,81 @@ pub fn Position.new(take placements: List<Placement>) -> Position {
 // The position in which each piece is on its point, or out of play if it has none. It's listed in
 // a FEN's order, since `SETUP` breaks ties by that.
 pub fn Position.of_pieces(points: [Spot?; piece_count]) -> Position {
-  var placements = pieces.all.filter_map(piece => Placement {
-    letter: pieces.letter(piece),
-    spot: try points[piece],
-  })
+  proved require are_separate_points(points)
 
+  claim never panics
+  claim result.shows(points)
+
+  var placements = List<Placement>()
+  for piece, point in points {
+    invariant are_on_separate_points(placements)
+    invariant every it in placements {
+      any done in 0..piece { points[done] == it.spot and pieces.letter(done) == it.letter }
+    }
+
+    invariant every done in 0..piece {
+      if points[done] is some(spot) {
+        placements.has(Placement { letter: pieces.letter(done), spot })
+      }
+    }
+
+    invariant every letter: u8 {
+      placements.count(it => it.letter == letter)
+        <= pieces.all[..piece].count(it => pieces.letter(it) == letter)
+    }
+
+    if point is some(spot) {
+      placements.push(Placement { letter: pieces.letter(piece), spot })
+    }
+  }
+
+  prove are_in_the_set(placements)
   placements.sort_by(it => (-it.spot.rank, it.spot.column))
+  prove are_on_separate_points(placements)
+  prove are_in_the_set(placements)
   Position { placements }
 }
 
-pub fn Position.is_taken(self, spot: Spot) -> Bool { @placements.any(it => it.spot == spot) }
+pub spec fn are_separate_points(points: [Spot?; piece_count]) -> Bool {
+  (every piece: Piece {
+    if points[piece] is some(spot) { not spot.is_slot() }
+  }) and every a: Piece, b: Piece { a == b or points[a] is none or points[a] != points[b] }
+}
+
+// Whether this position has just these pieces, each on its point.
+pub spec fn Position.shows(self, points: [Spot?; piece_count]) -> Bool {
+  opaque
+  (every placement in @placements {
+    any piece: Piece {
+      points[piece] == placement.spot and pieces.letter(piece) == placement.letter
+    }
+  })
+    and every piece: Piece {
+      if points[piece] is some(spot) { @wants(piece, spot) }
+    }
+}
+
+// Whether one piece has left `from` and reached `to`, in place of any there, and no other point has
+// changed. None stands for being out of play.
+pub spec fn Position.follows(self, before: Position, from: Spot?, to: Spot?) -> Bool {
+  opaque
+  (every it in @placements {
+    to == it.spot or (from != it.spot and before.placements.has(it))
+  })
+    and (every it in before.placements { from == it.spot or to == it.spot or @placements.has(it) })
+    and (if from is some(start) { from != to and before.is_taken(start) })
+    and if to is some(end) {
+      @is_taken(end) and every it in before.placements {
+        if from == it.spot { @placements.has(Placement { letter: it.letter, spot: end }) }
+      }
+    }
+}
+
+pub fn Position.is_taken(self, spot: Spot) -> Bool {
+  claim result == not every placement in @placements { placement.spot != spot }
+
+  @placements.any(it => it.spot == spot)
+}
 
 // Whether the two have the same FEN.
 pub fn Position.matches(self, other: Position) -> Bool {

@@ -28,6 +28,71 @@ pub type Record {
   // What hasn't been taken back, with the latest last.
   takebacks: Frozen<List<Takeback>> = Frozen.of([]),
 }
+  claim @takebacks.size <= max_kept + 1
+
+  // The position is the latest entry's, or the opening if there's no entry.
+  claim if @entries.kept.last() is some(entry) {
+    entry.position == @position
+  } else {
+    @position.is_done_at(pieces.opening)
+  }
+
+// Whether the record has one more entry if the position has changed, and else is as it was.
+// That entry is the next to be taken back, along with any removal that it completes.
+pub spec fn Record.notes(self, who: Who, before: Record) -> Bool {
+  opaque
+  if @position.matches(before.position.value) {
+    self == before
+  } else {
+    @entries.kept.last() is some(entry)
+      and @entries.adds(entry, before.entries.value)
+      and entry.who == who
+      and entry.is_true_after(before)
+      and @takebacks.value
+        == if entry.completes_capture(before) {
+          before.takebacks.value
+        } else {
+          before.takebacks.last_items(1_000)
+            + [Takeback { number: @entries.latest, before: before.position }]
+        }
+  }
+}
+
+// Whether an entry says truly how its position follows from the one before.
+spec fn Entry.is_true_after(self, record: Record) -> Bool {
+  (before, after) = (record.position.value, @position.value)
+  match @change {
+    :move(from, to) => after.follows(before, from, to)
+      and not before.is_taken(to)
+      and not @follows_removal(to, record)
+    :capture(from, to) =>
+      after.follows(before, from, to) and (before.is_taken(to) or @follows_removal(to, record))
+    :remove(point) => after.follows(before, point, none)
+    :add(point) => after.follows(before, none, point)
+    :set_up => @who is :order
+    :undo => false  // `undoes` describes those.
+  }
+}
+
+spec fn Entry.completes_capture(self, record: Record) -> Bool {
+  @change is :capture(_, to) and @follows_removal(to, record)
+}
+
+spec fn Entry.follows_removal(self, point: Spot, record: Record) -> Bool {
+  @who is :hand
+    and record.entries.kept.last() is some(Entry { who: :hand, change: :remove(removed), .. })
+    and removed == point
+}
+
+// Whether the only news is an `undo`, with the position before what it takes back.
+pub spec fn Record.undoes(self, before: Record) -> Bool {
+  before.takebacks.last() is some(takeback)
+    and @entries.adds(
+      Entry { who: :order, change: :undo, position: takeback.before },
+      before.entries.value,
+    )
+    and @takebacks.value + [takeback] == before.takebacks.value
+}
 
 pub fn Record.new() -> Record {
   Record { position: Frozen.of(Position.of_pieces(pieces.map(it => some(pieces.opening[it])))) }
@@ -35,6 +100,10 @@ pub fn Record.new() -> Record {
 
 // Notes that a piece has gone from one point to another. None stands for being out of play.
 pub fn Record.note_move(edit self, who: Who, from: Spot?, to: Spot?, take position: Position) {
+  proved require position.matches(@position.value) or position.follows(@position.value, from, to)
+
+  claim @position.matches(position) and @notes(who, old self)
+
   completes_capture = who is :hand and from is not none and to is some(end) and @has_put_aside(end)
   change: Change = match (from, to) {
     (some(start), some(end)) => if @position.is_taken(end) or completes_capture {
@@ -53,17 +122,22 @@ pub fn Record.note_move(edit self, who: Who, from: Spot?, to: Spot?, take positi
 }
 
 pub fn Record.note_set_up(edit self, take position: Position) {
+  claim @position.matches(position) and @notes(:order, old self)
+
   if position.matches(@position.value) { return }
   @allow_takeback()
   @add(:order, :set_up, Frozen.of(position))
 }
 
 pub spec fn Record.can_undo(self) -> Bool {
-  @takebacks.last() is some(next) and next.number > @entries.latest - 1_000
+  @takebacks.last() is some(next) and next.number > max(0, @entries.latest - 1_000)
 }
 
 // Goes back to the position before the latest entry that can be taken back.
 pub fn Record.undo(edit self) {
+  claim succeeds == (old self).can_undo()
+  claim if succeeds { @undoes(old self) } else { self == old self }
+
   takeback = copy @takebacks.last() else fail Refusal.nothing
   if takeback.number <= @entries.forgotten() { fail Refusal.forgotten }
   @takebacks.edit_value(takebacks => _ = takebacks.pop())
