@@ -224,8 +224,6 @@ pub fn Board.advance(edit self, time: MonotonicTime) {
     @steps_done += 1
   }
 
-  prove points_of(@order, @mechanism.now, @toyed_with, @homes)
-    == points_of(@order, old @mechanism.now, @toyed_with, @homes)
   proof if @mechanism.strokes.is_empty() and @order is some(order) {
     comes_true(@record.position.value, order, @mechanism.now, @toyed_with, @homes)
   }

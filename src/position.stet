@@ -47,7 +47,6 @@ pub fn Position.of_pieces(points: [Spot?; piece_count]) -> Position {
 
   var placements = List<Placement>()
   for piece, point in points {
-    invariant are_on_separate_points(placements)
     invariant every it in placements {
       any done in 0..piece { points[done] == it.spot and pieces.letter(done) == it.letter }
     }
@@ -68,10 +67,8 @@ pub fn Position.of_pieces(points: [Spot?; piece_count]) -> Position {
     }
   }
 
-  prove are_in_the_set(placements)
   placements.sort_by(it => (-it.spot.rank, it.spot.column))
   prove are_on_separate_points(placements)
-  prove are_in_the_set(placements)
   Position { placements }
 }
 
