@@ -1,18 +1,21 @@
 # Notes
 
 ## Open questions
-- **Should a lifted piece leave play when a hand puts the current move's own piece, or its capture, on its point?** It does, since another has been put there, though the magnet will take that one away again. So the record says `hand remove`, and then `hand add` when the lifted piece is set on a point. The alternative is to let it go on counting.
-- **Which refusal comes first, if both the number and the order after `AT` are malformed?** The number's. So `AT two MOVE e3` and `AT MOVE e3 e4` get `ERR bad`, and the alternative is `ERR args`.
+- **Is the board idle at once after `STOP`, if no piece is on its way but some are still nudged aside?** That happens when a hand has taken the traveling piece out of a gap. It isn't: rule 2 comes first, so the magnet puts them back, and other orders get `ERR busy` until it has.
+- **Where does `STOP` leave a piece on its way, if a hand has already put another on its destination?** On the nearby spot where the new plan has it wait, since clearing the destination would move two pieces and break rule 9.
+- **Should `STOP` and then `UNDO` always take back the stopped order?** `UNDO` only passes over the `stop`. So if a hand's entry came after the order's, it takes back the hand's. If the order made no entry, as when a parked piece replaces one like it, it takes back an earlier one.
 
 ## Rules that must always hold
 1. A moving piece never touches another piece.
 2. Every nudged piece ends up back on its point, or in its own slot.
 3. Nothing moves while a hand is on the board, and the motion goes on from where the pieces really are.
 4. No piece is ever created or lost.
-5. A move or a position that the board has accepted does appear, however crowded the board is.
+5. A move or a position that the board has accepted does appear, however crowded the board is, unless its order is stopped.
 6. A piece that's moved by hand is reported, and one that's moved by the magnet isn't mistaken for it.
 7. The record never misleads. Whenever the board is idle with no piece in a hand, it shows the latest entry's position, or the opening if there's no entry.
 8. Each entry says truly how its position follows from the one before, and the magnet's work is never listed as a hand's.
+9. After `STOP`, unless a hand interferes, at most one more piece reaches a new spot before the board is idle.
+10. The record says truly where a stopped order leaves the pieces.
 
 ## Other rules
 - Nothing is saved, the record included. After a restart, orders, reports and entries are numbered from 1 again, so a number from before it may mean something else to `SENSORS`, `GAME` or `AT`.
@@ -20,10 +23,13 @@
 - A hand sets a piece down only on a spot with room. While another piece is in the gap beside it, a lifted piece doesn't fit back on its own point, so the hand has to lift that one too, or choose another spot.
 - If a hand moves a piece while the magnet is working, the order's word counts for the pieces that it's about, and the hand's for all the others. A whole position is about every piece.
 - A step's time is rounded down to a microsecond. That's exact at the default speed, and up to 1% fast near 10,000 mm a second.
-- The board carries out one order at a time. Another gets `ERR busy` until it's idle, and an order can't be withdrawn.
+- The board carries out one order at a time. Another gets `ERR busy` until it's idle.
+- `STOP` ends the current order. A piece that's on its way goes on by the same strokes, and every other piece stays on the spot where it is. Toward hands and other orders, that last trip is a `MOVE` of that piece with no capture, under the same number. The total in `steps=` becomes the steps that are done plus those that are left.
+- A piece is on its way from its first step, until it reaches the spot where the plan leaves it, or a hand lifts it. That may be a spot where it was only meant to wait, as in a swap. A pause doesn't end the trip, even with the piece exactly over a spot, unless the new plan leaves it there.
+- `STOP` is refused with `ERR idle` if there's no current order, else with `ERR lifted` while a piece is in a hand. Otherwise a second `STOP` of one order replies as the first did and changes nothing, even if a hand has disturbed the last trip.
 - `MOVE` may capture a piece of either side, and may begin or end in a slot. A slot's occupant is moved to another slot.
 - Red's pieces are parked beside file a and Black's beside file i, in the nearest free slot of the outer column, and then of the inner one. If that side is full, they use the other.
-- A piece is parked once it reaches the slot that was chosen for it, or a hand puts it in one. One that a pause stops over some other slot is still on its way.
+- A piece is parked once it reaches the slot that was chosen for it, or a hand puts it in one, or `STOP` leaves it in one. One that a pause stops over some other slot is still on its way.
 - `SETUP` leaves a piece that's in place where it is, and brings a parked piece back only if there are too few of its kind in play.
 - The magnet goes around blockers if the detour is shorter than the work of nudging them.
 - After a pause, a piece that's between spots first goes to the nearest spot, even if that's backward, and that stroke is called `restore`. If it's halfway between two files or ranks, it goes to the middle of a square instead, where there is one.
@@ -33,11 +39,11 @@
 - A lifted piece stays in the hand if its connection closes. Any caller may set it down.
 - A sensor sees a piece whose center is within 14 mm, so `POSITION` shows a nudged piece on its point, and a traveling one on a point that it's passing.
 - The latest 1,000 sensor reports are kept, and the latest 1,000 entries of the record. `SENSORS` or `GAME` alone lists those. Asking for older ones gets `ERR forgotten`, and a number past the latest gets `ERR ahead`.
-- The game's position is the FEN of the points as they will be once the current order is finished. A lifted piece counts as on its point until it's set down, or another is put or ordered there.
-- Each request that changes the game's position adds one entry, at once, and nothing else adds any. So a placing that the current order will wholly reverse adds none, and nor does a parked piece that takes the place of one like it. Entries never change.
+- The game's position is the FEN of the points as they will be once the current order is finished. A lifted piece counts as on its point until it's set down, or another is put or ordered there. It then leaves play whichever piece was put there, even one that the magnet will take away again.
+- Each request that changes the game's position adds one entry, at once. An accepted `UNDO` adds one even if the position stays the same, and nothing else adds any. So a placing that the current order will wholly reverse adds none, and nor does a parked piece that takes the place of one like it. Entries never change.
 - An entry is a `move` if a piece went to an empty point, and a `capture` if another counted there, even one in a hand. It's a `remove` if a piece left play, and an `add` if one came into play, in place of any that was there.
 - A hand's move is also a `capture` if the entry just before it is a `hand remove` of its destination. `UNDO` takes those two back together.
-- `UNDO` takes back the latest entry, whoever made it, that isn't an `undo` and hasn't been taken back. It works in every way as a `SETUP` of the position before that. It's refused with `ERR busy`, else with `ERR nothing`, else with `ERR forgotten` if an entry that it would take back is no longer kept.
-- After `AT n`, a malformed order is refused as it is without it, and so is a position with too many pieces. `stale` comes next, before `same`, `busy`, `empty`, `nothing` and `forgotten`. `AT` without both a number and an order gets `ERR args`, and a malformed number or any other word in the order's place gets `ERR bad`.
+- `UNDO` takes back the latest entry, whoever made it, that isn't an `undo` or a `stop` and hasn't been taken back. It works in every way as a `SETUP` of the position before that, and the entry stays taken back even if the `UNDO` is stopped. It's refused with `ERR busy`, else with `ERR nothing`, else with `ERR forgotten` if an entry that it would take back is no longer kept.
+- After `AT n`, a malformed order is refused as it is without it, and so is a position with too many pieces. `stale` comes next, before `same`, `busy`, `empty`, `nothing` and `forgotten`. `AT` without both a number and an order gets `ERR args`, and a malformed number or any other word in the order's place, even `STOP`, gets `ERR bad`. A malformed number is refused before a malformed order.
 - The server closes a connection after `ERR unknown`, after a line of over 1,024 bytes (`ERR too_long`), when it has too many (`ERR full`), and after 30 minutes of silence. It also does if a line takes over 30 seconds to arrive, or a reply goes unread for a minute. A blank line is unknown, and a last line with no newline is ignored.
 - The server lets in one caller for each 512 KB of its memory limit, if it has the file descriptors for them.
