@@ -413,6 +413,7 @@ fn plan(
   parking.update(mechanism.planned, homes)
   homes = order.homes_after(mechanism.planned, parking, homes)
   planner.arrange(edit mechanism, homes)
+  mechanism.note_arrival()  // The new plan may leave the traveler where the pause found it.
 }
 
 // ## Hands

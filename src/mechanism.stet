@@ -18,6 +18,9 @@ pub type Mechanism {
   pub readonly strokes: List<Stroke> = [],
   pub readonly planned: Layout,  // Where the strokes will leave the pieces.
 
+  // The piece that's on its way to another spot. Its center can't tell, since routes cross spots.
+  pub readonly traveler: Piece? = none,
+
   // Where the pieces were after each stroke, when it was rehearsed.
   rehearsed: ProofOnly<List<Layout>> = proof_only([]),
 }
@@ -119,15 +122,40 @@ pub fn Mechanism.step(edit self) {
   @now.slide(stroke.piece, stroke.to)
   proof layout.step_is_safe(old @now, @now, stroke.piece)  // Only this piece has moved.
   @magnet = @now.center(stroke.piece)
+  if stroke.purpose is :carry { @traveler = stroke.piece }
   if @magnet == stroke.to {
     _ = @strokes.remove(0)
     @rehearsed = proof_only(@rehearsed[1..])
+    @note_arrival()
   }
+}
+
+// The traveler has arrived if it's on a spot, and the plan doesn't take it straight on from there.
+pub fn Mechanism.note_arrival(edit self) {
+  piece = @traveler else return
+  if @now.centers[piece]?.spot() is not none and @strokes.first()?.piece != piece {
+    @traveler = none
+  }
+}
+
+// Ends the plan just before another piece would set out. What's left takes the traveler to its
+// spot, and puts back the pieces that are nudged.
+pub fn Mechanism.cut_short(edit self) {
+  kept = @strokes.find_where(it => it.purpose is :carry and @traveler != it.piece) else return
+  var planned = @now
+  for stroke in @strokes[..kept] {
+    if not planned.put(stroke.piece, stroke.to) { panic("each stroke was rehearsed") }
+  }
+
+  @strokes.truncate(kept)
+  @rehearsed = proof_only(@rehearsed[..kept])
+  @planned = planned
 }
 
 // A hand takes a piece. That ends the plan, which was made for the pieces as they were.
 pub fn Mechanism.lift(edit self, piece: Piece) {
   @now.lift(piece)
+  if @traveler == piece { @traveler = none }
   @strokes = []
   @rehearsed = proof_only([])
   @planned = @now

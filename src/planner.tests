@@ -150,3 +150,32 @@ test "a hand can't set a piece down on another, even one that's between spots" {
   for name in ["a0", "a1", "b0"] { expect not mechanism.place(0, spot(name)) }
   expect mechanism.place(0, spot("a2"))
 }
+
+// ## Cutting a plan short
+
+test "a plan that's cut short after any step finishes the trip that has begun, and no other" {
+  // Pieces 0 and 1 swap sides of a wall, so one of them has to wait aside.
+  wall = ["w4", "x4", "a4", "b4", "c4", "d4", "e4", "f4", "g4", "h4", "i4", "y4", "z4"]
+  var mechanism = Mechanism(layout_with(["e2", "f5"] + wall))
+  var homes: [Spot; piece_count] =
+    pieces.map(piece => mechanism.now.center(piece).spot() else panic("they begin on spots"))
+  homes.swap(0, 1)
+  arrange(edit mechanism, homes)
+  expect mechanism.strokes.any(stroke => stroke.purpose is :nudge)
+
+  var ends: List<Layout> = [mechanism.now]
+  while not mechanism.strokes.is_empty() {
+    var stopped = copy mechanism
+    stopped.cut_short()
+    expect stopped.strokes == mechanism.strokes.first_items(stopped.strokes.size)
+    expect stopped.strokes.is_empty() == (mechanism.now == ends.last())
+    run_to_end(edit stopped)
+    expect stopped.now == stopped.planned and stopped.traveler is none
+    if ends.last() != stopped.now { ends.push(stopped.now) }
+    mechanism.step()
+  }
+
+  expect ends.map(it => "{it.center(0)} {it.center(1)}")
+    == ["160,80 200,200", "120,120 200,200", "120,120 160,80", "200,200 160,80"]
+  expect ends.all(it => it.centers[2..] == ends[0].centers[2..])
+}
