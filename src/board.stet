@@ -39,10 +39,11 @@ pub type Board {
   // The lifted pieces whose homes no other piece has been put on since.
   toyed_with: List<Piece> = [],
 
-  pub readonly order: Order? = none,    // It's none once it has been carried out.
-  pub readonly order_number: Int = 0,   // Of the latest order. They count from 1.
-  pub readonly steps_done: Int = 0,     // For the latest order.
-  pub readonly steps_planned: Int = 0,  // For the latest order, including those that are done.
+  pub readonly order: Order? = none,      // It's none once it has been carried out.
+  pub readonly order_number: Int = 0,     // Of the latest order. They count from 1.
+  pub readonly is_stopped: Bool = false,  // Whether `STOP` has cut the latest order short.
+  pub readonly steps_done: Int = 0,       // For the latest order.
+  pub readonly steps_planned: Int = 0,    // For the latest order, including those that are done.
 
   step_time: Duration,
   pub readonly time: MonotonicTime = MonotonicTime.distant_past(),  // As of the latest `advance`.
@@ -354,9 +355,32 @@ fn Board.start(edit self, take order: Order, take record: Record) {
   @order = order
   @record = record
   @order_number = count_on(@order_number, 1)
+  @is_stopped = false
   @steps_done = 0
   @steps_planned = @mechanism.steps_left()
   @last_step = max(@time, @hand_gone)
+}
+
+// Ends the order early. A piece that's on its way goes on, and the others stay where they are.
+pub fn Board.stop(edit self) {
+  if @order is none { fail Refusal.idle }
+  if @mechanism.now.has_piece_in_hand() { fail Refusal.lifted }
+  if @is_stopped { return }
+
+  @mechanism.cut_short()
+  @homes = @mechanism.planned.spots()
+  @parking.update(@mechanism.planned, @homes)
+  @order = if @mechanism.traveler is some(piece) {
+    :move(Move { piece, to: @homes[piece], captured: none })
+  } else if @mechanism.strokes.is_empty() {
+    none
+  } else {
+    :put_back
+  }
+
+  @is_stopped = true
+  @steps_planned = count_on(@steps_done, @mechanism.steps_left())
+  @record.note_stop(Position.of_pieces(game_points(@order, @mechanism.now, @toyed_with, @homes)))
 }
 
 // This stands alone so that claims can except the overflow of a 64-bit count, and nothing else.

@@ -41,6 +41,10 @@ pub fn run(edit board: Board, request: Request, time: MonotonicTime) -> Text {
 
       "OK {board.order_number}"
     }
+    :stop => {
+      board.stop()
+      "OK {board.order_number}"
+    }
     :lift_from(spot) =>
       lift(edit board, board.mechanism.now.piece_over(spot) else fail Refusal.empty)
     :lift(piece) => lift(edit board, piece)
@@ -72,6 +76,9 @@ spec fn has_obeyed(board: Board, request: Request, before: Board) -> Bool {
       :set_up(wanted) => board.order == :set_up(wanted)
       :undo => board.order == :set_up(board.record.position.value)
     }
+    :stop => board.is_stopped
+      and board.order_number == before.order_number
+      and board.sensors == before.sensors
     :lift_from(spot) => report is some(:lifted(_, from)) and from == spot
     :lift(piece) => report is some(:lifted(lifted, _)) and lifted == piece
     :place(piece, spot) => report == :placed(piece, spot) and board.hand_gone == board.time + 1s
@@ -86,6 +93,7 @@ spec fn is_recorded(record: Record, request: Request, before: Record) -> Bool {
   match request {
     :order(:undo, _) => record.undoes(before)
     :order(_, _) => record.notes(:order, before)
+    :stop => record.notes_stop(before)
     :place(_, _) => record.notes(:hand, before)
     else => record == before
   }
@@ -101,6 +109,7 @@ spec fn may_refuse(board: Board, request: Request) -> Bool {
         :set_up(_) => false
         :undo => not board.record.can_undo()
       }
+    :stop => board.order is none or now.has_piece_in_hand()
     :lift_from(spot) => every piece: Piece { not layout.is_sensed(now.centers[piece], spot) }
     :lift(piece) => now.centers[piece] is none
     :place(piece, spot) => now.centers[piece] is not none or not now.has_room(piece, spot.center())
@@ -178,6 +187,7 @@ fn describe_entry(entry: Entry) -> Text {
     :add(point) => "add {point}"
     :set_up => "setup"
     :undo => "undo"
+    :stop => "stop"
   }
 
   "{entry.who.name} {what} {entry.position.fen()}"

@@ -669,3 +669,128 @@ test "stale comes after a malformed order, and before the other refusals" {
     expect (line, park.send(line)) == (line, "ERR {refusal}")
   }
 }
+
+// ## Stopping an order
+
+const three = "rnbakabnr/9/1c5c1/p1p1p1p1p/9/P3P3P/2P3P2/1C5C1/9/RNBAKABNR"
+
+// Waits until PIECES has this line.
+fn Park.wait_for(edit self, line: Str) {
+  while not @send("PIECES").lines().has(line) {
+    expect not @send("POLL").starts_with("OK idle")
+    @time += 1ms
+  }
+}
+
+test "an order that's stopped in time moves nothing, and is still there to take back" {
+  var park = Park()
+  park.send_all(["MOVE h2 e2"])
+  park.time += 100ms
+  expect park.send("POLL").ends_with("seek=red-cannon-2")
+  expect park.send("STOP") == "OK 1"
+  expect park.send("POLL") == "OK idle order=1 steps=100/100 magnet=100,80"
+  expect park.send("PLAN") == "OK 0"
+  expect park.send("POSITION") == "OK {opening}"
+  expect park.send("UNDO") == "OK 2"
+  expect park.send("UNDO") == "ERR nothing"
+  park.expect_record([
+    "1 order move h2 e2 {cannon_centered}",
+    "2 order stop {opening}",
+    "3 order undo {opening}",
+  ])
+}
+
+test "a piece that's passing over a point goes on" {
+  var park = Park()
+  park.send_all(["MOVE h2 e2"])
+  park.wait_for("red-cannon-2 g2 240,80")
+  expect park.send("STOP") == "OK 1"
+  park.time += 79ms
+  expect park.send("POLL") == "OK moving order=1 steps=399/400 magnet=161,80 carry=red-cannon-2"
+  park.finish()
+  expect park.changes() == ["red-cannon-2 e2"]
+  park.expect_record(["1 order move h2 e2 {cannon_centered}"])
+}
+
+fn Park.stop_half_a_capture(edit self) {
+  @send_all(["MOVE b2 b9"])
+  @wait_for("black-horse-1 between 100,320")
+  expect @send("STOP") == "OK 1"
+  expect @send("GAME 1") == "OK 1\n2 order stop {horse_removed}"
+}
+
+test "half a capture is finished, and taken back" {
+  var park = Park()
+  park.stop_half_a_capture()
+  plan = park.send("PLAN")
+  expect plan != "OK 0" and plan.lines()[1..].all(it => it.starts_with("carry black-horse-1 "))
+  park.finish()
+  expect park.changes() == ["black-horse-1 z9"]
+
+  expect park.send("UNDO") == "OK 2"
+  expect park.send("GAME 2") == "OK 1\n3 order undo {opening}"
+  park.finish()
+  expect park.changes().is_empty()
+}
+
+test "part of a position is left on the board, and a second STOP changes nothing" {
+  var park = Park()
+  park.send_all(["SETUP {three}"])
+  park.wait_for("red-soldier-3 between 160,140")
+  for _ in 0..2 {
+    expect park.send("STOP") == "OK 1"
+    expect park.send("POLL") == "OK moving order=1 steps=340/360 magnet=160,140 carry=red-soldier-3"
+  }
+
+  expect park.send("MOVE a0 a1") == "ERR busy"
+  expect park.send("GAME 1")
+    == "OK 1\n2 order stop rnbakabnr/9/1c5c1/p1p1p1p1p/9/P3P4/2P3P1P/1C5C1/9/RNBAKABNR"
+  park.expect_last_entry_on_board()
+}
+
+test "a hand during the last trip is recorded" {
+  var park = Park()
+  park.stop_half_a_capture()
+  park.send_all(["LIFT e6", "PLACE black-soldier-3 e5"])
+  expect park.send("GAME 2")
+    == "OK 1\n3 hand move e6 e5 r1bakabnr/9/1c5c1/p1p3p1p/4p4/9/P1P1P1P1P/1C5C1/9/RNBAKABNR"
+  expect park.send("POLL").starts_with("OK paused order=1")
+  park.expect_last_entry_on_board()
+  expect park.changes() == ["black-horse-1 z9", "black-soldier-3 e5"]
+}
+
+test "STOP is refused with no order, and then while a piece is in a hand" {
+  var park = Park()
+  for (line, reply) in [
+    ("STOP", "ERR idle"),
+    ("STOP 1", "ERR args"),
+    ("AT 0 STOP", "ERR bad"),
+    ("LIFT a0", "OK red-chariot-1"),
+    ("STOP", "ERR idle"),
+    ("MOVE h2 e2", "OK 1"),
+    ("STOP", "ERR lifted"),
+    ("GAME", "OK 1\n1 order move h2 e2 {cannon_centered}"),
+    ("PLACE red-chariot-1 a0", "OK"),
+    ("STOP", "OK 1"),
+    ("GAME 1", "OK 1\n2 order stop {opening}"),
+    ("POLL", "OK idle order=1 steps=0/0 magnet=0,0"),
+    ("STOP", "ERR idle"),
+  ] {
+    expect (line, park.send(line)) == (line, reply)
+  }
+
+  park.finish()
+  expect park.changes().is_empty()
+}
+
+test "what a stopped UNDO took back stays taken back" {
+  var park = Park()
+  park.play("SETUP {three}")
+  park.send_all(["UNDO"])
+  park.wait_for("red-soldier-3 between 160,140")
+  expect park.send("STOP") == "OK 2"
+  expect park.send("GAME 2")
+    == "OK 1\n3 order stop rnbakabnr/9/1c5c1/p1p1p1p1p/9/P8/2P1P1P1P/1C5C1/9/RNBAKABNR"
+  park.expect_last_entry_on_board()
+  expect park.send("UNDO") == "ERR nothing"
+}

@@ -65,6 +65,15 @@ pub fn Layout.piece_on(self, spot: Spot) -> Piece? {
   @centers.find_where(center => center == spot.center())
 }
 
+pub fn Layout.spots(self) -> [Spot; piece_count] {
+  proved require @is_on_spots()
+
+  claim never panics
+  claim every piece: Piece { @centers[piece] == result[piece].center() }
+
+  pieces.map(piece => @center(piece).spot() else panic("every piece is on a spot"))
+}
+
 // Whether a piece is over a spot's sensor, as a nudged one still is.
 fn Layout.covers(self, piece: Piece, spot: Spot) -> Bool {
   radius = geometry.diameter / 2

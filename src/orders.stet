@@ -7,7 +7,10 @@ import ./parking { Parking, park_the_rest }
 import ./pieces { Piece, piece_count }
 import ./position { Placement, Position }
 
-pub type Order = move(Move) | set_up(Position)
+pub type Order =
+  | move(Move)
+  | set_up(Position)
+  | put_back  // What's left of a stopped order, if pieces are nudged but none is on its way.
 
 pub data Move { piece: Piece, to: Spot, captured: Piece? }
 
@@ -15,6 +18,7 @@ pub spec fn Order.is_done_at(self, homes: [Spot; piece_count]) -> Bool {
   match self {
     :move(move) => move.is_done_at(homes)
     :set_up(wanted) => wanted.is_done_at(homes)
+    :put_back => true
   }
 }
 
@@ -35,6 +39,7 @@ pub spec fn Order.spares(self, piece: Piece, spot: Spot) -> Bool {
     :move(move) =>
       piece != move.piece and spot != move.to and (move.captured != piece or spot.is_slot())
     :set_up(wanted) => wanted.wants(piece, spot)
+    :put_back => true
   }
 }
 
@@ -45,9 +50,10 @@ pub spec fn Order.allows(self, piece: Piece, spot: Spot, home: Spot) -> Bool {
   home == spot or not (@spares(piece, spot) or is_reparked)
 }
 
-// Whether this is a move of another piece than one that belongs on a point of the game.
+// Whether this is a move of another piece than one that belongs on a point of the game, or else
+// moves no piece at all.
 pub spec fn Order.is_bystander(self, piece: Piece, home: Spot) -> Bool {
-  self is :move(move) and piece != move.piece and not home.is_slot()
+  self is :put_back or (self is :move(move) and piece != move.piece and not home.is_slot())
 }
 
 // Whether these homes follow the rules of parking. A move may send its own piece to any slot.
@@ -57,6 +63,7 @@ pub spec fn Order.parks_properly(self, parking: Parking, homes: [Spot; piece_cou
     :move(move) => every piece: Piece { piece == move.piece or parking.is_in_turn(piece, homes) }
     :set_up(_) => parking.is_last_resort(homes)
       and every piece: Piece { parking.is_in_turn(piece, homes) }
+    :put_back => every piece: Piece { parking.is_in_turn(piece, homes) }
   }
 }
 
@@ -91,6 +98,7 @@ pub fn Order.homes_after(
   match self {
     :move(move) => move.homes_after(layout, parking, homes)
     :set_up(wanted) => homes_in(wanted, layout, parking)
+    :put_back => homes
   }
 }
 

@@ -8,6 +8,7 @@ pub type Instruction = move(from: Spot, to: Spot) | set_up(Position) | undo
 
 pub type Request =
   | order(Instruction, seen: Int?)  // `seen` is the latest entry that the caller knows of.
+  | stop
   | lift_from(Spot)
   | lift(Piece)
   | place(Piece, Spot)
@@ -29,6 +30,7 @@ pub fn parse(line: [u8]) -> Request {
       seen = parse_number(number)
       :order(parse_instruction(words[2..]), seen)
     }
+    ["STOP"] => :stop
     ["LIFT", word] => if Spot.parse(word) is some(spot) {
       :lift_from(spot)
     } else {
@@ -49,7 +51,8 @@ pub fn parse(line: [u8]) -> Request {
 }
 
 fn is_command(word: Str) -> Bool {
-  word is "AT" | "LIFT" | "PLACE" | "SENSORS" | "GAME" | "POSITION" | "POLL" | "PLAN" | "PIECES"
+  word is "AT" | "STOP" | "LIFT" | "PLACE" | "SENSORS" | "GAME" | "POSITION" | "POLL" | "PLAN"
+    | "PIECES"
 }
 
 fn parse_instruction(words: [Str]) -> Instruction {

@@ -14,6 +14,7 @@ pub type Change =
   | add(Spot)
   | set_up
   | undo
+  | stop
 
 pub data Entry { who: Who, change: Change, position: Frozen<Position> }
 
@@ -70,7 +71,7 @@ spec fn Entry.is_true_after(self, record: Record) -> Bool {
     :remove(point) => after.follows(before, point, none)
     :add(point) => after.follows(before, none, point)
     :set_up => @who is :order
-    :undo => false  // `undoes` describes those.
+    :undo | :stop => false  // `undoes` and `notes_stop` describe those.
   }
 }
 
@@ -92,6 +93,17 @@ pub spec fn Record.undoes(self, before: Record) -> Bool {
       before.entries.value,
     )
     and @takebacks.value + [takeback] == before.takebacks.value
+}
+
+// Whether the only news is a `stop`, if the position has changed. `UNDO` passes over it.
+pub spec fn Record.notes_stop(self, before: Record) -> Bool {
+  opaque
+  if @position.matches(before.position.value) {
+    self == before
+  } else {
+    @entries.adds(Entry { who: :order, change: :stop, position: @position }, before.entries.value)
+      and @takebacks.value == before.takebacks.value
+  }
 }
 
 pub fn Record.new() -> Record {
@@ -127,6 +139,13 @@ pub fn Record.note_set_up(edit self, take position: Position) {
   if position.matches(@position.value) { return }
   @allow_takeback()
   @add(:order, :set_up, Frozen.of(position))
+}
+
+pub fn Record.note_stop(edit self, take position: Position) {
+  claim @position.matches(position) and @notes_stop(old self)
+
+  if position.matches(@position.value) { return }
+  @add(:order, :stop, Frozen.of(position))
 }
 
 pub spec fn Record.can_undo(self) -> Bool {
