@@ -794,3 +794,90 @@ test "what a stopped UNDO took back stays taken back" {
   park.expect_last_entry_on_board()
   expect park.send("UNDO") == "ERR nothing"
 }
+
+// ## Stopping an order that a hand disturbs
+
+test "a piece is on its way from its first step, even across a pause" {
+  var park = Park()
+  park.send_all(["MOVE h2 e2"])
+  dragged = each(0, 1, 19, 20, 40, 41, 119)
+  park.time += 280ms + 1ms * dragged
+  if each(false, true) { park.move_by_hand("a0", "a0") }
+  expect park.send("STOP") == "OK 1"
+  expect park.send("POLL").starts_with("OK idle") == (dragged == 0)
+  park.expect_last_entry_on_board()
+  expect park.changes().join("") == if dragged == 0 { "" } else { "red-cannon-2 e2" }
+}
+
+test "a piece that a hand has set down is no longer on its way" {
+  var park = Park()
+  park.send_all(["MOVE h2 e2"])
+  park.wait_for("red-cannon-2 g2 240,80")
+  park.move_by_hand("g2", "g2")
+  expect park.send("STOP") == "OK 1"
+  expect park.send("POLL").starts_with("OK idle")
+  expect park.story() == ["order move h2 e2", "order stop"]
+  park.expect_last_entry_on_board()
+  expect park.changes() == ["red-cannon-2 g2"]
+}
+
+test "a piece whose destination a hand has taken stays where it was to wait" {
+  var park = Park()
+  park.send_all(["MOVE h2 e2"])
+  (center, plan) =
+    each(("g2 240,80", "OK 0"), ("between 230,80", "OK 1\nrestore red-cannon-2 230,80 240,80"))
+  park.wait_for("red-cannon-2 {center}")
+  park.move_by_hand("e3", "e2")
+  expect park.send("STOP") == "OK 1"
+  expect park.send("PLAN") == plan
+  expect park.send("POLL").starts_with("OK idle") == (plan == "OK 0")
+  park.expect_last_entry_on_board()
+  expect park.changes() == ["red-cannon-2 g2", "red-soldier-3 e2"]
+}
+
+test "the last trip is a MOVE toward hands, and a second STOP doesn't cut it short" {
+  var park = Park()
+  park.send_all(["SETUP {three}"])
+  park.wait_for("red-soldier-3 between 160,140")
+  park.send_all(["STOP", "LIFT red-soldier-3"])
+  expect park.send("STOP") == "ERR lifted"
+  park.send_all(["PLACE red-soldier-3 e2"])
+  park.move_by_hand("e6", "e4")
+  park.move_by_hand("a4", "a5")
+
+  plan = park.send("PLAN")
+  expect park.send("STOP") == "OK 1"
+  expect park.send("PLAN") == plan
+  expect park.story() == ["order setup", "order stop", "hand remove e6", "hand move a4 a5"]
+  park.expect_last_entry_on_board()
+  expect park.changes() == ["red-soldier-1 a5", "red-soldier-3 e4", "black-soldier-3 z4"]
+}
+
+test "nudged pieces go back, though a hand has taken away the piece that was on its way" {
+  var park = Park()
+  park.play("SETUP 9/9/9/9/9/pppppPPPP/4K4/9/9/9")
+  park.send_all(["MOVE e3 f5"])
+  park.wait_for("red-general-1 between 180,160")
+  park.move_by_hand("red-general-1", "e0")
+  for _ in 0..2 { expect park.send("STOP") == "OK 2" }
+  expect park.send("PLAN").lines().map(it => it.cut(' ').0) == ["OK", "restore", "restore"]
+  expect park.send("UNDO") == "ERR busy"
+
+  // The order is no longer about the general.
+  park.move_by_hand("e0", "e1")
+  expect park.story() == ["order setup", "order move e3 f5", "order stop", "hand move e0 e1"]
+  park.expect_last_entry_on_board()
+  expect park.send("POSITION") == "OK 9/9/9/9/9/pppppPPPP/9/9/4K4/9"
+  expect not park.send("PIECES").contains("between")
+}
+
+test "UNDO passes over a stop, to whatever entry came before it" {
+  var park = Park()
+  park.send_all(["MOVE h2 e2"])
+  park.move_by_hand("e6", "e5")
+  park.send_all(["STOP"])
+  for fen in [cannon_centered, opening] {
+    park.play("UNDO")
+    expect park.send("POSITION") == "OK {fen}"
+  }
+}

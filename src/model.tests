@@ -12,7 +12,7 @@ pub const ticks_per_second = 10
 // A position, as the FEN letter on each of its points.
 pub type Letters = Map<Spot, u8>
 
-type Order = move(piece: Piece, to: Spot, captured: Piece?) | set_up(Letters)
+type Order = move(piece: Piece, to: Spot, captured: Piece?) | set_up(Letters) | stopped
 
 data Stroke { purpose: Text, piece: Piece, from: Point, to: Point }
 
@@ -26,6 +26,8 @@ pub type Model {
   strokes: List<Stroke> = [],
   order: Order? = none,
   order_number: Int = 0,
+  stopped_number: Int = 0,        // Of the latest order that was stopped.
+  under_way: Set<Piece> = Set(),  // The pieces that have been carried, and haven't arrived.
   steps_done: Int = 0,
   steps_planned: Int = 0,
   ticks_to_wait: Int = 0,
@@ -43,6 +45,8 @@ pub fn name(piece: Piece) -> Text { pieces.set[piece].name }
 pub fn Model.in_hand(self) -> List<Piece> { pieces.all.filter(piece => @centers[piece] is none) }
 
 pub fn Model.is_idle(self) -> Bool { @order is none }
+
+pub fn Model.traveler(self) -> Piece? { @under_way.keys().first() }
 
 pub fn Model.next_pieces(self) -> List<Piece> { @strokes.first_items(4).map(it => it.piece) }
 
@@ -95,7 +99,15 @@ fn Model.step(edit self) {
     @resting[piece] = none
   }
 
+  if purpose == "carry" { @under_way.add(piece) }
   if @magnet == to { _ = @strokes.remove(0) }
+  @note_arrivals()
+}
+
+fn Model.note_arrivals(edit self) {
+  @under_way.retain(piece => {
+    @strokes.first()?.piece == piece or (@centers[piece] is some(at) and spot_at(at) is none)
+  })
 }
 
 // ## Requests that change the board
@@ -119,8 +131,9 @@ pub fn Model.set_up(edit self, letters: Letters) -> Text {
 
 pub fn Model.undo(edit self) -> Text {
   if @order is not none { return "ERR busy" }
-  last = @entries.find_last_where(it => it.words != "order undo" and not it.is_taken_back)
-    else return "ERR nothing"
+  last = @entries.find_last_where(
+    it => it.words is not "order undo" | "order stop" and not it.is_taken_back
+  ) else return "ERR nothing"
   is_paired = @entries[last].words.words().list() is ["hand", "capture", _, to]
     and @entries.get(last - 1)?.words == "hand remove {to}"
   first = if is_paired { last - 1 } else { last }
@@ -130,6 +143,54 @@ pub fn Model.undo(edit self) -> Text {
   letters = @position_after(first)
   @entries.push(Entry { words: "order undo", letters })
   @accept(:set_up(letters))
+}
+
+pub fn Model.stop(edit self) -> Text {
+  if @order is none { return "ERR idle" }
+  if @centers.has(none) { return "ERR lifted" }
+  if @stopped_number == @order_number { return "OK {@order_number}" }
+  @stopped_number = @order_number
+
+  // The magnet goes on for as long as a piece is between spots, or the one on its way is next.
+  expect @under_way.size <= 1
+  traveler = @traveler()
+  var ends = copy @centers, kept = 0
+  while ends.any(end => end is some(at) and (at.x % 40, at.y % 40) != (0, 0))
+      or (traveler is not none and @strokes.get(kept)?.piece == traveler) {
+    ends[@strokes[kept].piece] = @strokes[kept].to
+    kept += 1
+  }
+
+  @strokes.truncate(kept)
+  @count_steps()
+  spots = ends.filter_map(end => spot_at(try end))
+  @homes = pieces.map(piece => some(spots[piece]))
+  for piece, spot in spots {
+    if traveler != piece { @resting[piece] = spot }
+  }
+
+  @order = if traveler is some(piece) { :move(piece, spots[piece], none) } else { :stopped }
+  if kept == 0 { @order = none }
+
+  letters = letters_on(spots)
+  if letters != @game_position() { @entries.push(Entry { words: "order stop", letters }) }
+  "OK {@order_number}"
+}
+
+fn Model.count_steps(edit self) {
+  @steps_planned = @steps_done
+  var at = copy @centers, magnet = @magnet
+  for stroke in @strokes {
+    from = at[stroke.piece] else panic("a lifted piece has a stroke")
+    @steps_planned += distance(magnet, from) + distance(from, stroke.to)
+    at[stroke.piece] = stroke.to
+    magnet = stroke.to
+  }
+}
+
+fn letters_on(spots: [Spot]) -> Letters {
+  in_play = pieces.all.filter(piece => not spots[piece].is_slot())
+  Map.of(in_play, piece => (spots[piece], pieces.set[piece].letter))
 }
 
 fn Model.accept(edit self, take order: Order) -> Text {
@@ -146,6 +207,7 @@ pub fn Model.lift(edit self, piece: Piece) -> Text {
   @report("lifted {name(piece)} {under.map(spot => "{spot}") else "between"}")
   @centers[piece] = none
   @resting[piece] = none
+  @under_way.swap_remove(piece)
   @strokes = []
   "OK {name(piece)}"
 }
@@ -221,13 +283,12 @@ pub fn Model.needs_plan(self) -> Bool {
 // Takes the reply to PLAN, and checks that its strokes join up and carry out the order.
 pub fn Model.follow_plan(edit self, reply: Str) {
   @strokes = reply.lines()[1..].map(parse_stroke)
-  @steps_planned = @steps_done
-  var ends = copy @centers, magnet = @magnet
+  @count_steps()
+  @note_arrivals()
+  var ends = copy @centers
   for stroke in @strokes {
     expect ends[stroke.piece] == stroke.from and stroke.from != stroke.to
-    @steps_planned += distance(magnet, stroke.from) + distance(stroke.from, stroke.to)
     ends[stroke.piece] = stroke.to
-    magnet = stroke.to
   }
 
   spots = ends.filter_map(end => spot_at(try end))
@@ -235,6 +296,7 @@ pub fn Model.follow_plan(edit self, reply: Str) {
   match @order else panic("there's a plan without an order") {
     :move(piece, to, captured) => @expect_move(spots, piece, to, captured)
     :set_up(letters) => @expect_position(spots, letters)
+    :stopped => expect pieces.all.all(piece => @homes[piece] == spots[piece])
   }
 
   @homes = pieces.map(piece => some(spots[piece]))
@@ -269,7 +331,7 @@ fn Model.expect_move(self, ends: [Spot], mover: Piece, to: Spot, captured: Piece
 
 fn Model.expect_position(self, ends: [Spot], letters: Letters) {
   in_play = pieces.all.filter(piece => not ends[piece].is_slot())
-  expect Map.of(in_play, piece => (ends[piece], pieces.set[piece].letter)) == letters
+  expect letters_on(ends) == letters
 
   for piece, end in ends {
     spot = @resting[piece] else continue

@@ -9,6 +9,8 @@ import ./pieces { Piece, piece_count }
 // The moments that a session has to reach to be a fair test.
 type Event = order_while_lifted | order_while_busy | lift_while_nudged | place_blocked
 
+type StopEvent = idle_at_once | last_trip | last_trip_while_nudged | only_put_back | repeated
+
 type Session {
   board: Board = Board(ticks_per_second),
   model: Model = Model(),
@@ -16,7 +18,9 @@ type Session {
   rng: random.Rng,
   spots: List<Spot>,  // Where orders and hands aim. The fewer there are, the more crowded it gets.
   seen: Set<Event> = Set(),
+  stops_seen: Set<StopEvent> = Set(),
   takes_back: Bool = false,
+  stops: Bool = false,
 }
 
 fn Session.send(edit self, line: Str) -> Text { reply_to(edit @board, line, @time) }
@@ -94,6 +98,31 @@ fn Session.take_back(edit self) {
   }
 }
 
+fn Session.stop(edit self) {
+  was_stopped = @board.is_stopped
+  expected = @model.stop()
+  @expect_reply("STOP", expected)
+  if expected.starts_with("ERR") { return }
+  @stops_seen.add(match @board.order {
+    _ if was_stopped => :repeated
+    none => :idle_at_once
+    some(:put_back) => :only_put_back
+    else => if @model.has_nudged_piece() { :last_trip_while_nudged } else { :last_trip }
+  })
+}
+
+// A hand often comes just before, so that the plan is a fresh one.
+fn Session.call_off(edit self) {
+  if @rng.chance(0.5) { @wait_for_nudge() }
+  if @rng.chance(0.5) {
+    if @model.traveler() is some(piece) and @rng.chance(0.5) { @lift_piece(piece) } else { @lift() }
+    while not @model.in_hand().is_empty() { @place() }
+    @wait(@rng.below(3 * ticks_per_second))
+  }
+
+  @stop()
+}
+
 fn Session.set_up(edit self) {
   var points = @spots.filter(spot => not spot.is_slot()), letters = Letters()
   @rng.shuffle(edit points)
@@ -154,17 +183,30 @@ fn Session.play_round(edit self) {
     }
 
     if @takes_back and @rng.chance(0.15) { @take_back() }
+    if @stops and @rng.chance(0.1) { @call_off() }
     @expect_same_view()
   }
 }
 
 // Plays in the columns from `first` to `last` of the upper six ranks.
-fn play_session(first: Int, last: Int, seed: u64, takes_back: Bool = false) -> Set<Event> {
+fn play_session(
+  first: Int,
+  last: Int,
+  seed: u64,
+  takes_back: Bool = false,
+  stops: Bool = false,
+) -> Session {
   spots = geometry.spots.filter(spot => first <= spot.column <= last and spot.rank >= 4)
-  var session = Session { time: Clock.monotonic(), rng: random.new(seed), spots, takes_back }
+  var session = Session { time: Clock.monotonic(), rng: random.new(seed), spots, takes_back, stops }
   session.set_up()
   for _ in 0..12 {
     if session.rng.chance(0.7) { session.finish_order() }
+    if stops and session.rng.chance(0.3) {
+      session.set_up()
+      session.wait(session.rng.below(10_000))
+      session.call_off()
+    }
+
     session.play_round()
   }
 
@@ -172,14 +214,14 @@ fn play_session(first: Int, last: Int, seed: u64, takes_back: Bool = false) -> S
   session.expect_same_view()
   session.expect_reply("SENSORS", session.model.sensors(none))
   session.expect_reply("GAME", session.model.game(none))
-  session.seen
+  session
 }
 
 test "every reply is the model's, on an open board and in a crowd" {
   set_time_limit(120s)
   (first, last) = each((-2, 10), (-2, 4), (1, 6), (4, 10))
   var seen = Set<Event>()
-  for seed in 0..12 { seen.add_all(play_session(first, last, u64(seed))) }
+  for seed in 0..12 { seen.add_all(play_session(first, last, u64(seed)).seen) }
   expect seen == Set.of(Event.all)
 }
 
@@ -187,6 +229,18 @@ test "every reply is the model's, when moves are taken back" {
   set_time_limit(120s)
   (first, last) = each((-2, 10), (-2, 4), (4, 10))
   for seed in 0..6 { _ = play_session(first, last, u64(seed), takes_back: true) }
+}
+
+test "every reply is the model's, when orders are stopped" {
+  set_time_limit(120s)
+  var seen = Set<StopEvent>()
+  for (first, last) in [(-2, 10), (-2, 4), (1, 6), (4, 10)] {
+    for seed in 0..12 {
+      seen.add_all(play_session(first, last, u64(seed), seed % 2 == 0, stops: true).stops_seen)
+    }
+  }
+
+  expect seen == Set.of(StopEvent.all)
 }
 
 test "every reply is the model's, when a hand stops a piece exactly on a slot that it's crossing" {
@@ -212,6 +266,7 @@ type Action =
   | wait(u8)
   | finish
   | undo
+  | stop
 
 fn Site.spot(self) -> Spot { helpers.spot(@name) }
 
@@ -236,6 +291,7 @@ test "every reply is the model's, when hands and moves compete for three spots" 
       :wait(ticks) => session.wait(ticks)
       :finish => session.finish_order()
       :undo => session.undo()
+      :stop => session.stop()
     }
 
     session.expect_same_view()
