@@ -173,3 +173,48 @@ test "the rules hold in a crowd, whatever hands do" {
 
   expect nudges_disturbed > 20
 }
+
+// Stops the order, and watches the rest by the pieces' centers alone.
+fn Session.stop_and_watch(edit self) {
+  start = @board.mechanism.now
+  @board.stop()
+  record = @board.record
+  var carried = Set<Piece>()
+  while @board.status() is not :idle {
+    before = @board.mechanism.now
+    @time += step_time
+    @board.advance(@time)
+    now = @board.mechanism.now
+    expect_safe_step(before, now)
+    carried.extend(pieces.all.filter(it => now.spot_under(it) != start.spot_under(it)))
+  }
+
+  end = @board.mechanism.now
+  expect carried.size <= 1 and end.centers.all(center => center?.spot() is not none)
+  expect @board.record == record and record.position.fen() == position.sensed(end)
+  expect @board.steps_done == @board.steps_planned
+}
+
+test "after STOP at most one piece reaches a new spot, and the record says where they all are" {
+  set_time_limit(120s)
+  (first, last) = each((-2, 10), (-2, 4), (1, 6), (4, 10))
+  var session = Session {
+    time: Clock.monotonic(),
+    rng: random.new(0),
+    spots: geometry.spots.filter(spot => first <= spot.column <= last and spot.rank >= 4),
+    expected: [none; piece_count],
+  }
+
+  session.board.advance(session.time)
+  for _ in 0..100 {
+    session.order_position()
+    for _ in 0..=session.rng.below(3) {
+      session.time += step_time * session.rng.below(session.board.mechanism.steps_left() + 1)
+      session.board.advance(session.time)
+      if session.board.status() is not :idle and session.rng.chance(0.5) { session.lift() }
+      while not session.in_hand.is_empty() { session.place() }
+    }
+
+    if session.board.status() is not :idle { session.stop_and_watch() }
+  }
+}

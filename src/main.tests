@@ -73,6 +73,29 @@ test "an order that races a hand is either listed first or stale" {
   })
 }
 
+test "several callers stop one order at once, and it's recorded once" {
+  with_server(() => {
+    expect send("friend", "MOVE b2 b9") == "OK 1"
+    wait(100s)
+    replies = simulate(only: [], () => tasks.map_index(3, i => send("player-{i}", "STOP")))
+    expect replies == ["OK 1", "OK 1", "OK 1"]
+    expect send("park", "GAME 1").starts_with("OK 1\n2 order stop r1bakabnr/")
+  })
+}
+
+test "a STOP that races a hand either comes first or is refused" {
+  with_server(() => {
+    expect send("friend", "MOVE h2 e2") == "OK 1"
+    (reply, _) = simulate(
+      only: [],
+      () => tasks.all(() => send("friend", "STOP"), () => send("park", "LIFT a0")),
+    )
+    poll = send("friend", "POLL")
+    expect (reply == "OK 1" and poll.starts_with("OK idle"))
+      or (reply == "ERR lifted" and poll.starts_with("OK paused"))
+  })
+}
+
 test "of several hands that reach for one piece, one gets it" {
   with_server(() => {
     replies = simulate(only: [], () => tasks.map_index(3, i => send("hand-{i}", "LIFT a0")))

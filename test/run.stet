@@ -38,6 +38,14 @@ fn main() {
   watch_until_idle(onlookers)
   expect_reply(friend, "POSITION", "OK {crowded}")
 
+  expect_reply(friend, "SETUP {swapped}", "OK 4")
+  expect_reply(friend, "STOP", "OK 4")
+  watch_until_idle(onlookers)
+  if ask(friend, "POSITION") == "OK {swapped}" { panic("STOP didn't end the order") }
+  expect_reply(friend, "UNDO", "OK 5")
+  watch_until_idle(onlookers)
+  expect_reply(friend, "POSITION", "OK {crowded}")
+
   // On Windows, :term is a kill.
   stopped = exec.stop(server, :term, 10s)
   if stopped is not :exited(0) and Process.system() is not :windows {
