@@ -113,8 +113,8 @@ pub type Board {
     points_of(@order, @mechanism.now, @toyed_with, @homes),
   )
 
-  // **Only an order or a placing adds an entry,** and never the magnet or a lift.
-  claim every method except [move, set_up, undo, start, place] { @record == old @record }
+  // **Only an order, a stop or a placing adds an entry,** and never the magnet or a lift.
+  claim every method except [move, set_up, undo, start, stop, place] { @record == old @record }
 
   // Nothing cuts short the wait for a hand to withdraw.
   claim every method except [place] { @hand_gone == old @hand_gone }
@@ -363,6 +363,31 @@ fn Board.start(edit self, take order: Order, take record: Record) {
 
 // Ends the order early. A piece that's on its way goes on, and the others stay where they are.
 pub fn Board.stop(edit self) {
+  claim succeeds == (old @order is not none and not @mechanism.now.has_piece_in_hand())
+  claim if fails or old @is_stopped { self == old self }
+  claim @order_number == old @order_number and @steps_done == old @steps_done
+  claim @last_step == old @last_step
+  claim if succeeds { @is_stopped and @record.notes_stop(old @record) }
+
+  spec traveler = (old @mechanism).traveler
+  claim if succeeds and not old @is_stopped {
+    // The piece that's on its way keeps its strokes, and that trip is a move.
+    @mechanism.is_cut_from(old @mechanism)
+      and if traveler is some(piece) {
+        @order == :move(Move { piece, to: @homes[piece], captured: none })
+      } else {
+        @order is none | some(:put_back) and (@order is none) == @mechanism.now.is_on_spots()
+      }
+  }
+
+  // **At most that one piece reaches a new spot.**
+  claim if succeeds and not old @is_stopped {
+    every piece: Piece { traveler == piece or @is_resting(piece) }
+  }
+
+  // **The record says where the pieces will be left.**
+  claim if succeeds and not old @is_stopped { @record.position.is_done_at(@homes) }
+
   if @order is none { fail Refusal.idle }
   if @mechanism.now.has_piece_in_hand() { fail Refusal.lifted }
   if @is_stopped { return }
@@ -380,7 +405,9 @@ pub fn Board.stop(edit self) {
 
   @is_stopped = true
   @steps_planned = count_on(@steps_done, @mechanism.steps_left())
-  @record.note_stop(Position.of_pieces(game_points(@order, @mechanism.now, @toyed_with, @homes)))
+  points = game_points(@order, @mechanism.now, @toyed_with, @homes)
+  @record.note_stop(Position.of_pieces(points))
+  proof shows_homes(@record.position.value, points, @homes)
 }
 
 // This stands alone so that claims can except the overflow of a 64-bit count, and nothing else.

@@ -35,6 +35,32 @@ pub type Mechanism {
     before.centers[stroke.piece] == stroke.from and leads(before, stroke, @rehearsed[index])
   }
 
+  // **The pieces travel one at a time,** and the others are at most a nudge away from a spot.
+  claim every piece: Piece {
+    if @now.centers[piece] is some(center) {
+      @traveler == piece or tracks.is_by_a_spot(center)
+    } else {
+      @traveler != piece
+    }
+  }
+  claim if @strokes.first() is some(next) {
+    (next.purpose is :carry and @traveler == next.piece) or next.is_timely(@now)
+  }
+  claim every index in 1..@strokes.size { @strokes[index].is_timely(@rehearsed[index - 1]) }
+
+spec fn Stroke.is_timely(self, before: Layout) -> Bool { suits(@purpose, before, @piece, @to) }
+
+// A piece only sets out while all are on spots, and is only nudged for one that isn't. Neither a
+// nudge nor a restoring stroke is long enough to reach another spot.
+pub spec fn suits(purpose: Purpose, before: Layout, piece: Piece, to: Point) -> Bool {
+  before.centers[piece] is some(from) and match purpose {
+    :carry => before.is_on_spots() or not tracks.is_by_a_spot(from)
+    :nudge =>
+      not before.others_are_on_spots(piece) and tracks.is_by_a_spot(to) and from.steps_to(to) <= 10
+    :restore => tracks.is_spot(to) and from.steps_to(to) <= 20
+  }
+}
+
 // Whether a stroke, or what's left of it, is clear and turns one layout into the other.
 spec fn leads(before: Layout, stroke: Stroke, after: Layout) -> Bool {
   before.has_way(stroke.piece, stroke.to)
@@ -55,7 +81,28 @@ pub spec fn Mechanism.keeps(self, piece: Piece, spot: Spot) -> Bool {
     and every stroke in @strokes { stroke.piece != piece or tracks.is_by(stroke.to, spot) }
 }
 
+// Whether these strokes find a piece by the spot that they leave it by, and never take it away.
+spec fn stays_by(piece: Piece, start: Layout, strokes: [Stroke], end: Layout) -> Bool {
+  (some(from), some(to)) = (start.centers[piece], end.centers[piece]) else return false
+  tracks.is_by_a_spot(to) and every spot: Spot {
+    if tracks.is_by(to, spot) {
+      tracks.is_by(from, spot)
+        and every stroke in strokes { stroke.piece != piece or tracks.is_by(stroke.to, spot) }
+    }
+  }
+}
+
+// Whether this plan is the beginning of the other, up to where another piece would set out.
+pub spec fn Mechanism.is_cut_from(self, whole: Mechanism) -> Bool {
+  @strokes == whole.strokes.first_items(@strokes.size)
+    and if whole.strokes.get(@strokes.size) is some(next) {
+      next.purpose is :carry and whole.traveler != next.piece
+    }
+}
+
 pub fn Mechanism.new(layout: Layout) -> Mechanism {
+  proved require layout.is_on_spots()
+
   Mechanism { magnet: Point { x: 0, y: 0 }, now: layout, planned: layout }
 }
 
@@ -64,6 +111,7 @@ pub fn Mechanism.new(layout: Layout) -> Mechanism {
 pub fn Mechanism.add_stroke(edit self, piece: Piece, to: Point, purpose: Purpose) {
   // **The planner only asks for strokes that are clear.**
   proved require @planned.has_way(piece, to)
+  proved require @planned.centers[piece] == to or suits(purpose, @planned, piece, to)
 
   claim never panics
   claim terminates
@@ -141,9 +189,33 @@ pub fn Mechanism.note_arrival(edit self) {
 // Ends the plan just before another piece would set out. What's left takes the traveler to its
 // spot, and puts back the pieces that are nudged.
 pub fn Mechanism.cut_short(edit self) {
-  kept = @strokes.find_where(it => it.purpose is :carry and @traveler != it.piece) else return
+  proved require @planned.is_on_spots() and not @now.has_piece_in_hand()
+
+  claim never panics
+  claim @now == old @now and @magnet == old @magnet and @traveler == old @traveler
+  claim @planned.is_on_spots() and @is_cut_from(old self)
+
+  // **Only the traveler reaches a new spot.**
+  claim every piece: Piece, spot: Spot {
+    if @traveler != piece and @planned.centers[piece] == spot.center() { @keeps(piece, spot) }
+  }
+
+  claim if @traveler is none and @now.is_on_spots() { @strokes.is_empty() }
+
+  kept =
+    @strokes.find_where(it => it.purpose is :carry and @traveler != it.piece) else @strokes.size
   var planned = @now
-  for stroke in @strokes[..kept] {
+  for index, stroke in @strokes[..kept] {
+    invariant planned == if index == 0 { @now } else { @rehearsed[index - 1] }
+    invariant every piece: Piece {
+      planned.centers[piece] == end_of(piece, @now, @strokes[..index])
+    }
+
+    invariant every piece: Piece {
+      @traveler == piece or stays_by(piece, @now, @strokes[..index], planned)
+    }
+
+    prove stroke.to.lies_on(planned.center(stroke.piece), stroke.to)
     if not planned.put(stroke.piece, stroke.to) { panic("each stroke was rehearsed") }
   }
 

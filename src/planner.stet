@@ -68,6 +68,9 @@ pub fn settle(edit mechanism: Mechanism) {
 
 fn take_to_waypoint(edit mechanism: Mechanism, piece: Piece, purpose: Purpose) {
   proved require mechanism.planned.may_stop(piece)
+  proved require mechanism.planned.stop_of(piece) is some(stop)
+    and (mechanism.planned.centers[piece] == stop
+      or purpose == if tracks.is_middle(stop) { :carry } else { :restore })
 
   claim never panics
   claim mechanism.now == old mechanism.now
@@ -177,6 +180,7 @@ fn carry(edit mechanism: Mechanism, piece: Piece, goal: Spot) {
   for index, leg in legs {
     invariant leaves_others(mechanism, piece, old mechanism)
     invariant mechanism.planned.centers[piece] == route.end_of(legs[..index], start)
+    invariant tracks.is_waypoint(route.end_of(legs[..index], start))
 
     prove leg.is_passable(mechanism.planned, piece, route.end_of(legs[..index], start))
     match leg.nudges {

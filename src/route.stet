@@ -29,6 +29,8 @@ pub fn find(layout: Layout, piece: Piece, goal: Spot) -> List<Leg> {
     and is_route(result, layout, piece, start)
     and end_of(result, start) == goal.center()
 
+  claim every leg in result { tracks.is_waypoint(leg.to) }
+
   obstacles = Obstacles(layout, piece)
   lanes = open_lanes(obstacles)
   start = layout.center(piece)
@@ -92,6 +94,7 @@ fn join_straight_lanes(
 
   claim is_route(result, obstacles.layout, obstacles.traveler, start)
   claim end_of(result, start) == (lanes.last()?.leg.to else start)
+  claim every leg in result { tracks.is_waypoint(leg.to) }
 
   var legs = List<Leg>()
   for index, lane in lanes {

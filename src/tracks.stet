@@ -69,6 +69,12 @@ pub spec fn are_clear(a: Point, b: Point) -> Bool {
 // Whether a piece here is at most a nudge away from this spot.
 pub spec fn is_by(point: Point, spot: Spot) -> Bool { point.steps_to(spot.center()) <= 10 }
 
+// Whether a piece here is at most a nudge away from some spot.
+pub spec fn is_by_a_spot(point: Point) -> Bool {
+  (point.x + nudge_distance).floor_mod(pitch) <= 2 * nudge_distance
+    and (point.y + nudge_distance).floor_mod(pitch) <= 2 * nudge_distance
+}
+
 // ## Stopping
 
 // Whether two pieces are clear of each other, and could get to their nearest waypoints if a hand

@@ -46,6 +46,13 @@ proof fn none_is_by(now: Layout, piece: Piece, spot: Spot) {
   }
 }
 
+// If each piece counts as being at its home, the position is the one that the magnet will leave.
+proof fn shows_homes(position: Position, points: [Spot?; piece_count], homes: [Spot; piece_count]) {
+  require position.shows(points), every piece: Piece { points[piece] == homes[piece].unless_slot() }
+
+  claim position.is_done_at(homes)
+}
+
 // Once an order is finished, the pieces are where the record had them.
 proof fn comes_true(
   position: Position,
