@@ -70,7 +70,9 @@ proof fn comes_true(
 
   prove pieces.are_separate(homes)
 
-  if order is :move(_) {
+  // This spares the prover a long search.
+  if order is not :set_up(_) {
     prove points_of(none, now, toyed_with, homes) == points_of(order, now, toyed_with, homes)
+    shows_homes(position, points_of(none, now, toyed_with, homes), homes)
   }
 }

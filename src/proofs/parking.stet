@@ -44,10 +44,6 @@ proof fn has_free_slot(
   // A slot that's parked in is its piece's own, or else the destination.
   prove every slot: Spot {
     if slot.is_slot() and parking.slots.has(slot) { used.has(slot) }
-  } by {
-    if parking.slots.find(slot) is some(piece) {
-      prove used[piece] == slot or used[piece_count] == slot
-    }
   }
 
   prove every slot in taken {
