@@ -30,6 +30,9 @@ pub fn run(edit board: Board, request: Request, time: MonotonicTime) -> Text {
   }
 
   board.advance(time)
+
+  // This spares the prover a long search.
+  prove board.record.entries.forgotten() == max(0, board.record.entries.latest - 1_000)
   match request {
     :order(instruction, seen) => {
       if seen is some(number) and number != board.record.entries.latest { fail Refusal.stale }
