@@ -1,6 +1,6 @@
 # Self-moving game board
 
-A TCP server that simulates a xiangqi board with a magnet hidden under it, so that an absent friend's moves appear on the board in the park. Give it a move or a whole position. It slides the pieces through the gaps, parks captures at the edge, and nudges blockers aside and back. It keeps a record of the game and can take moves back, but knows nothing of the game's rules.
+A TCP server that simulates a xiangqi board with a magnet hidden under it, so that an absent friend's moves appear on the board in the park. Give it a move or a whole position. It slides the pieces through the gaps, parks captures at the edge, and nudges blockers aside and back. It keeps a record of the game and can stop an order or take moves back, but knows nothing of the game's rules.
 
     stet build
     tmp/main --listen 127.0.0.1:9000
@@ -27,6 +27,7 @@ A request is one line. The reply is `OK …` or `ERR word`, and a listing is `OK
 | `SETUP fen` | Orders a whole position, and parks the pieces that it leaves out. The FEN's letters are `kabnrcp`, in capitals for Red, and only its first field is read. |
 | `UNDO` | Orders the position before the latest entry of the record that hasn't been taken back. Repeat it to go further back. |
 | `AT n order` | Gives a `MOVE`, `SETUP` or `UNDO` only if the latest entry's number is n, or 0 with no entry. Otherwise the reply is `ERR stale`. |
+| `STOP` | Ends the current order early, and replies with its number. A piece that's on its way goes on to its spot, and the others stay where they are. `STOP` and then `UNDO` take back a mistaken order. |
 | `POLL` | Shows whether the magnet is `idle`, `moving` or `paused`, the latest order and its progress in steps of a millimeter, and where the magnet is. While it's moving, `seek`, `carry`, `nudge` or `restore` names its piece. |
 | `PLAN` | Lists the straight strokes that the magnet has yet to finish: purpose, piece, start and end. |
 | `POSITION` | Gives the FEN of what's over the points right now. |
@@ -34,7 +35,7 @@ A request is one line. The reply is `OK …` or `ERR word`, and a listing is `OK
 | `LIFT spot` or `LIFT piece` | A simulated hand picks up a piece, even a moving one. Replies with its name. |
 | `PLACE piece spot` | The hand sets it down. |
 | `SENSORS [n]` | Lists what hands have done, after report number n. |
-| `GAME [n]` | Lists the record's entries after number n, each as `number who what fen`. `who` is `order` or `hand`, and `what` is `move from to`, `capture from to`, `remove point`, `add point`, `setup` or `undo`. `fen` is the game's position afterward, once the magnet has finished. |
+| `GAME [n]` | Lists the record's entries after number n, each as `number who what fen`. `who` is `order` or `hand`, and `what` is `move from to`, `capture from to`, `remove point`, `add point`, `setup`, `undo` or `stop`. `fen` is the game's position afterward, once the magnet has finished. |
 
 Here a cannon takes a horse, and someone in the park moves a soldier meanwhile. The polls' numbers depend on when you ask.
 
@@ -75,15 +76,17 @@ The friend reads what was played, and takes the soldier's move back:
 - **No piece is created or lost.** Each of the 32 is always either on the board or in a hand. The magnet never changes which, and a hand changes only the piece that it takes or sets down.
 - **Every nudged piece goes back.** When the board is idle, every piece that isn't in a hand is exactly on the spot where it belongs. A piece that an order isn't about keeps its own point or slot, whatever hands do to the others, and is never taken more than 10 mm from it on either axis. For `SETUP`, those are the pieces that are already in place, and the parked ones that it doesn't call into play.
 - **An idle board accepts any `MOVE` or `SETUP`** that isn't stale: a move of any piece to any other spot, or any position that the set can make.
-- **A finished order is the one that was given,** whatever hands did meanwhile. After `MOVE`, its piece is on its spot and its capture is in a slot. After `SETUP`, each point of the position has a piece of the right kind, and every other piece is in a slot.
-- **Parking follows the rules,** in every plan, even one that's made after a pause. Red's pieces fill the columns from w to z and Black's from z to w, passing over only the slots that other pieces are parked in or bound for. `SETUP` never brings a parked piece back while it parks one of the same kind that's in play.
+- **A finished order is the one that was given,** whatever hands did meanwhile, unless it was stopped. After `MOVE`, its piece is on its spot and its capture is in a slot. After `SETUP`, each point of the position has a piece of the right kind, and every other piece is in a slot.
+- **Parking follows the rules,** in every plan, even one that's made after a pause. Red's pieces fill the columns from w to z and Black's from z to w, passing over only the slots that other pieces are parked in or bound for. `SETUP` never brings a parked piece back while it parks one of the same kind that's in play. `STOP` is the exception: a piece that it leaves in a slot is parked there, whichever slot that is.
 - **The magnet gets there,** however crowded the board is. There's always a free slot and a route, and planning always ends. Once no piece is in a hand, an order is finished in just the steps that `steps=` has left, at the set speed, however often it's polled, and no step is early. A step's time is rounded down to a microsecond.
 - **Nothing moves while a piece is in a hand,** or for a second after one is set down. A step moves only the piece over the magnet, by at most a millimeter on each axis.
 - **Each lift and placing adds exactly one report,** and nothing else adds any. A lift's report names a spot whose sensor saw the piece, or none if no sensor did. A lift is refused only if the piece is in a hand already or the spot's sensor sees none, and a placing only if the piece isn't in a hand or there's no room.
 - **The record never misleads.** Whenever the board is idle with no piece in a hand, its pieces are in the latest entry's position, or the opening if there's no entry.
-- **A `MOVE`, `SETUP` or `PLACE` adds one entry if it changes the game's position,** and none if it doesn't. An `UNDO` adds one. Nothing else adds any, and no entry changes. Only a placing is listed as a hand's.
+- **A `MOVE`, `SETUP`, `STOP` or `PLACE` adds one entry if it changes the game's position,** and none if it doesn't. An `UNDO` always adds one. Nothing else adds any, and no entry changes. Only a placing is listed as a hand's.
 - **Each entry is true.** A `move`, `capture`, `remove` or `add` changes the points that it names as it says, and no others. A piece that goes from point to point is listed as a `capture` only if its destination was taken, or a hand's move follows a hand's removal of it, and as a `move` only if not.
-- **`UNDO` takes entries back from the latest,** a removal together with the capture that completes it, and orders the position before them. What's proved of `SETUP` holds for it too. It never takes back an entry that's no longer kept.
+- **`UNDO` takes entries back from the latest,** a removal together with the capture that completes it, and orders the position before them. It passes over a `stop`, which never restores what was taken back. What's proved of `SETUP` holds for it too. It never takes back an entry that's no longer kept.
+- **After `STOP`, at most one more piece reaches a new spot,** unless a hand interferes. Every other piece stays within 10 mm of one spot on each axis, and ends exactly on it. The piece that's on its way keeps all its strokes up to where another would have set out, and what's proved of `MOVE` holds for that trip. With none on its way and none nudged, the board is idle at once.
+- **The record says where a stopped order leaves the pieces,** from the moment of the `STOP`. It's refused only with no order or with a piece in a hand, and a second one changes nothing.
 - **An order after `AT n` is only accepted if the latest entry is n.**
 - **Each request does what it says,** to the board as it is at that moment. One that only looks gives no order, adds no report or entry and is never refused, apart from `SENSORS n` or `GAME n` with a number that's out of range.
 - **Reading a request and carrying it out can't panic,** unless a 64-bit count overflows, memory runs out or the check below fails.
@@ -99,7 +102,8 @@ Each stroke is also still rehearsed before anything moves, though it's proved th
 ## What's only tested
 
 - That a request's words, including a FEN, are read as the right order, and that the replies show the board's state. Random sessions give orders and move hands at any moment, and compare every reply with a model.
-- Which word a refusal has, such as `nothing` or `forgotten`, and that an `UNDO` always changes the position.
+- Which word a refusal has, such as `nothing` or `forgotten`.
+- Whether a piece that's within 10 mm of a spot counts as on its way, as it does while it passes over one. One that's farther from every spot is proved to.
 - That a piece which takes one just like it is listed as a `capture`. The position alone would also fit a `remove`.
 - That a piece is parked in the nearest slot of its column, that `SETUP` chooses the nearest of several like pieces, that routes are short, and the words `carry`, `nudge` and `restore` on strokes.
 - Connections, callers that act at the same time, slow readers where memory is short, and shutdown.
