@@ -30,9 +30,6 @@ pub fn run(edit board: Board, request: Request, time: MonotonicTime) -> Text {
   }
 
   board.advance(time)
-
-  // This spares the prover a long search.
-  prove board.record.entries.forgotten() == max(0, board.record.entries.latest - 1_000)
   match request {
     :order(instruction, seen) => {
       if seen is some(number) and number != board.record.entries.latest { fail Refusal.stale }
@@ -167,6 +164,9 @@ fn list_after<T: Equal + Copy + Owned>(
   number: Int?,
   describe: fn(T) -> Text,
 ) -> Text {
+  claim fails
+    == (number is some(seen) and not (max(0, journal.latest - 1_000) <= seen <= journal.latest))
+
   after = number else journal.forgotten()
   var lines = List<Text>()
   for index, item in journal.after(after) { lines.push("{after + index + 1} {describe(item)}") }
