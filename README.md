@@ -27,7 +27,7 @@ A request is one line. The reply is `OK …` or `ERR word`, and a listing is `OK
 | `SETUP fen` | Orders a whole position, and parks the pieces that it leaves out. The FEN's letters are `kabnrcp`, in capitals for Red, and only its first field is read. |
 | `UNDO` | Orders the position before the latest entry of the record that hasn't been taken back. Repeat it to go further back. |
 | `AT n order` | Gives a `MOVE`, `SETUP` or `UNDO` only if the latest entry's number is n, or 0 with no entry. Otherwise the reply is `ERR stale`. |
-| `STOP` | Ends the current order early, and replies with its number. A piece that's on its way goes on to its spot, and the others stay where they are. `STOP` and then `UNDO` take back a mistaken order. |
+| `STOP` | Ends the current order early, and replies with its number. A piece that's on its way goes on to its spot, and the others stay where they are. Once the board is idle, `UNDO` takes back the stopped order, if that made the latest entry apart from the `stop`. Check with `GAME` first: if a hand's entry came later, `UNDO` takes that back, and the stopped order's position appears after all. |
 | `POLL` | Shows whether the magnet is `idle`, `moving` or `paused`, the latest order and its progress in steps of a millimeter, and where the magnet is. While it's moving, `seek`, `carry`, `nudge` or `restore` names its piece. |
 | `PLAN` | Lists the straight strokes that the magnet has yet to finish: purpose, piece, start and end. |
 | `POSITION` | Gives the FEN of what's over the points right now. |
@@ -84,9 +84,10 @@ The friend reads what was played, and takes the soldier's move back:
 - **The record never misleads.** Whenever the board is idle with no piece in a hand, its pieces are in the latest entry's position, or the opening if there's no entry.
 - **A `MOVE`, `SETUP`, `STOP` or `PLACE` adds one entry if it changes the game's position,** and none if it doesn't. An `UNDO` always adds one. Nothing else adds any, and no entry changes. Only a placing is listed as a hand's.
 - **Each entry is true.** A `move`, `capture`, `remove` or `add` changes the points that it names as it says, and no others. A piece that goes from point to point is listed as a `capture` only if its destination was taken, or a hand's move follows a hand's removal of it, and as a `move` only if not.
-- **`UNDO` takes entries back from the latest,** a removal together with the capture that completes it, and orders the position before them. It passes over a `stop`, which never restores what was taken back. What's proved of `SETUP` holds for it too. It never takes back an entry that's no longer kept.
-- **After `STOP`, at most one more piece reaches a new spot,** unless a hand interferes. Every other piece stays within 10 mm of one spot on each axis, and ends exactly on it. The piece that's on its way keeps all its strokes up to where another would have set out, and what's proved of `MOVE` holds for that trip. With none on its way and none nudged, the board is idle at once.
-- **The record says where a stopped order leaves the pieces,** from the moment of the `STOP`. It's refused only with no order or with a piece in a hand, and a second one changes nothing.
+- **`UNDO` takes back the latest entry that still stands,** and orders the position before it. It passes over `undo` and `stop` entries, and takes back a hand's capture together with the removal that began it. An entry counts as taken back even if the `UNDO` is stopped before anything moves. What's proved of `SETUP` holds for `UNDO` too. It never takes back an entry that's no longer kept.
+- **After an order's first `STOP`, at most one more piece reaches a new spot,** unless a hand interferes. The piece that's on its way finishes its trip as planned, and what's proved of `MOVE` holds for that trip. Every other piece is at most nudged, and ends exactly on its spot. With none on its way and none nudged, the board is idle at once.
+- **The record says where a stopped order leaves the pieces,** from the moment of the `STOP`.
+- **`STOP` is refused only if there's no order or a piece is in a hand,** and a repeat changes nothing. Telling an order's first `STOP` from a repeat, which this rule and the two above rest on, is only tested.
 - **An order after `AT n` is only accepted if the latest entry is n.**
 - **Each request does what it says,** to the board as it is at that moment. One that only looks gives no order, adds no report or entry and is never refused, apart from `SENSORS n` or `GAME n` with a number that's out of range.
 - **Reading a request and carrying it out can't panic,** unless a 64-bit count overflows, memory runs out or the check below fails.
@@ -103,7 +104,7 @@ Each stroke is also still rehearsed before anything moves, though it's proved th
 
 - That a request's words, including a FEN, are read as the right order, and that the replies show the board's state. Random sessions give orders and move hands at any moment, and compare every reply with a model.
 - Which word a refusal has, such as `nothing` or `forgotten`.
-- Whether a piece that's within 10 mm of a spot counts as on its way, as it does while it passes over one. One that's farther from every spot is proved to.
-- That a piece which takes one just like it is listed as a `capture`. The position alone would also fit a `remove`.
+- That `STOP` leaves alone a piece that hasn't set out, and carries on with one that's passing over a spot. It's proved only that a piece more than 10 mm from every spot counts as on its way.
+- That a `MOVE` is never listed as a `setup`, and that a piece which takes one just like it is listed as a `capture` and not a `remove`.
 - That a piece is parked in the nearest slot of its column, that `SETUP` chooses the nearest of several like pieces, that routes are short, and the words `carry`, `nudge` and `restore` on strokes.
 - Connections, callers that act at the same time, slow readers where memory is short, and shutdown.
