@@ -881,3 +881,71 @@ test "UNDO passes over a stop, to whatever entry came before it" {
     expect park.send("POSITION") == "OK {fen}"
   }
 }
+
+// ## Taking back a stopped order
+
+test "UNDO doesn't play a stopped move, though a hand came before the STOP" {
+  var park = Park()
+  park.send_all(["LIFT e6", "MOVE b2 b9", "PLACE black-soldier-3 e5", "STOP"])
+  expect park.send("UNDO") == "OK 2"
+  expect park.send("GAME 3") == "OK 1\n4 order undo {opening}"
+  expect park.send("PLAN") == "OK 1\ncarry black-soldier-3 160,200 160,240"
+  park.finish()
+  expect park.changes().is_empty()
+  expect park.send("UNDO") == "ERR nothing"
+}
+
+test "a hand after the stop is taken back first, and those before it go with the order" {
+  var park = Park()
+  park.play("MOVE h2 e2")
+  park.send_all(["MOVE b7 b0"])
+  park.move_by_hand("a3", "a4")
+  park.move_by_hand("i3", "i4")
+  park.send_all(["STOP"])
+  park.move_by_hand("a6", "a5")
+  park.undo_times(3)
+  expect park.story()[4..6] == ["order stop", "hand move a6 a5"]
+  expect park.send("GAME 6").lines() == [
+    "OK 3",
+    "7 order undo rnbakabnr/9/1c5c1/p1p1p1p1p/9/P7P/2P1P1P2/1C2C4/9/RNBAKABNR",
+    "8 order undo {cannon_centered}",
+    "9 order undo {opening}",
+  ]
+  expect park.send("UNDO") == "ERR nothing"
+}
+
+test "a hand is taken back by itself if the STOP came too late to make an entry" {
+  var park = Park()
+  park.send_all(["MOVE h2 e2"])
+  park.wait_for("red-cannon-2 g2 240,80")
+  park.move_by_hand("h9", "g7")
+  park.play("STOP")
+  park.play("UNDO")
+  expect park.send("GAME 2") == "OK 1\n3 order undo {cannon_centered}"
+}
+
+test "a hand is taken back by itself if the stopped order made no entry" {
+  var park = Park()
+  park.play("MOVE b2 b9")
+  park.move_by_hand("e6", "e5")
+  park.send_all([each("MOVE z9 z0", "SETUP {park.board.record.position.fen()}")])
+  park.move_by_hand("z9", "i4")
+  park.send_all(["STOP"])
+  expect park.story() == ["order capture b2 b9", "hand move e6 e5", "order stop"]
+  park.play("UNDO")
+  expect park.send("GAME 3") == "OK 1\n4 order undo {horse_taken}"
+}
+
+test "a stopped order is only taken back while its own entry is kept, and never in part" {
+  var park = Park()
+  park.send_all(["MOVE h2 e2"])
+  hands = each(998, 999, 1_000, 1_001, 2_500)
+  park.shuffle_chariot(hands)
+  park.send_all(["STOP"])
+  if hands == 998 {
+    park.play("UNDO")
+    expect park.changes().is_empty()
+  }
+
+  expect park.send("UNDO") == if hands == 998 { "ERR nothing" } else { "ERR forgotten" }
+}
