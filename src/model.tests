@@ -33,6 +33,10 @@ pub type Model {
   ticks_to_wait: Int = 0,
   pub reports: List<Text> = [],
   entries: List<Entry> = [],  // The model forgets none.
+  order_entry: Int? = none,   // The index of the latest order's entry, if it made one.
+
+  // The indexes of a MOVE's or a SETUP's entry and of its stop, wherever both were made.
+  stopped_spans: List<(Int, Int)> = [],
 }
 
 pub fn Model.new() -> Model {
@@ -119,14 +123,16 @@ pub fn Model.move(edit self, from: Spot, to: Spot) -> Text {
   var letters = @game_position()
   letters.swap_remove(from)
   if not to.is_slot() { letters[to] = pieces.set[piece].letter }
+  seen = @entries.size
   @note_move("order", letters, if to.is_slot() { none } else { to })
-  @accept(:move(piece, to, @homes.find(to)))
+  @accept(:move(piece, to, @homes.find(to)), seen)
 }
 
 pub fn Model.set_up(edit self, letters: Letters) -> Text {
   if @order is not none { return "ERR busy" }
+  seen = @entries.size
   if letters != @game_position() { @entries.push(Entry { words: "order setup", letters }) }
-  @accept(:set_up(letters))
+  @accept(:set_up(letters), seen)
 }
 
 pub fn Model.undo(edit self) -> Text {
@@ -136,13 +142,15 @@ pub fn Model.undo(edit self) -> Text {
   ) else return "ERR nothing"
   is_paired = @entries[last].words.words().list() is ["hand", "capture", _, to]
     and @entries.get(last - 1)?.words == "hand remove {to}"
-  first = if is_paired { last - 1 } else { last }
+  span = @stopped_spans.first_where(((order, stop)) => order < last < stop)
+  first = span.map(it => it.0) else (if is_paired { last - 1 } else { last })
   if first < @entries.size - 1_000 { return "ERR forgotten" }
 
   for index in first..=last { @entries[index].is_taken_back = true }
   letters = @position_after(first)
+  seen = @entries.size
   @entries.push(Entry { words: "order undo", letters })
-  @accept(:set_up(letters))
+  @accept(:set_up(letters), seen)
 }
 
 pub fn Model.stop(edit self) -> Text {
@@ -173,8 +181,16 @@ pub fn Model.stop(edit self) -> Text {
   if kept == 0 { @order = none }
 
   letters = letters_on(spots)
-  if letters != @game_position() { @entries.push(Entry { words: "order stop", letters }) }
+  if letters != @game_position() { @note_stop(letters) }
   "OK {@order_number}"
+}
+
+fn Model.note_stop(edit self, letters: Letters) {
+  if @order_entry is some(order) and @entries[order].words != "order undo" {
+    @stopped_spans.push((order, @entries.size))
+  }
+
+  @entries.push(Entry { words: "order stop", letters })
 }
 
 fn Model.count_steps(edit self) {
@@ -193,8 +209,10 @@ fn letters_on(spots: [Spot]) -> Letters {
   Map.of(in_play, piece => (spots[piece], pieces.set[piece].letter))
 }
 
-fn Model.accept(edit self, take order: Order) -> Text {
+// `seen` is how many entries there were before the order.
+fn Model.accept(edit self, take order: Order, seen: Int) -> Text {
   @order = order
+  @order_entry = if @entries.size > seen { seen } else { none }
   @order_number += 1
   @steps_done = 0
   @steps_planned = 0

@@ -301,6 +301,46 @@ test "every reply is the model's, when hands and moves compete for three spots" 
   session.expect_same_view()
 }
 
+fn Session.meddle(edit self, times: Int) {
+  for _ in 0..times {
+    @move_by_hand(Pawn.all[@rng.below(3)], Site.all[@rng.below(3)])
+  }
+
+  while not @model.in_hand().is_empty() { @place() }
+}
+
+test "every reply is the model's, when hands come around each STOP and all is taken back" {
+  set_time_limit(120s)
+  var session = Session {
+    time: Clock.monotonic(),
+    rng: random.new(u64(each(0..20))),
+    spots: geometry.spots,
+  }
+
+  for _ in 0..40 {
+    match session.rng.below(10) {
+      0 => session.set_up()
+      1..=5 => session.move(session.board.homes[session.rng.below(piece_count)], session.any_spot())
+      else => session.undo()
+    }
+
+    session.wait(session.rng.below(400))
+    session.meddle(session.rng.below(4))
+    if session.rng.chance(0.7) { session.stop() }
+    session.meddle(session.rng.below(2))
+    session.finish_order()
+    session.expect_same_view()
+  }
+
+  for _ in 0..=session.model.latest_entry() {
+    session.undo()
+    session.finish_order()
+  }
+
+  expect session.send("UNDO") == "ERR nothing"
+  session.expect_reply("GAME", session.model.game(none))
+}
+
 test "every reply is the model's, when more is played and taken back than the record keeps" {
   set_time_limit(120s)
   var session = Session {
