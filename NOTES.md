@@ -1,10 +1,5 @@
 # Notes
 
-## Open questions
-- **Is the board idle at once after `STOP`, if no piece is on its way but some are still nudged aside?** That happens when a hand has taken the traveling piece out of a gap. It isn't: rule 2 comes first, so the magnet puts them back, and other orders get `ERR busy` until it has.
-- **Where does `STOP` leave a piece on its way, if a hand has already put another on its destination?** On the nearby spot where the new plan has it wait, since clearing the destination would move two pieces and break rule 9.
-- **Should `STOP` and then `UNDO` always take back the stopped order?** `UNDO` only passes over the `stop`. So if a hand's entry came after the order's, it takes back the hand's. If the order made no entry, as when a parked piece replaces one like it, it takes back an earlier one.
-
 ## Rules that must always hold
 1. A moving piece never touches another piece.
 2. Every nudged piece ends up back on its point, or in its own slot.
@@ -16,6 +11,7 @@
 8. Each entry says truly how its position follows from the one before, and the magnet's work is never listed as a hand's.
 9. After `STOP`, unless a hand interferes, at most one more piece reaches a new spot before the board is idle.
 10. The record says truly where a stopped order leaves the pieces.
+11. If a `MOVE` or `SETUP` and its `STOP` both made entries, `UNDO` takes back that order whole, whatever hands did between the two.
 
 ## Other rules
 - Nothing is saved, the record included. After a restart, orders, reports and entries are numbered from 1 again, so a number from before it may mean something else to `SENSORS`, `GAME` or `AT`.
@@ -26,6 +22,8 @@
 - The board carries out one order at a time. Another gets `ERR busy` until it's idle.
 - `STOP` ends the current order. A piece that's on its way goes on by the same strokes, and every other piece stays on the spot where it is. Toward hands and other orders, that last trip is a `MOVE` of that piece with no capture, under the same number. The total in `steps=` becomes the steps that are done plus those that are left.
 - A piece is on its way from its first step, until it reaches the spot where the plan leaves it, or a hand lifts it. That may be a spot where it was only meant to wait, as in a swap. A pause doesn't end the trip, even with the piece exactly over a spot, unless the new plan leaves it there.
+- If a hand has taken the traveling piece out of a gap, the board isn't idle at once after `STOP`. The magnet first puts back the nudged pieces, and other orders get `ERR busy` until it has.
+- If a hand has already put another piece on the destination, `STOP` leaves the piece that's on its way on the nearby spot where the new plan has it wait.
 - `STOP` is refused with `ERR idle` if there's no current order, else with `ERR lifted` while a piece is in a hand. Otherwise a second `STOP` of one order replies as the first did and changes nothing, even if a hand has disturbed the last trip.
 - `MOVE` may capture a piece of either side, and may begin or end in a slot. A slot's occupant is moved to another slot.
 - Red's pieces are parked beside file a and Black's beside file i, in the nearest free slot of the outer column, and then of the inner one. If that side is full, they use the other.
@@ -44,6 +42,7 @@
 - An entry is a `move` if a piece went to an empty point, and a `capture` if another counted there, even one in a hand. It's a `remove` if a piece left play, and an `add` if one came into play, in place of any that was there.
 - A hand's move is also a `capture` if the entry just before it is a `hand remove` of its destination. `UNDO` takes those two back together.
 - `UNDO` takes back the latest entry, whoever made it, that isn't an `undo` or a `stop` and hasn't been taken back. It works in every way as a `SETUP` of the position before that, and the entry stays taken back even if the `UNDO` is stopped. It's refused with `ERR busy`, else with `ERR nothing`, else with `ERR forgotten` if an entry that it would take back is no longer kept.
+- If a `MOVE` or `SETUP` and its `STOP` both made entries, one `UNDO` takes back the order and every hand's entry between those two, and orders the position before the order. Entries after the `stop` are taken back first. If either made no entry, `UNDO` takes back the latest entry as usual, even a hand's or an earlier order's.
 - After `AT n`, a malformed order is refused as it is without it, and so is a position with too many pieces. `stale` comes next, before `same`, `busy`, `empty`, `nothing` and `forgotten`. `AT` without both a number and an order gets `ERR args`, and a malformed number or any other word in the order's place, even `STOP`, gets `ERR bad`. A malformed number is refused before a malformed order.
 - The server closes a connection after `ERR unknown`, after a line of over 1,024 bytes (`ERR too_long`), when it has too many (`ERR full`), and after 30 minutes of silence. It also does if a line takes over 30 seconds to arrive, or a reply goes unread for a minute. A blank line is unknown, and a last line with no newline is ignored.
 - The server lets in one caller for each 512 KB of its memory limit, if it has the file descriptors for them.

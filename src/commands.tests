@@ -871,15 +871,14 @@ test "nudged pieces go back, though a hand has taken away the piece that was on 
   expect not park.send("PIECES").contains("between")
 }
 
-test "UNDO passes over a stop, to whatever entry came before it" {
+test "UNDO passes over a stop, and over the hands between that and its order" {
   var park = Park()
   park.send_all(["MOVE h2 e2"])
   park.move_by_hand("e6", "e5")
   park.send_all(["STOP"])
-  for fen in [cannon_centered, opening] {
-    park.play("UNDO")
-    expect park.send("POSITION") == "OK {fen}"
-  }
+  park.play("UNDO")
+  expect park.send("POSITION") == "OK {opening}"
+  expect park.send("UNDO") == "ERR nothing"
 }
 
 // ## Taking back a stopped order

@@ -1,4 +1,6 @@
 // The record of the game: an entry for each request that changed the game's position.
+part proofs/record
+
 import ./geometry { Spot }
 import ./journal { Journal, max_kept }
 import ./pieces
@@ -18,7 +20,8 @@ pub type Change =
 
 pub data Entry { who: Who, change: Change, position: Frozen<Position> }
 
-// What one `UNDO` takes back: the entry with this number, and any capture that completes it.
+// What one `UNDO` takes back: the entry with this number, and any that go with it. Those are the
+// capture that completes a removal, or the hands' entries between an order and its `stop`.
 data Takeback { number: Int, before: Frozen<Position> }
 
 // Each request copies the board, so whatever is large here is frozen, and the copies share it.
@@ -28,6 +31,9 @@ pub type Record {
 
   // What hasn't been taken back, with the latest last.
   takebacks: Frozen<List<Takeback>> = Frozen.of([]),
+
+  // What's next to take back if the latest order is stopped. It's none if that made no entry.
+  after_stop: Takeback? = none,
 }
   claim @takebacks.size <= max_kept + 1
 
@@ -43,7 +49,10 @@ pub type Record {
 pub spec fn Record.notes(self, who: Who, before: Record) -> Bool {
   opaque
   if @position.matches(before.position.value) {
-    self == before
+    @entries == before.entries
+      and @position == before.position
+      and @takebacks == before.takebacks
+      and @after_stop == if who is :order { none } else { before.after_stop }
   } else {
     @entries.kept.last() is some(entry)
       and @entries.adds(entry, before.entries.value)
@@ -56,6 +65,7 @@ pub spec fn Record.notes(self, who: Who, before: Record) -> Bool {
           before.takebacks.last_items(1_000)
             + [Takeback { number: @entries.latest, before: before.position }]
         }
+      and @after_stop == if who is :order { @takebacks.last() } else { before.after_stop }
   }
 }
 
@@ -93,16 +103,23 @@ pub spec fn Record.undoes(self, before: Record) -> Bool {
       before.entries.value,
     )
     and @takebacks.value + [takeback] == before.takebacks.value
+    and @after_stop is none
 }
 
-// Whether the only news is a `stop`, if the position has changed. `UNDO` passes over it.
+// Whether the only news is a `stop`, if the position has changed. The way back then leads past
+// all that came after the order's entry.
 pub spec fn Record.notes_stop(self, before: Record) -> Bool {
   opaque
   if @position.matches(before.position.value) {
     self == before
   } else {
     @entries.adds(Entry { who: :order, change: :stop, position: @position }, before.entries.value)
-      and @takebacks.value == before.takebacks.value
+      and @takebacks.value
+        == if before.after_stop is some(next) {
+          before.takebacks.filter(it => it.number < next.number).last_items(1_000) + [next]
+        } else {
+          before.takebacks.value
+        }
   }
 }
 
@@ -116,6 +133,7 @@ pub fn Record.note_move(edit self, who: Who, from: Spot?, to: Spot?, take positi
 
   claim @position.matches(position) and @notes(who, old self)
 
+  if who is :order { @after_stop = none }
   completes_capture = who is :hand and from is not none and to is some(end) and @has_put_aside(end)
   change: Change = match (from, to) {
     (some(start), some(end)) => if @position.is_taken(end) or completes_capture {
@@ -129,15 +147,16 @@ pub fn Record.note_move(edit self, who: Who, from: Spot?, to: Spot?, take positi
   }
 
   if position.matches(@position.value) { return }
-  if not completes_capture { @allow_takeback() }
+  if not completes_capture { @allow_takeback(who) }
   @add(who, change, Frozen.of(position))
 }
 
 pub fn Record.note_set_up(edit self, take position: Position) {
   claim @position.matches(position) and @notes(:order, old self)
 
+  @after_stop = none
   if position.matches(@position.value) { return }
-  @allow_takeback()
+  @allow_takeback(:order)
   @add(:order, :set_up, Frozen.of(position))
 }
 
@@ -145,6 +164,11 @@ pub fn Record.note_stop(edit self, take position: Position) {
   claim @position.matches(position) and @notes_stop(old self)
 
   if position.matches(@position.value) { return }
+  if copy @after_stop is some(next) {
+    @takebacks.edit_value(takebacks => takebacks.retain(it => it.number < next.number))
+    @push_takeback(next)
+  }
+
   @add(:order, :stop, Frozen.of(position))
 }
 
@@ -160,6 +184,7 @@ pub fn Record.undo(edit self) {
   takeback = copy @takebacks.last() else fail Refusal.nothing
   if takeback.number <= @entries.forgotten() { fail Refusal.forgotten }
   @takebacks.edit_value(takebacks => _ = takebacks.pop())
+  @after_stop = none
   @add(:order, :undo, takeback.before)
 }
 
@@ -169,8 +194,13 @@ fn Record.has_put_aside(self, point: Spot) -> Bool {
 }
 
 // Lets `undo` take back the entry that's about to be added.
-fn Record.allow_takeback(edit self) {
+fn Record.allow_takeback(edit self, who: Who) {
   takeback = Takeback { number: @entries.latest + 1, before: @position }
+  if who is :order { @after_stop = takeback }
+  @push_takeback(takeback)
+}
+
+fn Record.push_takeback(edit self, take takeback: Takeback) {
   @takebacks.edit_value(takebacks => {
     // This leaves one whose entry is forgotten, so `undo` can tell that from having nothing left.
     if takebacks.size > max_kept { _ = takebacks.remove(0) }
@@ -182,23 +212,4 @@ fn Record.add(edit self, who: Who, change: Change, take position: Frozen<Positio
   @position = position
   entry = Entry { who, change, position }
   @entries.edit_value(entries => entries.add(entry))
-}
-
-// ## The way back
-
-// **A stopped `MOVE` or `SETUP` is taken back whole,** whatever hands did before the `STOP`.
-// `during` is the record after the order, and then after each placing.
-pub proof fn stopped_order_is_taken_back_whole(before: Record, during: [Record], stopped: Record) {
-  require during.size > 0, during[0].notes(:order, before)
-  require every index in 1..during.size { during[index].notes(:hand, during[index - 1]) }
-  require stopped.notes_stop(during[during.size - 1])
-  require during[0].has_news_since(before), stopped.has_news_since(during[during.size - 1])
-
-  spec number = before.entries.latest + 1
-  claim stopped.takebacks.last() == Takeback { number, before: before.position }
-  claim every takeback in stopped.takebacks.value { takeback.number <= number }
-}
-
-spec fn Record.has_news_since(self, before: Record) -> Bool {
-  @entries.latest > before.entries.latest
 }

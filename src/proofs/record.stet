@@ -1,0 +1,31 @@
+// What a `STOP` does to the way back, over several requests.
+part of record
+
+// **A stopped `MOVE` or `SETUP` is taken back whole,** whatever hands did before the `STOP`.
+// `during` is the record after the order, and then after each placing.
+pub proof fn stopped_order_is_taken_back_whole(before: Record, during: [Record], stopped: Record) {
+  require during.size > 0, during[0].notes(:order, before)
+  require every index in 1..during.size { during[index].notes(:hand, during[index - 1]) }
+  require stopped.notes_stop(during[during.size - 1])
+  require during[0].has_news_since(before), stopped.has_news_since(during[during.size - 1])
+
+  spec number = before.entries.latest + 1
+  claim stopped.takebacks.last() == Takeback { number, before: before.position }
+  claim every takeback in stopped.takebacks.value { takeback.number <= number }
+
+  hands_keep_track(during)
+}
+
+proof fn hands_keep_track(during: [Record]) {
+  require during.size > 0
+  require every index in 1..during.size { during[index].notes(:hand, during[index - 1]) }
+  decreases during.size
+
+  claim during[during.size - 1].after_stop == during[0].after_stop
+
+  if during.size > 1 { hands_keep_track(during[..during.size - 1]) }
+}
+
+spec fn Record.has_news_since(self, before: Record) -> Bool {
+  @entries.latest > before.entries.latest
+}
