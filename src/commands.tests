@@ -783,18 +783,6 @@ test "STOP is refused with no order, and then while a piece is in a hand" {
   expect park.changes().is_empty()
 }
 
-test "what a stopped UNDO took back stays taken back" {
-  var park = Park()
-  park.play("SETUP {three}")
-  park.send_all(["UNDO"])
-  park.wait_for("red-soldier-3 between 160,140")
-  expect park.send("STOP") == "OK 2"
-  expect park.send("GAME 2")
-    == "OK 1\n3 order stop rnbakabnr/9/1c5c1/p1p1p1p1p/9/P8/2P1P1P1P/1C5C1/9/RNBAKABNR"
-  park.expect_last_entry_on_board()
-  expect park.send("UNDO") == "ERR nothing"
-}
-
 // ## Stopping an order that a hand disturbs
 
 test "a piece is on its way from its first step, even across a pause" {
@@ -947,4 +935,68 @@ test "a stopped order is only taken back while its own entry is kept, and never 
   }
 
   expect park.send("UNDO") == if hands == 998 { "ERR nothing" } else { "ERR forgotten" }
+}
+
+// ## Calling off an UNDO
+
+test "an UNDO that's called off has taken nothing back" {
+  var park = Park()
+  for line in ["MOVE h2 e2", "MOVE h9 g7"] { park.play(line) }
+  for line in ["UNDO", "STOP"] { expect park.send(line) == "OK 3" }
+  for number in 4..=5 {
+    expect park.send("UNDO") == "OK {number}"
+    park.finish()
+  }
+
+  expect park.send("GAME 2").lines() == [
+    "OK 4",
+    "3 order undo {cannon_centered}",
+    "4 order stop rnbakab1r/9/1c4nc1/p1p1p1p1p/9/9/P1P1P1P1P/1C2C4/9/RNBAKABNR",
+    "5 order undo {cannon_centered}",
+    "6 order undo {opening}",
+  ]
+}
+
+test "an UNDO that's stopped partway can be given again, and one that's stopped too late is done" {
+  var park = Park()
+  park.play("SETUP {three}")
+  park.send_all(["UNDO"])
+  park.wait_for("red-soldier-3 between 160,140")
+  expect park.send("STOP") == "OK 2"
+  expect park.send("GAME 2")
+    == "OK 1\n3 order stop rnbakabnr/9/1c5c1/p1p1p1p1p/9/P8/2P1P1P1P/1C5C1/9/RNBAKABNR"
+  park.expect_last_entry_on_board()
+  expect park.send("UNDO") == "OK 3"
+  expect park.send("GAME 3") == "OK 1\n4 order undo {opening}"
+  park.expect_last_entry_on_board()
+  expect park.send("UNDO") == "ERR nothing"
+
+  park.play("MOVE h2 e2")
+  park.send_all(["UNDO"])
+  park.wait_for("red-cannon-2 g2 240,80")
+  park.play("STOP")
+  expect park.story()[4..] == ["order move h2 e2", "order undo"]
+  expect park.send("UNDO") == "ERR nothing"
+}
+
+test "entries that are taken back together stay together when their UNDO is called off" {
+  var park = Park()
+  park.send_all(
+    each(
+      ["LIFT b9", "PLACE black-horse-1 z9", "LIFT b2", "PLACE red-cannon-1 b9"],
+      ["LIFT e6", "MOVE b2 b9", "PLACE black-soldier-3 e5", "STOP"],
+    )
+  )
+  for _ in 0..3 { park.send_all(["UNDO", "STOP"]) }
+  park.play("UNDO")
+  expect park.changes().is_empty()
+  expect park.send("UNDO") == "ERR nothing"
+}
+
+test "stopping a later order that made no entry doesn't call off a finished UNDO" {
+  var park = Park()
+  for line in ["MOVE h2 e2", "UNDO"] { park.play(line) }
+  park.send_all(["LIFT e6", "SETUP {opening}", "PLACE black-soldier-3 e5", "STOP"])
+  expect park.story() == ["order move h2 e2", "order undo", "order stop"]
+  expect park.send("UNDO") == "ERR nothing"
 }
