@@ -535,6 +535,9 @@ pub fn Board.place(edit self, piece: Piece, spot: Spot) {
 
   claim if succeeds { @record.notes(:hand, old @record) }
 
+  // No entry comes between an `UNDO` and its `STOP`.
+  claim if @order is some(:set_up(_)) { @record == old @record }
+
   if @mechanism.now.centers[piece] is not none { fail Refusal.not_lifted }
   was = game_points(@order, @mechanism.now, @toyed_with, @homes)
   if not @mechanism.place(piece, spot) { fail Refusal.blocked }

@@ -16,7 +16,8 @@ type Order = move(piece: Piece, to: Spot, captured: Piece?) | set_up(Letters) | 
 
 data Stroke { purpose: Text, piece: Piece, from: Point, to: Point }
 
-data Entry { words: Text, letters: Letters, is_taken_back: Bool = false }
+// `taken_back_by` is the index of an `undo`.
+data Entry { words: Text, letters: Letters, taken_back_by: Int? = none }
 
 pub type Model {
   pub centers: [Point?; piece_count],
@@ -138,7 +139,7 @@ pub fn Model.set_up(edit self, letters: Letters) -> Text {
 pub fn Model.undo(edit self) -> Text {
   if @order is not none { return "ERR busy" }
   last = @entries.find_last_where(
-    it => it.words is not "order undo" | "order stop" and not it.is_taken_back
+    it => it.words is not "order undo" | "order stop" and it.taken_back_by is none
   ) else return "ERR nothing"
   is_paired = @entries[last].words.words().list() is ["hand", "capture", _, to]
     and @entries.get(last - 1)?.words == "hand remove {to}"
@@ -146,9 +147,9 @@ pub fn Model.undo(edit self) -> Text {
   first = span.map(it => it.0) else (if is_paired { last - 1 } else { last })
   if first < @entries.size - 1_000 { return "ERR forgotten" }
 
-  for index in first..=last { @entries[index].is_taken_back = true }
-  letters = @position_after(first)
   seen = @entries.size
+  for index in first..=last { @entries[index].taken_back_by = seen }
+  letters = @position_after(first)
   @entries.push(Entry { words: "order undo", letters })
   @accept(:set_up(letters), seen)
 }
@@ -186,8 +187,11 @@ pub fn Model.stop(edit self) -> Text {
 }
 
 fn Model.note_stop(edit self, letters: Letters) {
-  if @order_entry is some(order) and @entries[order].words != "order undo" {
-    @stopped_spans.push((order, @entries.size))
+  if @order_entry is some(order) {
+    if @entries[order].words != "order undo" { @stopped_spans.push((order, @entries.size)) }
+    for edit entry in @entries {
+      if entry.taken_back_by == order { entry.taken_back_by = none }
+    }
   }
 
   @entries.push(Entry { words: "order stop", letters })

@@ -16,6 +16,13 @@ pub proof fn stopped_order_is_taken_back_whole(before: Record, during: [Record],
   hands_keep_track(during)
 }
 
+// **Calling off an `UNDO` loses no step of the way back.**
+pub proof fn stopped_undo_loses_no_step(before: Record, undone: Record, stopped: Record) {
+  require undone.undoes(before), stopped.notes_stop(undone), stopped.has_news_since(undone)
+
+  claim stopped.takebacks.value == before.takebacks.value
+}
+
 proof fn hands_keep_track(during: [Record]) {
   require during.size > 0
   require every index in 1..during.size { during[index].notes(:hand, during[index - 1]) }
