@@ -12,6 +12,7 @@
 9. After `STOP`, unless a hand interferes, at most one more piece reaches a new spot before the board is idle.
 10. The record says truly where a stopped order leaves the pieces.
 11. If a `MOVE` or `SETUP` and its `STOP` both made entries, `UNDO` takes back that order whole, whatever hands did between the two.
+12. Calling off an `UNDO` loses no step of the way back.
 
 ## Other rules
 - Nothing is saved, the record included. After a restart, orders, reports and entries are numbered from 1 again, so a number from before it may mean something else to `SENSORS`, `GAME` or `AT`.
@@ -41,8 +42,9 @@
 - Each request that changes the game's position adds one entry, at once. An accepted `UNDO` adds one even if the position stays the same, and nothing else adds any. So a placing that the current order will wholly reverse adds none, and nor does a parked piece that takes the place of one like it. Entries never change.
 - An entry is a `move` if a piece went to an empty point, and a `capture` if another counted there, even one in a hand. It's a `remove` if a piece left play, and an `add` if one came into play, in place of any that was there.
 - A hand's move is also a `capture` if the entry just before it is a `hand remove` of its destination. `UNDO` takes those two back together.
-- `UNDO` takes back the latest entry, whoever made it, that isn't an `undo` or a `stop` and hasn't been taken back. It works in every way as a `SETUP` of the position before that, and the entry stays taken back even if the `UNDO` is stopped. It's refused with `ERR busy`, else with `ERR nothing`, else with `ERR forgotten` if an entry that it would take back is no longer kept.
+- `UNDO` takes back the latest entry, whoever made it, that isn't an `undo` or a `stop` and hasn't been taken back. It works in every way as a `SETUP` of the position before that. It's refused with `ERR busy`, else with `ERR nothing`, else with `ERR forgotten` if an entry that it would take back is no longer kept.
 - If a `MOVE` or `SETUP` and its `STOP` both made entries, one `UNDO` takes back the order and every hand's entry between those two, and orders the position before the order. Entries after the `stop` are taken back first. If either made no entry, `UNDO` takes back the latest entry as usual, even a hand's or an earlier order's.
+- If the `STOP` of an `UNDO` adds an entry, that `UNDO` has taken nothing back, and all that it was taking back still stands. If the `STOP` adds none, the `UNDO` counts as done. Their two entries count toward the 1,000 that are kept, like any others.
 - After `AT n`, a malformed order is refused as it is without it, and so is a position with too many pieces. `stale` comes next, before `same`, `busy`, `empty`, `nothing` and `forgotten`. `AT` without both a number and an order gets `ERR args`, and a malformed number or any other word in the order's place, even `STOP`, gets `ERR bad`. A malformed number is refused before a malformed order.
 - The server closes a connection after `ERR unknown`, after a line of over 1,024 bytes (`ERR too_long`), when it has too many (`ERR full`), and after 30 minutes of silence. It also does if a line takes over 30 seconds to arrive, or a reply goes unread for a minute. A blank line is unknown, and a last line with no newline is ignored.
 - The server lets in one caller for each 512 KB of its memory limit, if it has the file descriptors for them.

@@ -32,10 +32,12 @@ pub type Record {
   // What hasn't been taken back, with the latest last.
   takebacks: Frozen<List<Takeback>> = Frozen.of([]),
 
-  // What's next to take back if the latest order is stopped. It's none if that made no entry.
+  // What's next to take back if the latest order is stopped: that order, or for an `UNDO`, what it
+  // was taking back. It's none if the order made no entry.
   after_stop: Takeback? = none,
 }
-  claim @takebacks.size <= max_kept + 1
+  claim @takebacks.size <= max_kept + 1 and are_in_order(@takebacks.value, @entries.latest)
+  claim if @after_stop is some(next) { next.number <= @entries.latest }
 
   // The position is the latest entry's, or the opening if there's no entry.
   claim if @entries.kept.last() is some(entry) {
@@ -44,7 +46,13 @@ pub type Record {
     @position.is_done_at(pieces.opening)
   }
 
-// Whether the record has one more entry if the position has changed, and else is as it was.
+spec fn are_in_order(takebacks: [Takeback], latest: Int) -> Bool {
+  every index, it in takebacks {
+    it.number <= latest and every earlier in 0..index { takebacks[earlier].number < it.number }
+  }
+}
+
+// Whether the record has one more entry if the position has changed, and else has no news.
 // That entry is the next to be taken back, along with any removal that it completes.
 pub spec fn Record.notes(self, who: Who, before: Record) -> Bool {
   opaque
@@ -103,11 +111,11 @@ pub spec fn Record.undoes(self, before: Record) -> Bool {
       before.entries.value,
     )
     and @takebacks.value + [takeback] == before.takebacks.value
-    and @after_stop is none
+    and @after_stop == takeback
 }
 
-// Whether the only news is a `stop`, if the position has changed. The way back then leads past
-// all that came after the order's entry.
+// Whether the only news is a `stop`, if the position has changed. `after_stop` is then the
+// next to be taken back, and any later entry goes with it.
 pub spec fn Record.notes_stop(self, before: Record) -> Bool {
   opaque
   if @position.matches(before.position.value) {
@@ -147,8 +155,9 @@ pub fn Record.note_move(edit self, who: Who, from: Spot?, to: Spot?, take positi
   }
 
   if position.matches(@position.value) { return }
-  if not completes_capture { @allow_takeback(who) }
+  before = copy @position
   @add(who, change, Frozen.of(position))
+  if not completes_capture { @allow_takeback(who, before) }
 }
 
 pub fn Record.note_set_up(edit self, take position: Position) {
@@ -156,8 +165,9 @@ pub fn Record.note_set_up(edit self, take position: Position) {
 
   @after_stop = none
   if position.matches(@position.value) { return }
-  @allow_takeback(:order)
+  before = copy @position
   @add(:order, :set_up, Frozen.of(position))
+  @allow_takeback(:order, before)
 }
 
 pub fn Record.note_stop(edit self, take position: Position) {
@@ -184,7 +194,7 @@ pub fn Record.undo(edit self) {
   takeback = copy @takebacks.last() else fail Refusal.nothing
   if takeback.number <= @entries.forgotten() { fail Refusal.forgotten }
   @takebacks.edit_value(takebacks => _ = takebacks.pop())
-  @after_stop = none
+  @after_stop = takeback
   @add(:order, :undo, takeback.before)
 }
 
@@ -193,14 +203,19 @@ fn Record.has_put_aside(self, point: Spot) -> Bool {
   @entries.kept.last() is some(last) and last.who is :hand and last.change == :remove(point)
 }
 
-// Lets `undo` take back the entry that's about to be added.
-fn Record.allow_takeback(edit self, who: Who) {
-  takeback = Takeback { number: @entries.latest + 1, before: @position }
+// Lets `undo` take back the entry that has just been added.
+fn Record.allow_takeback(edit self, who: Who, take before: Frozen<Position>) {
+  proved require every it in @takebacks.value { it.number < @entries.latest }
+
+  takeback = Takeback { number: @entries.latest, before }
   if who is :order { @after_stop = takeback }
   @push_takeback(takeback)
 }
 
 fn Record.push_takeback(edit self, take takeback: Takeback) {
+  proved require takeback.number <= @entries.latest
+  proved require every it in @takebacks.value { it.number < takeback.number }
+
   @takebacks.edit_value(takebacks => {
     // This leaves one whose entry is forgotten, so `undo` can tell that from having nothing left.
     if takebacks.size > max_kept { _ = takebacks.remove(0) }
