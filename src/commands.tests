@@ -125,6 +125,23 @@ test "a position that's already there takes no motion" {
   expect park.send("POLL") == "OK idle order=1 steps=0/0 magnet=0,0"
 }
 
+test "a position that's followed by moves is refused" {
+  var park = Park()
+  for line in [
+    "SETUP {opening} w - - 0 1 moves h2e2 h9g7",
+    "SETUP {cannon_centered} moves h9g7",
+    "SETUP {cannon_centered} b - - 0 1 h9g7",
+    "AT 5 SETUP {cannon_centered} w moves",
+    "SETUP x moves",
+  ] {
+    expect (line, park.send(line)) == (line, "ERR args")
+  }
+
+  park.expect_record([])
+  expect park.send("SETUP {opening} w - - 0 1") == "OK 1"
+  expect park.send("SETUP {cannon_centered} b") == "OK 2"
+}
+
 test "a position that differs by one capture moves only those two pieces" {
   var park = Park()
   park.play("SETUP rCbakabnr/9/1c5c1/p1p1p1p1p/9/9/P1P1P1P1P/7C1/9/RNBAKABNR")

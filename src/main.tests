@@ -124,6 +124,7 @@ test "a hand and a move may come in any order, and a piece outlasts its hand's c
 test "a line that isn't a command closes the connection, and the lines after it aren't run" {
   with_server(() => {
     expect send("stranger", "PIECES please") == "ERR args"
+    expect send("stranger", "SETUP x moves") == "ERR args"
     expect send("stranger", "AT 0 HELLO") == "ERR bad"
     reply = write_bytes("stranger", "HELLO\nPIECES\n", 1s)
     expect reply.bytes() == "ERR unknown\n"
