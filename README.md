@@ -24,7 +24,7 @@ A request is one line. The reply is `OK …` or `ERR word`, and a listing is `OK
 | Request | What it does |
 |-|-|
 | `MOVE from to` | Orders a move between two spots. A piece on `to` is parked first. Replies at once, with the order's number. |
-| `SETUP fen` | Orders a whole position, and parks the pieces that it leaves out. The FEN's letters are `kabnrcp`, in capitals for Red, and only its first field is read. |
+| `SETUP fen` | Orders a whole position, and parks the pieces that it leaves out. The FEN's letters are `kabnrcp`, in capitals for Red, and only its first field is read. Up to five words may follow that, and are ignored. With more, or if one of them is `moves`, the reply is `ERR args`. |
 | `UNDO` | Orders the position before the latest entry of the record that hasn't been taken back. Repeat it to go further back. |
 | `AT n order` | Gives a `MOVE`, `SETUP` or `UNDO` only if the latest entry's number is n, or 0 with no entry. Otherwise the reply is `ERR stale`. |
 | `STOP` | Ends the current order early, and replies with its number. A piece that's on its way goes on to its spot, and the others stay where they are. If a `MOVE` or `SETUP` and its `STOP` both made entries, one `UNDO` takes back the order and all that hands did between the two. Entries after the `stop` are taken back first. An `UNDO` whose `STOP` makes an entry has taken nothing back, so the next `UNDO` tries the same again. |

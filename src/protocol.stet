@@ -58,13 +58,16 @@ fn is_command(word: Str) -> Bool {
 fn parse_instruction(words: [Str]) -> Instruction {
   match words {
     ["MOVE", from, to] => :move(parse_spot(from), parse_spot(to))
-    // The rest of a FEN, such as whose turn it is, doesn't matter to the board.
-    ["SETUP", fen, ..] => :set_up(position.parse(fen))
+    ["SETUP", fen, ..] if is_rest_of_fen(words[2..]) => :set_up(position.parse(fen))
     ["UNDO"] => :undo
     ["MOVE" | "SETUP" | "UNDO", ..] => fail Refusal.args
     else => fail Refusal.bad
   }
 }
+
+// A FEN has five more fields, such as whose turn it is, which don't matter to the board. Moves
+// after them would, so they mustn't be ignored.
+fn is_rest_of_fen(words: [Str]) -> Bool { words.size <= 5 and not words.has("moves") }
 
 fn parse_number(word: Str) -> Int { word.parse_digits(10) else fail Refusal.bad }
 

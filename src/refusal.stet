@@ -1,7 +1,7 @@
 // Why a request was refused. The client gets "ERR" and the case's name.
 pub type Refusal =
   | unknown     // There's no such command.
-  | args        // It has the wrong number of arguments.
+  | args        // It has the wrong number of arguments, or moves after a position.
   | bad         // An argument is malformed.
   | stale       // The latest entry isn't the one that came after AT.
   | busy        // The magnet hasn't finished its last order.
