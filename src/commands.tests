@@ -170,6 +170,33 @@ test "the board can be cleared, crowded, turned around and set up again" {
   }
 }
 
+// ## Going around
+
+// Plays a move. Returns its steps once the magnet has reached the piece, and how often it nudged.
+fn Park.measure_move(edit self, from: Str, to: Str) -> (Int, Int) {
+  fetching = @board.mechanism.magnet.steps_to(helpers.spot(from).center())
+  @send_all(["MOVE {from} {to}"])
+  nudges = @send("PLAN").lines().count(line => line.starts_with("nudge "))
+  @finish()
+  expect @changes().any(change => change.ends_with(" {to}"))
+  (@board.steps_done - fetching, nudges)
+}
+
+test "a piece goes around blockers when that takes fewer steps" {
+  var park = Park()
+  park.play("SETUP 9/9/9/9/9/9/5Rcp1/5npRN/5n3/9")
+  expect park.measure_move("g2", "g4") == (240, 0)
+  park.play("SETUP 9/9/9/P1p2r3/KP1BaC3/k1pCa4/NA1cNn3/ppPAn4/bPRb1p3/rPBRc4")
+  expect park.measure_move("e0", "c3").0 <= 480
+}
+
+test "a piece nudges blockers when that takes fewer steps" {
+  var park = Park()
+  park.play("SETUP 9/9/9/9/9/pppppPPPP/4R4/9/9/9")
+  expect park.measure_move("e3", "e5") == (320, 2)
+  expect park.send("POSITION") == "OK 9/9/9/9/4R4/pppppPPPP/9/9/9/9"
+}
+
 // ## Hands
 
 fn Park.move_by_hand(edit self, from: Str, to: Str) {
