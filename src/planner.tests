@@ -1,4 +1,5 @@
-import ./helpers { crowd, layout_with, piece_named, run_to_end, shuffled, spot }
+import random
+import ./helpers { crowd, layout_with, overlaps, piece_named, run_to_end, shuffled, spot }
 
 // Carries a piece, checks that only it ends up elsewhere, and returns the strokes.
 fn strokes_to_carry(layout: Layout, piece: Piece, goal: Spot) -> List<Text> {
@@ -178,4 +179,93 @@ test "a plan that's cut short after any step finishes the trip that has begun, a
   expect ends.map(it => "{it.center(0)} {it.center(1)}")
     == ["160,80 200,200", "120,120 200,200", "120,120 160,80", "200,200 160,80"]
   expect ends.all(it => it.centers[2..] == ends[0].centers[2..])
+}
+
+// ## The fewest steps
+
+// Piece 0 is about to be carried to `goal`.
+data Trip { mechanism: Mechanism, goal: Spot }
+
+// Draws a scattered or a crowded board. If `is_paused`, a hand has stopped piece 0 on its way, so
+// it may be in a clearing, with the magnet under another piece.
+fn draw_trip(seed: Int, is_paused: Bool) -> Trip {
+  var rng = random.new(u64(seed))
+  (columns, ranks) = (rng.between(6, 13), rng.between(6, 10))
+  (column, rank) = (rng.between(-2, 11 - columns), rng.between(0, 10 - ranks))
+  block =
+    geometry.spots.filter(it => 0 <= it.column - column < columns and 0 <= it.rank - rank < ranks)
+  homes = shuffled(block, u64(seed))
+  free = block.filter(it => not homes.has(it))
+  var mechanism = Mechanism(Layout.on_spots(homes))
+  if is_paused {
+    carry(edit mechanism, 0, free[rng.below(free.size)])
+    for _ in 0..rng.below(mechanism.steps_left()) { mechanism.step() }
+    resting = pieces.all.last_where(it => mechanism.now.center(it) == homes[it].center())
+      else panic("most pieces are at rest")
+    mechanism.lift(resting)
+    expect mechanism.place(resting, homes[resting])
+    settle(edit mechanism)
+  }
+
+  goals = block.filter(it => mechanism.planned.is_free(it))
+  Trip { mechanism, goal: goals[rng.below(goals.size)] }
+}
+
+// The steps of the whole plan, as `POLL` counts them.
+fn Trip.steps(self) -> Int {
+  var mechanism = copy @mechanism
+  if mechanism.planned.is_free(@goal) { carry(edit mechanism, 0, @goal) }
+  mechanism.steps_left()
+}
+
+// Finds the fewest steps by spots and middles of squares that nudge nothing. It goes by the size
+// of the pieces, and uses none of the program's lanes.
+fn steps_around(layout: Layout, goal: Point) -> Int? {
+  others = pieces.all[1..].map(piece => layout.center(piece))
+  var reached = Map.of_pairs([(layout.center(0), 0)]), waiting: List<Point> = [layout.center(0)]
+  while not waiting.is_empty() {
+    at = waiting.remove(0)
+    for (dx, dy) in [(2, 2), (2, -2), (-2, 2), (-2, -2), (4, 0), (-4, 0), (0, 4), (0, -4)] {
+      next = at.offset(10 * dx, 10 * dy)
+      steps = reached[at] + 10 * max(dx.abs(), dy.abs())
+      if not (-80 <= next.x <= 400 and 0 <= next.y <= 360) { continue }
+      if reached.get(next) is some(known) and known <= steps { continue }
+      if others.any(it => overlaps(it, next) or overlaps(it, at.offset(5 * dx, 5 * dy))) {
+        continue
+      }
+
+      reached[next] = steps
+      waiting.push(next)
+    }
+  }
+
+  reached.get(goal)
+}
+
+test "no trip takes more steps than a way around" {
+  set_time_limit(120s)
+  trip = draw_trip(each(0..2_000), each(false, true))
+  Trip { mechanism, goal } = trip
+  around = steps_around(mechanism.planned, goal.center()) else return
+  magnet = mechanism.strokes.last()?.to else mechanism.magnet
+  fetching = mechanism.steps_left() + magnet.steps_to(mechanism.planned.center(0))
+  expect trip.steps() - fetching <= around
+}
+
+// If that holds wherever a piece is, every route has the fewest steps, however many gaps it opens.
+test "no trip would take fewer steps if it began by another lane" {
+  set_time_limit(120s)
+  trip = draw_trip(each(0..2_000), each(false, true))
+  layout = trip.mechanism.planned
+  steps = trip.steps()
+  for lane in lanes.open_lanes(lanes.Obstacles(layout, 0)) {
+    if lane.from != layout.center(0) { continue }
+    var other = copy trip
+    match lane.leg.nudges {
+      none => other.mechanism.add_stroke(0, lane.leg.to, :carry)
+      some((first, second)) => squeeze(edit other.mechanism, 0, lane.leg.to, first, second)
+    }
+
+    expect steps <= other.steps()
+  }
 }
