@@ -13,6 +13,7 @@
 10. The record says truly where a stopped order leaves the pieces.
 11. If a `MOVE` or `SETUP` and its `STOP` both made entries, `UNDO` takes back that order whole, whatever hands did between the two.
 12. Calling off an `UNDO` loses no step of the way back.
+13. The magnet never nudges where going around takes fewer steps.
 
 ## Other rules
 - Nothing is saved, the record included. After a restart, orders, reports and entries are numbered from 1 again, so a number from before it may mean something else to `SENSORS`, `GAME` or `AT`.
@@ -30,7 +31,7 @@
 - Red's pieces are parked beside file a and Black's beside file i, in the nearest free slot of the outer column, and then of the inner one. If that side is full, they use the other.
 - A piece is parked once it reaches the slot that was chosen for it, or a hand puts it in one, or `STOP` leaves it in one. One that a pause stops over some other slot is still on its way.
 - `SETUP` leaves a piece that's in place where it is, and brings a parked piece back only if there are too few of its kind in play.
-- The magnet goes around blockers if the detour is shorter than the work of nudging them.
+- Each trip takes the fewest steps, as `POLL` counts them, of any way by spots and middles of squares. Opening a gap, passing through and closing it takes 280. After a pause, the count begins where the magnet is once the pieces are on spots or middles again. Of ways that tie, the magnet takes the shortest by a rough ruler, which may be the one that nudges.
 - After a pause, a piece that's between spots first goes to the nearest spot, even if that's backward, and that stroke is called `restore`. If it's halfway between two files or ranks, it goes to the middle of a square instead, where there is one.
 - While a piece is in a hand, `PLAN` is empty. The total in `steps=` changes with the new plan.
 - A move is finished even if a hand puts its piece or its capture somewhere else. A piece that a hand leaves on its destination is parked.

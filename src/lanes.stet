@@ -8,23 +8,44 @@ import ./layout { Layout }
 import ./pieces { Piece }
 import ./tracks { half, is_clearing, nudge_distance }
 
-// Costs are about the distance that the magnet goes, in millimeters.
-const line_cost = pitch
-const diagonal_cost = 29
-const open_gap_cost = pitch + 1  // Of two equal routes, take the one along the board's lines.
-const squeeze_cost = pitch + 200
-pub const max_cost = squeeze_cost
+// Lengths are about the distance that the magnet goes, in millimeters. They only decide between
+// routes of equally many steps, so that a piece doesn't zigzag.
+const line_length = pitch
+const diagonal_length = 29
+const open_gap_length = pitch + 1  // Of two equal routes, take the one along the board's lines.
+const squeeze_length = pitch + 200
+
+// One step costs more than any route's length.
+pub const step_cost = 100_000
+pub const max_cost = 1_000 * step_cost
+
+// From the first piece of a gap, the magnet slides each of the two out and back, crosses between
+// them twice, goes to the traveler and away again, carries it through, and ends under it.
+const squeeze_steps =
+  4 * nudge_distance + 2 * (pitch + nudge_distance) + 2 * (half + nudge_distance) + pitch + half
 
 // A spot has up to 12 lanes, and the clearing beside it has up to 4.
 pub const max_lanes = 16 * geometry.spots.size
 
-pub data Nudge { piece: Piece, to: Point }
+pub data Nudge { piece: Piece, from: Point, to: Point }
 
 // A straight part of a route, and the two pieces that have to make way for it, if any do.
 pub data Leg { to: Point, nudges: (Nudge, Nudge)? = none }
 
-pub type Lane { pub readonly from: Point, pub readonly leg: Leg, pub readonly cost: u32 }
-  claim tracks.is_lane(@from, @leg.to) and @cost <= max_cost
+// The steps of a leg that begins at `from`, until the magnet is under the traveler at its end.
+pub fn Leg.steps(self, from: Point, magnet: Point) -> Int {
+  (first, _) = @nudges else return magnet.steps_to(from) + from.steps_to(@to)
+  magnet.steps_to(first.from) + squeeze_steps
+}
+
+pub type Lane { pub readonly from: Point, pub readonly leg: Leg, length: Size }
+  claim tracks.is_lane(@from, @leg.to) and @length <= squeeze_length
+
+pub fn Lane.cost(self, magnet: Point) -> u32 {
+  claim result <= max_cost
+
+  u32(@leg.steps(@from, magnet) * step_cost + @length)
+}
 
 pub fn Lane.direction(self) -> (Int, Int) { @from.direction_to(@leg.to) }
 
@@ -49,9 +70,7 @@ pub spec fn is_squeeze(
 }
 
 spec fn Nudge.makes_way(self, layout: Layout, traveler: Piece, from: Point, to: Point) -> Bool {
-  @piece != traveler
-    and layout.centers[@piece] is some(home)
-    and tracks.makes_way(home, @to, from, to)
+  @piece != traveler and layout.centers[@piece] == @from and tracks.makes_way(@from, @to, from, to)
 }
 
 spec fn is_open(layout: Layout, piece: Piece, from: Point, to: Point) -> Bool {
@@ -181,7 +200,7 @@ fn add_lanes_of_spot(edit lanes: List<Lane>, obstacles: Obstacles, spot: Spot) {
     invariant extends(lanes, old lanes) and lanes.size <= old lanes.size + index
 
     if spot.neighbor(dx, dy)?.center() is some(to) and obstacles.on(to) is none {
-      add_open_lane(edit lanes, proof_only(obstacles), from, to, line_cost)
+      add_open_lane(edit lanes, proof_only(obstacles), from, to, line_length)
     }
   }
 
@@ -194,8 +213,8 @@ fn add_lanes_of_spot(edit lanes: List<Lane>, obstacles: Obstacles, spot: Spot) {
 
     if spot.neighbor(dx, dy) is none { continue }
     clearing = from.offset(dx * half, dy * half)
-    add_open_lane(edit lanes, proof_only(obstacles), from, clearing, diagonal_cost)
-    add_open_lane(edit lanes, proof_only(obstacles), clearing, from, diagonal_cost)
+    add_open_lane(edit lanes, proof_only(obstacles), from, clearing, diagonal_length)
+    add_open_lane(edit lanes, proof_only(obstacles), clearing, from, diagonal_length)
   }
 }
 
@@ -221,13 +240,21 @@ fn add_lanes_of_clearing(edit lanes: List<Lane>, obstacles: Obstacles, from: Poi
 
     prove tracks.flanks(left, from, to) and tracks.flanks(right, from, to)
     match (obstacles.on(left), obstacles.on(right)) {
-      (none, none) => add_open_lane(edit lanes, proof_only(obstacles), from, to, open_gap_cost)
+      (none, none) => add_open_lane(edit lanes, proof_only(obstacles), from, to, open_gap_length)
       (some(on_left), some(on_right)) => {
         nudges = (
-          Nudge { piece: on_left, to: left.offset(-dy * nudge_distance, dx * nudge_distance) },
-          Nudge { piece: on_right, to: right.offset(dy * nudge_distance, -dx * nudge_distance) },
+          Nudge {
+            piece: on_left,
+            from: left,
+            to: left.offset(-dy * nudge_distance, dx * nudge_distance),
+          },
+          Nudge {
+            piece: on_right,
+            from: right,
+            to: right.offset(dy * nudge_distance, -dx * nudge_distance),
+          },
         )
-        lanes.push(Lane { from, leg: Leg { to, nudges }, cost: squeeze_cost })
+        lanes.push(Lane { from, leg: Leg { to, nudges }, length: squeeze_length })
       }
       // A lone piece is never nudged, since it's quicker to swerve over the free spot beside it.
       else => {}
@@ -240,9 +267,11 @@ fn add_open_lane(
   obstacles: ProofOnly<Obstacles>,
   from: Point,
   to: Point,
-  cost: u32,
+  length: Size,
 ) {
-  proved require are_passable(lanes, obstacles) and tracks.is_lane(from, to) and cost <= max_cost
+  proved require are_passable(lanes, obstacles)
+    and tracks.is_lane(from, to)
+    and length <= open_gap_length
   proved require every point: Point {
     if tracks.is_spot(point) and (point == from or point == to or tracks.flanks(point, from, to)) {
       obstacles.on(point) is none
@@ -259,5 +288,5 @@ fn add_open_lane(
     tracks.lane_is_clear(from, to, point)
   }
 
-  lanes.push(Lane { from, leg: Leg { to }, cost })
+  lanes.push(Lane { from, leg: Leg { to }, length })
 }

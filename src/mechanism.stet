@@ -248,6 +248,9 @@ pub fn Mechanism.current_stroke(self) -> Stroke? {
   if @now.centers[stroke.piece] == @magnet { stroke } else { none }
 }
 
+// Where the strokes will leave the magnet.
+pub fn Mechanism.planned_magnet(self) -> Point { @strokes.last()?.to else @magnet }
+
 // How far the magnet has yet to go, in steps.
 pub spec fn Mechanism.distance_left(self) -> Int {
   claim result >= 0 and (result == 0) == @strokes.is_empty()

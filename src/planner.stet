@@ -137,7 +137,7 @@ fn next_to_carry(mechanism: Mechanism, homes: [Spot; piece_count]) -> Piece? {
   }
 
   layout = mechanism.planned
-  magnet = mechanism.strokes.last()?.to else mechanism.magnet
+  magnet = mechanism.planned_magnet()
 
   // A piece that was stopped in a clearing goes first, since routes expect the others on spots.
   if pieces.all.first_where(piece => layout.center(piece).spot() is none) is some(piece) {
@@ -175,7 +175,7 @@ fn carry(edit mechanism: Mechanism, piece: Piece, goal: Spot) {
   // **Every nudged piece is put back.**
   claim leaves_others(mechanism, piece, old mechanism)
 
-  legs = route.find(mechanism.planned, piece, goal)
+  legs = route.find(mechanism.planned, piece, goal, mechanism.planned_magnet())
   spec start = mechanism.planned.center(piece)
   for index, leg in legs {
     invariant leaves_others(mechanism, piece, old mechanism)
@@ -201,17 +201,15 @@ fn squeeze(edit mechanism: Mechanism, piece: Piece, to: Point, first: Nudge, sec
   claim mechanism.now == old mechanism.now and mechanism.planned.centers[piece] == to
   claim leaves_others(mechanism, piece, old mechanism)
 
-  first_home = mechanism.planned.center(first.piece)
-  second_home = mechanism.planned.center(second.piece)
   spec from = mechanism.planned.center(piece)
-  proof tracks.nudge_is_clear(first_home, first.to, second_home, second.to, from, to)
-  proof tracks.nudge_is_clear(second_home, second.to, first_home, first.to, from, to)
-  proof tracks.gap_is_clear(first_home, first.to, second_home, second.to, from, to)
+  proof tracks.nudge_is_clear(first.from, first.to, second.from, second.to, from, to)
+  proof tracks.nudge_is_clear(second.from, second.to, first.from, first.to, from, to)
+  proof tracks.gap_is_clear(first.from, first.to, second.from, second.to, from, to)
   mechanism.add_stroke(first.piece, first.to, :nudge)
   mechanism.add_stroke(second.piece, second.to, :nudge)
   mechanism.add_stroke(piece, to, :carry)
-  mechanism.add_stroke(first.piece, first_home, :restore)
-  mechanism.add_stroke(second.piece, second_home, :restore)
+  mechanism.add_stroke(first.piece, first.from, :restore)
+  mechanism.add_stroke(second.piece, second.from, :restore)
 }
 
 spec fn are_all_taken(layout: Layout, homes: [Spot; piece_count]) -> Bool {

@@ -247,8 +247,8 @@ test "no trip takes more steps than a way around" {
   trip = draw_trip(each(0..2_000), each(false, true))
   Trip { mechanism, goal } = trip
   around = steps_around(mechanism.planned, goal.center()) else return
-  magnet = mechanism.strokes.last()?.to else mechanism.magnet
-  fetching = mechanism.steps_left() + magnet.steps_to(mechanism.planned.center(0))
+  fetching =
+    mechanism.steps_left() + mechanism.planned_magnet().steps_to(mechanism.planned.center(0))
   expect trip.steps() - fetching <= around
 }
 

@@ -1,4 +1,4 @@
-// Finds one piece's cheapest way to a spot, along the lanes that are open to it.
+// Finds one piece's quickest way to a spot, along the lanes that are open to it.
 part proofs/route
 
 import graph { ShortestPaths }
@@ -17,7 +17,8 @@ spec fn is_route(legs: [Leg], layout: Layout, piece: Piece, start: Point) -> Boo
   every index, leg in legs { leg.is_passable(layout, piece, end_of(legs[..index], start)) }
 }
 
-pub fn find(layout: Layout, piece: Piece, goal: Spot) -> List<Leg> {
+// After a pause the magnet may be nearer to some gaps than to others, so it matters where it is.
+pub fn find(layout: Layout, piece: Piece, goal: Spot, magnet: Point) -> List<Leg> {
   proved require layout.is_settled() and layout.is_free(goal)
 
   // **There's always a route.**
@@ -34,7 +35,7 @@ pub fn find(layout: Layout, piece: Piece, goal: Spot) -> List<Leg> {
   obstacles = Obstacles(layout, piece)
   lanes = open_lanes(obstacles)
   start = layout.center(piece)
-  paths = search(lanes, start)
+  paths = search(lanes, start, magnet)
   proof reaches_every_free_spot(paths, lanes, obstacles, start, goal.center())
   path = paths.path(node(goal.center())) else panic("every free spot can be reached")
 
@@ -46,7 +47,7 @@ pub fn find(layout: Layout, piece: Piece, goal: Spot) -> List<Leg> {
 // The graph library doesn't claim that a path's edges join up, so each route checks that.
 pub fn path_is_broken() -> never { panic("a path's edges don't join up") }
 
-fn search(lanes: [Lane], start: Point) -> ShortestPaths {
+fn search(lanes: [Lane], start: Point, magnet: Point) -> ShortestPaths {
   proved require tracks.is_waypoint(start) and lanes.size <= max_lanes
 
   claim never panics
@@ -54,7 +55,8 @@ fn search(lanes: [Lane], start: Point) -> ShortestPaths {
 
   edges = lanes.map(lane => (node(lane.from), node(lane.leg.to)))
   network = graph.Network.from_edges(node_count, edges) else panic("each waypoint has a node")
-  network.shortest_paths([node(start)], lanes.map(lane => lane.cost))
+  costs = lanes.map(lane => lane.cost(if lane.from == start { magnet } else { lane.from }))
+  network.shortest_paths([node(start)], costs)
 }
 
 fn leads(lanes: [Lane], start: Point, goal: Point) -> Bool {

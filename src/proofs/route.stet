@@ -2,7 +2,7 @@
 part of route
 
 // The search would take a large enough cost for no path at all, so the proofs keep below this.
-const cost_limit = 100_000
+const cost_limit = 100 * max_cost
 
 proof fn reaches_every_free_spot(
   paths: ShortestPaths,
