@@ -79,6 +79,7 @@ The friend reads what was played, and takes the soldier's move back:
 - **A finished order is the one that was given,** whatever hands did meanwhile, unless it was stopped. After `MOVE`, its piece is on its spot and its capture is in a slot. After `SETUP`, each point of the position has a piece of the right kind, and every other piece is in a slot.
 - **Parking follows the rules,** in every plan, even one that's made after a pause. Red's pieces fill the columns from w to z and Black's from z to w, passing over only the slots that other pieces are parked in or bound for. `SETUP` never brings a parked piece back while it parks one of the same kind that's in play. `STOP` is the exception: a piece that it leaves in a slot is parked there, whichever slot that is.
 - **The magnet gets there,** however crowded the board is. There's always a free slot and a route, and planning always ends. Once no piece is in a hand, an order is finished in just the steps that `steps=` has left, at the set speed, however often it's polled, and no step is early. A step's time is rounded down to a microsecond.
+- **The magnet never nudges where going around takes fewer steps.** No trip takes more steps, as `POLL` counts them, than any way by neighboring spots and middles of squares that nudges nothing. After a pause, that's counted from when the pieces are back on spots or middles. This rests on the check below.
 - **Nothing moves while a piece is in a hand,** or for a second after one is set down. A step moves only the piece over the magnet, by at most a millimeter on each axis.
 - **Each lift and placing adds exactly one report,** and nothing else adds any. A lift's report names a spot whose sensor saw the piece, or none if no sensor did. A lift is refused only if the piece is in a hand already or the spot's sensor sees none, and a placing only if the piece isn't in a hand or there's no room.
 - **The record never misleads.** Whenever the board is idle with no piece in a hand, its pieces are in the latest entry's position, or the opening if there's no entry.
@@ -96,7 +97,7 @@ The proofs of the board's rules begin at a request that has been read, and end a
 
 ## What's checked at run time
 
-**That the path from the graph library joins up,** from the piece to its goal. It's proved that the search reaches the goal, but the library doesn't claim that the edges it returns form a path. If the check ever failed, the request would end its caller's connection and change nothing.
+**That the path from the graph library joins up,** from the piece to its goal, and costs what the library says. It's proved that the search reaches the goal, and that no way around is cheaper, but the library doesn't claim that the edges it returns form that path. So it's checked on every trip. If the check ever failed, the request would end its caller's connection and change nothing.
 
 Each stroke is also still rehearsed before anything moves, though it's proved that the rehearsal passes.
 
@@ -106,5 +107,5 @@ Each stroke is also still rehearsed before anything moves, though it's proved th
 - Which word a refusal has, such as `nothing` or `forgotten`.
 - That `STOP` leaves alone a piece that hasn't set out, and carries on with one that's passing over a spot. It's proved only that a piece more than 10 mm from every spot counts as on its way.
 - That a `MOVE` is never listed as a `setup`, and that a piece which takes one just like it is listed as a `capture` and not a `remove`.
-- That a piece is parked in the nearest slot of its column, that `SETUP` chooses the nearest of several like pieces, that routes are short, and the words `carry`, `nudge` and `restore` on strokes.
+- That a piece is parked in the nearest slot of its column, that `SETUP` chooses the nearest of several like pieces, that a trip which nudges takes the fewest steps of all that do, and the words `carry`, `nudge` and `restore` on strokes.
 - Connections, callers that act at the same time, slow readers where memory is short, and shutdown.

@@ -21,7 +21,7 @@ pub const max_cost = 1_000 * step_cost
 
 // From the first piece of a gap, the magnet slides each of the two out and back, crosses between
 // them twice, goes to the traveler and away again, carries it through, and ends under it.
-const squeeze_steps =
+pub const squeeze_steps =
   4 * nudge_distance + 2 * (pitch + nudge_distance) + 2 * (half + nudge_distance) + pitch + half
 
 // A spot has up to 12 lanes, and the clearing beside it has up to 4.
@@ -40,9 +40,12 @@ pub fn Leg.steps(self, from: Point, magnet: Point) -> Int {
 
 pub type Lane { pub readonly from: Point, pub readonly leg: Leg, length: Size }
   claim tracks.is_lane(@from, @leg.to) and @length <= squeeze_length
+  claim @leg.nudges is not none or @length <= 2 * @from.steps_to(@leg.to)
 
 pub fn Lane.cost(self, magnet: Point) -> u32 {
-  claim result <= max_cost
+  spec steps = @leg.steps(@from, magnet)
+  claim steps * step_cost <= result <= max_cost
+  claim @leg.nudges is not none or result <= steps * (step_cost + 2)
 
   u32(@leg.steps(@from, magnet) * step_cost + @length)
 }
@@ -73,9 +76,17 @@ spec fn Nudge.makes_way(self, layout: Layout, traveler: Piece, from: Point, to: 
   @piece != traveler and layout.centers[@piece] == @from and tracks.makes_way(@from, @to, from, to)
 }
 
-spec fn is_open(layout: Layout, piece: Piece, from: Point, to: Point) -> Bool {
+pub spec fn is_open(layout: Layout, piece: Piece, from: Point, to: Point) -> Bool {
   geometry.is_straight(from, to) and every point: Point {
     if point.lies_on(from, to) { is_free(layout, piece, point) }
+  }
+}
+
+// Whether a piece can go from each of these waypoints to the next, and nudge nothing.
+pub spec fn is_way_around(way: [Point], layout: Layout, piece: Piece) -> Bool {
+  every index in 1..way.size {
+    tracks.is_lane(way[index - 1], way[index])
+      and is_open(layout, piece, way[index - 1], way[index])
   }
 }
 
@@ -271,7 +282,7 @@ fn add_open_lane(
 ) {
   proved require are_passable(lanes, obstacles)
     and tracks.is_lane(from, to)
-    and length <= open_gap_length
+    and length <= 2 * from.steps_to(to)
   proved require every point: Point {
     if tracks.is_spot(point) and (point == from or point == to or tracks.flanks(point, from, to)) {
       obstacles.on(point) is none

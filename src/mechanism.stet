@@ -124,6 +124,18 @@ pub fn Mechanism.add_stroke(edit self, piece: Piece, to: Point, purpose: Purpose
     }
   }
 
+  // The magnet goes to the piece, and then along with it.
+  spec start = (old @planned).center(piece)
+  claim if start != to {
+    @planned_magnet() == to
+      and @distance_left()
+        == (old self).distance_left()
+          + (old self).planned_magnet().steps_to(start)
+          + start.steps_to(to)
+  } else {
+    self == old self
+  }
+
   from = @planned.center(piece)
   if from == to { return }
   while @planned.center(piece) != to {
@@ -134,6 +146,10 @@ pub fn Mechanism.add_stroke(edit self, piece: Piece, to: Point, purpose: Purpose
 
   @strokes.push(Stroke { piece, from, to, purpose })
   @rehearsed = proof_only(@rehearsed + [@planned])
+  proof if old @strokes.size > 0 {
+    one_more_stroke(@strokes[0].to, (old @strokes)[1..], @strokes[@strokes.size - 1])
+    prove @strokes[1..] == (old @strokes)[1..] + [@strokes[@strokes.size - 1]]
+  }
 }
 
 // Moves the magnet one step, toward the next stroke's piece or along with it.
@@ -265,6 +281,20 @@ spec fn distance(magnet: Point, strokes: [Stroke]) -> Int {
 
   stroke = strokes.first() else return 0
   magnet.steps_to(stroke.from) + stroke.from.steps_to(stroke.to) + distance(stroke.to, strokes[1..])
+}
+
+proof fn one_more_stroke(magnet: Point, strokes: [Stroke], next: Stroke) {
+  decreases strokes.size
+
+  claim distance(magnet, strokes + [next])
+    == distance(magnet, strokes)
+      + (strokes.last()?.to else magnet).steps_to(next.from)
+      + next.from.steps_to(next.to)
+
+  if strokes.first() is some(first) {
+    one_more_stroke(first.to, strokes[1..], next)
+    prove (strokes + [next])[1..] == strokes[1..] + [next]
+  }
 }
 
 pub fn Mechanism.steps_left(self) -> Int {

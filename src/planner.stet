@@ -175,12 +175,24 @@ fn carry(edit mechanism: Mechanism, piece: Piece, goal: Spot) {
   // **Every nudged piece is put back.**
   claim leaves_others(mechanism, piece, old mechanism)
 
-  legs = route.find(mechanism.planned, piece, goal, mechanism.planned_magnet())
+  // **No way around takes fewer steps,** as `POLL` counts them.
+  claim route.beats_going_around(
+    mechanism.distance_left() - (old mechanism).distance_left(),
+    (old mechanism).planned,
+    piece,
+    goal.center(),
+    (old mechanism).planned_magnet(),
+  )
+
+  magnet = mechanism.planned_magnet()
+  legs = route.find(mechanism.planned, piece, goal, magnet)
   spec start = mechanism.planned.center(piece)
   for index, leg in legs {
     invariant leaves_others(mechanism, piece, old mechanism)
     invariant mechanism.planned.centers[piece] == route.end_of(legs[..index], start)
     invariant tracks.is_waypoint(route.end_of(legs[..index], start))
+    invariant steps_to_reach(mechanism, route.end_of(legs[..index], magnet))
+      <= (old mechanism).distance_left() + route.steps_of(legs[..index], start, magnet)
 
     prove leg.is_passable(mechanism.planned, piece, route.end_of(legs[..index], start))
     match leg.nudges {
@@ -201,15 +213,28 @@ fn squeeze(edit mechanism: Mechanism, piece: Piece, to: Point, first: Nudge, sec
   claim mechanism.now == old mechanism.now and mechanism.planned.centers[piece] == to
   claim leaves_others(mechanism, piece, old mechanism)
 
+  // It takes just the steps that the route was priced at.
+  claim steps_to_reach(mechanism, to)
+    == steps_to_reach(old mechanism, first.from) + lanes.squeeze_steps
+
   spec from = mechanism.planned.center(piece)
-  proof tracks.nudge_is_clear(first.from, first.to, second.from, second.to, from, to)
-  proof tracks.nudge_is_clear(second.from, second.to, first.from, first.to, from, to)
-  proof tracks.gap_is_clear(first.from, first.to, second.from, second.to, from, to)
+  spec start = mechanism.planned
+  proof squeeze_is_measured(from, to, first, second)
+  proof nudge_has_way(start, mechanism.planned, piece, to, first, second)
   mechanism.add_stroke(first.piece, first.to, :nudge)
+  proof nudge_has_way(start, mechanism.planned, piece, to, second, first)
   mechanism.add_stroke(second.piece, second.to, :nudge)
+  proof gap_has_way(start, mechanism.planned, piece, to, first, second)
   mechanism.add_stroke(piece, to, :carry)
+  proof nudge_has_way(start, mechanism.planned, piece, to, first, second)
   mechanism.add_stroke(first.piece, first.from, :restore)
+  proof nudge_has_way(start, mechanism.planned, piece, to, second, first)
   mechanism.add_stroke(second.piece, second.from, :restore)
+}
+
+// The steps of the whole plan, and then of the magnet's way to this point.
+spec fn steps_to_reach(mechanism: Mechanism, point: Point) -> Int {
+  mechanism.distance_left() + mechanism.planned_magnet().steps_to(point)
 }
 
 spec fn are_all_taken(layout: Layout, homes: [Spot; piece_count]) -> Bool {

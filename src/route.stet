@@ -4,7 +4,8 @@ part proofs/route
 import graph { ShortestPaths }
 import ./geometry { Point, Spot, pitch }
 import ./lanes {
-  Lane, Leg, Obstacles, are_complete, are_passable, gets_to, max_cost, max_lanes, open_lanes,
+  Lane, Leg, Obstacles, are_complete, are_passable, gets_to, has_lane, is_open, is_way_around,
+  max_cost, max_lanes, open_lanes, step_cost,
 }
 import ./layout { Layout }
 import ./pieces { Piece }
@@ -15,6 +16,40 @@ pub spec fn end_of(legs: [Leg], start: Point) -> Point { legs.last()?.to else st
 
 spec fn is_route(legs: [Leg], layout: Layout, piece: Piece, start: Point) -> Bool {
   every index, leg in legs { leg.is_passable(layout, piece, end_of(legs[..index], start)) }
+}
+
+// The steps of these legs, from when the magnet is at `magnet`.
+pub spec fn steps_of(legs: [Leg], start: Point, magnet: Point) -> Int {
+  last = legs.last() else return 0
+  before = legs[..legs.size - 1]
+  steps_of(before, start, magnet) + last.steps(end_of(before, start), end_of(before, magnet))
+}
+
+pub spec fn steps_along(way: [Point]) -> Int {
+  claim result >= 0
+
+  if way.size < 2 { return 0 }
+  steps_along(way[..way.size - 1]) + way[way.size - 2].steps_to(way[way.size - 1])
+}
+
+// Whether there's no way to `goal` that nudges nothing and takes fewer steps, the magnet's way to
+// the piece included.
+pub spec fn beats_going_around(
+  steps: Int,
+  layout: Layout,
+  piece: Piece,
+  goal: Point,
+  magnet: Point,
+) -> Bool {
+  opaque
+  every way: [Point] {
+    if way.first() is some(start)
+        and layout.centers[piece] == start
+        and way.last() == goal
+        and is_way_around(way, layout, piece) {
+      steps <= magnet.steps_to(start) + steps_along(way)
+    }
+  }
 }
 
 // After a pause the magnet may be nearer to some gaps than to others, so it matters where it is.
@@ -32,6 +67,10 @@ pub fn find(layout: Layout, piece: Piece, goal: Spot, magnet: Point) -> List<Leg
 
   claim every leg in result { tracks.is_waypoint(leg.to) }
 
+  // **No way around is quicker.**
+  claim layout.centers[piece] is some(start)
+    and beats_going_around(steps_of(result, start, magnet), layout, piece, goal.center(), magnet)
+
   obstacles = Obstacles(layout, piece)
   lanes = open_lanes(obstacles)
   start = layout.center(piece)
@@ -41,17 +80,23 @@ pub fn find(layout: Layout, piece: Piece, goal: Spot, magnet: Point) -> List<Leg
 
   chosen = path.edges.map(edge => lanes[edge])
   if not leads(chosen, start, goal.center()) { path_is_broken() }
-  join_straight_lanes(chosen, proof_only(obstacles), proof_only(start))
+  if not adds_up(chosen, magnet, path.cost) { path_is_broken() }
+  legs = join_straight_lanes(chosen, proof_only(obstacles), proof_only(start), proof_only(magnet))
+  spec done = Search { paths, lanes, obstacles, start, magnet }
+  proof no_way_around_is_quicker(done, goal.center(), steps_of(legs, start, magnet))
+  legs
 }
 
-// The graph library doesn't claim that a path's edges join up, so each route checks that.
-pub fn path_is_broken() -> never { panic("a path's edges don't join up") }
+// The graph library doesn't claim that a path's edges join up, or add up to its cost, so each route
+// checks that.
+pub fn path_is_broken() -> never { panic("a path's edges don't join up or add up") }
 
 fn search(lanes: [Lane], start: Point, magnet: Point) -> ShortestPaths {
   proved require tracks.is_waypoint(start) and lanes.size <= max_lanes
 
   claim never panics
   claim result.edge_count == lanes.size and reaches(result, start, 0) and follows(result, lanes)
+  claim is_cheapest(result, lanes, start, magnet)
 
   edges = lanes.map(lane => (node(lane.from), node(lane.leg.to)))
   network = graph.Network.from_edges(node_count, edges) else panic("each waypoint has a node")
@@ -69,6 +114,28 @@ fn leads(lanes: [Lane], start: Point, goal: Point) -> Bool {
   }
 
   at == goal
+}
+
+fn adds_up(lanes: [Lane], magnet: Point, cost: Int) -> Bool {
+  claim if result { lane_steps(lanes, magnet) * step_cost <= cost }
+
+  var left = cost
+  for index, lane in lanes {
+    invariant lane_steps(lanes[..index], magnet) * step_cost <= cost - left
+
+    spent = lane.cost(if index == 0 { magnet } else { lane.from })
+    if spent > left { return false }
+    left -= spent
+  }
+
+  left == 0
+}
+
+spec fn lane_steps(lanes: [Lane], magnet: Point) -> Int {
+  last = lanes.last() else return 0
+  before = lanes[..lanes.size - 1]
+  lane_steps(before, magnet)
+    + last.leg.steps(last.from, if before.is_empty() { magnet } else { last.from })
 }
 
 spec fn are_joined(lanes: [Lane], start: Point) -> Bool {
@@ -91,15 +158,25 @@ fn join_straight_lanes(
   lanes: [Lane],
   obstacles: ProofOnly<Obstacles>,
   start: ProofOnly<Point>,
+  magnet: ProofOnly<Point>,
 ) -> List<Leg> {
   proved require are_passable(lanes, obstacles) and are_joined(lanes, start)
 
   claim is_route(result, obstacles.layout, obstacles.traveler, start)
   claim end_of(result, start) == (lanes.last()?.leg.to else start)
   claim every leg in result { tracks.is_waypoint(leg.to) }
+  claim steps_of(result, start, magnet) <= lane_steps(lanes, magnet)
 
   var legs = List<Leg>()
   for index, lane in lanes {
+    invariant if index < lanes.size {
+      spec next = lanes[index]
+      steps_of(legs, start, magnet) + next.leg.steps(end_of(legs, start), end_of(legs, magnet))
+        <= lane_steps(lanes[..index + 1], magnet)
+    } else {
+      steps_of(legs, start, magnet) <= lane_steps(lanes, magnet)
+    }
+
     invariant if index < lanes.size {
       spec from = end_of(legs, start)
       lanes[index].leg.is_passable(obstacles.layout, obstacles.traveler, from)
@@ -133,6 +210,19 @@ spec fn follows(paths: ShortestPaths, lanes: [Lane]) -> Bool {
   every lane in lanes {
     if paths.cost(node(lane.from)) is some(cost) and cost <= cost_limit {
       reaches(paths, lane.leg.to, cost + max_cost)
+    }
+  }
+}
+
+// Whether no lane that the search went along is a cheaper way to its end.
+spec fn is_cheapest(paths: ShortestPaths, lanes: [Lane], start: Point, magnet: Point) -> Bool {
+  every lane in lanes {
+    if paths.cost(node(lane.from)) is some(cost) and cost <= cost_limit {
+      reaches(
+        paths,
+        lane.leg.to,
+        cost + lane.cost(if lane.from == start { magnet } else { lane.from }),
+      )
     }
   }
 }

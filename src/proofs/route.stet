@@ -1,8 +1,11 @@
-// Why there's always a route.
+// Why there's always a route, and no way around is quicker.
 part of route
 
 // The search would take a large enough cost for no path at all, so the proofs keep below this.
 const cost_limit = 100 * max_cost
+
+// No two waypoints are farther apart than this, even on a crowded board.
+const max_steps = 42_000
 
 proof fn reaches_every_free_spot(
   paths: ShortestPaths,
@@ -14,7 +17,7 @@ proof fn reaches_every_free_spot(
   require are_complete(lanes, obstacles), follows(paths, lanes), reaches(paths, start, 0)
   require obstacles.on(start) is none, tracks.is_spot(goal), obstacles.on(goal) is none
 
-  claim reaches(paths, goal, cost_limit)
+  claim reaches(paths, goal, max_steps * step_cost)
 
   spec first = if tracks.is_middle(start) { start } else { clearing_beside(start) }
   spec last = clearing_beside(goal)
@@ -79,4 +82,131 @@ proof fn reaches_next_clearing(
       reaches(paths, to, cost + 2 * max_cost)
     }
   }
+}
+
+// ## Going around
+
+spec data Search {
+  paths: ShortestPaths,
+  lanes: List<Lane>,
+  obstacles: Obstacles,
+  start: Point,
+  magnet: Point,
+}
+
+spec fn Search.is_done(self) -> Bool {
+  are_complete(@lanes, @obstacles)
+    and are_passable(@lanes, @obstacles)
+    and is_cheapest(@paths, @lanes, @start, @magnet)
+    and reaches(@paths, @start, 0)
+}
+
+// Whether the search got here as cheaply as a way around of this many steps would. Such a way's
+// length is at most twice its steps.
+spec fn Search.matches(self, point: Point, steps: Int) -> Bool {
+  point == @start or reaches(@paths, point, steps * (step_cost + 2))
+}
+
+proof fn no_way_around_is_quicker(search: Search, goal: Point, steps: Int) {
+  spec layout = search.obstacles.layout
+  spec piece = search.obstacles.traveler
+  spec fetching = search.magnet.steps_to(search.start)
+
+  require search.is_done(), layout.centers[piece] == search.start, search.start != goal
+  require search.paths.cost(node(goal)) is some(cost)
+    and steps * step_cost <= cost <= max_steps * step_cost
+
+  claim beats_going_around(steps, layout, piece, goal, search.magnet)
+
+  prove every way: [Point] {
+    if way.first() == search.start
+        and is_way_around(way, layout, piece)
+        and fetching + steps_along(way) <= max_steps {
+      search.matches(way[way.size - 1], fetching + steps_along(way))
+    }
+  } by {
+    matches_way(search, way)
+  }
+}
+
+proof fn matches_way(search: Search, way: [Point]) {
+  spec fetching = search.magnet.steps_to(search.start)
+  spec obstacles = search.obstacles
+
+  require search.is_done(), way.first() == search.start, fetching + steps_along(way) <= max_steps
+  require is_way_around(way, obstacles.layout, obstacles.traveler)
+  decreases way.size
+
+  claim search.matches(way[way.size - 1], fetching + steps_along(way))
+
+  if way.size > 1 {
+    spec before = way[..way.size - 1]
+    matches_way(search, before)
+    matches_lane(search, way[way.size - 2], way[way.size - 1], fetching + steps_along(before))
+  }
+}
+
+// A straight lane takes as many steps as two diagonals, by the clearing or the free spot beside it.
+proof fn matches_lane(search: Search, from: Point, to: Point, steps: Int) {
+  spec obstacles = search.obstacles
+
+  require search.is_done(), search.matches(from, steps)
+  require search.magnet.steps_to(search.start) <= steps <= max_steps
+  require tracks.is_lane(from, to), is_open(obstacles.layout, obstacles.traveler, from, to)
+
+  claim search.matches(to, steps + from.steps_to(to))
+
+  spec via = beside_lane(from, to)
+  open_lane_is_free(obstacles, from, to)
+  if from.steps_to(to) == half {
+    matches_diagonal(search, from, to, steps)
+  } else {
+    matches_diagonal(search, from, via, steps)
+    matches_diagonal(search, via, to, steps + half)
+  }
+}
+
+spec fn beside_lane(from: Point, to: Point) -> Point {
+  opaque
+  inward = clearing_beside(from)
+  if from.x == to.x {
+    Point { x: inward.x, y: (from.y + to.y) / 2 }
+  } else {
+    Point { x: (from.x + to.x) / 2, y: inward.y }
+  }
+}
+
+spec fn is_free_diagonal(obstacles: Obstacles, from: Point, to: Point) -> Bool {
+  tracks.is_lane(from, to)
+    and from.steps_to(to) == half
+    and obstacles.on(if tracks.is_spot(from) { from } else { to }) is none
+}
+
+proof fn open_lane_is_free(obstacles: Obstacles, from: Point, to: Point) {
+  require tracks.is_lane(from, to), is_open(obstacles.layout, obstacles.traveler, from, to)
+
+  spec via = beside_lane(from, to)
+  claim if from.steps_to(to) == half {
+    is_free_diagonal(obstacles, from, to)
+  } else {
+    from.steps_to(to) == pitch
+      and is_free_diagonal(obstacles, from, via)
+      and is_free_diagonal(obstacles, via, to)
+  }
+
+  prove from.lies_on(from, to) and to.lies_on(from, to)
+  prove Point { x: (from.x + to.x) / 2, y: (from.y + to.y) / 2 }.lies_on(from, to)
+}
+
+proof fn matches_diagonal(search: Search, from: Point, to: Point, steps: Int) {
+  require search.is_done(),
+    search.matches(from, steps),
+    is_free_diagonal(search.obstacles, from, to)
+  require search.magnet.steps_to(search.start) <= steps <= max_steps + half
+
+  claim search.matches(to, steps + half)
+
+  prove gets_to(from, to, search.lanes, search.obstacles)
+    or gets_to(to, from, search.lanes, search.obstacles)
+  prove has_lane(search.lanes, from, to)
 }
