@@ -1,5 +1,8 @@
 # Notes
 
+## Open questions
+- **Should calling off an `UNDO` keep its entry from being forgotten?** It doesn't. The `undo` and the `stop` count toward the 1,000 entries that are kept, so if the entry was one of the oldest two, it still stands, but the next `UNDO` gets `ERR forgotten`.
+
 ## Rules that must always hold
 1. A moving piece never touches another piece.
 2. Every nudged piece ends up back on its point, or in its own slot.
@@ -45,7 +48,7 @@
 - A hand's move is also a `capture` if the entry just before it is a `hand remove` of its destination. `UNDO` takes those two back together.
 - `UNDO` takes back the latest entry, whoever made it, that isn't an `undo` or a `stop` and hasn't been taken back. It works in every way as a `SETUP` of the position before that. It's refused with `ERR busy`, else with `ERR nothing`, else with `ERR forgotten` if an entry that it would take back is no longer kept.
 - If a `MOVE` or `SETUP` and its `STOP` both made entries, one `UNDO` takes back the order and every hand's entry between those two, and orders the position before the order. Entries after the `stop` are taken back first. If either made no entry, `UNDO` takes back the latest entry as usual, even a hand's or an earlier order's.
-- If the `STOP` of an `UNDO` adds an entry, that `UNDO` has taken nothing back, and all that it was taking back still stands. If the `STOP` adds none, the `UNDO` counts as done. Their two entries count toward the 1,000 that are kept, like any others.
+- If the `STOP` of an `UNDO` adds an entry, that `UNDO` has taken nothing back, and all that it was taking back still stands. If the `STOP` adds none, the `UNDO` counts as done.
 - `SETUP`'s `ERR args` for the words after its position comes before any check of the position, and before `stale`.
 - After `AT n`, a malformed order is refused as it is without it, and so is a position with too many pieces. `stale` comes next, before `same`, `busy`, `empty`, `nothing` and `forgotten`. `AT` without both a number and an order gets `ERR args`, and a malformed number or any other word in the order's place, even `STOP`, gets `ERR bad`. A malformed number is refused before a malformed order.
 - The server closes a connection after `ERR unknown`, after a line of over 1,024 bytes (`ERR too_long`), when it has too many (`ERR full`), and after 30 minutes of silence. It also does if a line takes over 30 seconds to arrive, or a reply goes unread for a minute. A blank line is unknown, and a last line with no newline is ignored.

@@ -27,7 +27,7 @@ A request is one line. The reply is `OK …` or `ERR word`, and a listing is `OK
 | `SETUP fen` | Orders a whole position, and parks the pieces that it leaves out. The FEN's letters are `kabnrcp`, in capitals for Red, and only its first field is read. Up to five words may follow that, and are ignored. With more, or if one of them is `moves`, the reply is `ERR args`. |
 | `UNDO` | Orders the position before the latest entry of the record that hasn't been taken back. Repeat it to go further back. |
 | `AT n order` | Gives a `MOVE`, `SETUP` or `UNDO` only if the latest entry's number is n, or 0 with no entry. Otherwise the reply is `ERR stale`. |
-| `STOP` | Ends the current order early, and replies with its number. A piece that's on its way goes on to its spot, and the others stay where they are. If a `MOVE` or `SETUP` and its `STOP` both made entries, one `UNDO` takes back the order and all that hands did between the two. Entries after the `stop` are taken back first. An `UNDO` whose `STOP` makes an entry has taken nothing back, so the next `UNDO` tries the same again. |
+| `STOP` | Ends the current order early, and replies with its number. A piece that's on its way goes on to its spot, and the others stay where they are. If a `MOVE` or `SETUP` and its `STOP` both made entries, one `UNDO` takes back the order and all that hands did between the two. Entries after the `stop` are taken back first. If either made no entry, `UNDO` takes back the latest entry as usual, so check with `GAME`. An `UNDO` whose `STOP` makes an entry has taken nothing back, so the next `UNDO` tries the same again. |
 | `POLL` | Shows whether the magnet is `idle`, `moving` or `paused`, the latest order and its progress in steps of a millimeter, and where the magnet is. While it's moving, `seek`, `carry`, `nudge` or `restore` names its piece. |
 | `PLAN` | Lists the straight strokes that the magnet has yet to finish: purpose, piece, start and end. |
 | `POSITION` | Gives the FEN of what's over the points right now. |
@@ -68,6 +68,11 @@ The friend reads what was played, and takes the soldier's move back:
     > AT 2 UNDO
     OK 2
 
+Players should know two things:
+
+- **Don't move by hand during a `SETUP` or `UNDO`.** The magnet reverses the move, and the record gets no entry for it. That holds even if the order changes nothing, and only `SENSORS` shows what happened.
+- **Wait until the magnet has finished before you recapture.** Until then it goes on with its move, and parks the piece that you set on that move's destination.
+
 [NOTES.md](NOTES.md) has the finer rules.
 
 ## What's proved
@@ -85,7 +90,9 @@ The friend reads what was played, and takes the soldier's move back:
 - **The record never misleads.** Whenever the board is idle with no piece in a hand, its pieces are in the latest entry's position, or the opening if there's no entry.
 - **A `MOVE`, `SETUP`, `STOP` or `PLACE` adds one entry if it changes the game's position,** and none if it doesn't. An `UNDO` always adds one. Nothing else adds any, and no entry changes. Only a placing is listed as a hand's.
 - **Each entry is true.** A `move`, `capture`, `remove` or `add` changes the points that it names as it says, and no others. A piece that goes from point to point is listed as a `capture` only if its destination was taken, or a hand's move follows a hand's removal of it, and as a `move` only if not.
-- **`UNDO` takes back the latest entry that still stands,** and orders the position before it. It passes over `undo` and `stop` entries, and takes back a hand's capture together with the removal that began it. An entry counts as taken back even if the `UNDO` is stopped before anything moves. What's proved of `SETUP` holds for `UNDO` too. It never takes back an entry that's no longer kept.
+- **`UNDO` takes back the latest entry that still stands,** and orders the position before it. It passes over `undo` and `stop` entries, and takes back a hand's capture together with the removal that began it. What's proved of `SETUP` holds for `UNDO` too. It never takes back an entry that's no longer kept.
+- **A stopped order is taken back whole.** If a `MOVE` or `SETUP` and its `STOP` both made entries, the next step back is to the position before that order, whatever hands did between the two. None of those hands' entries is left to take back, and what stood before the order still stands, unless it's no longer kept.
+- **Calling off an `UNDO` loses no step of the way back.** If its `STOP` makes an entry, just the same entries stand as before the `UNDO`, though these two new ones may make the record forget the oldest. If it makes none, the `UNDO` is done.
 - **After an order's first `STOP`, at most one more piece reaches a new spot,** unless a hand interferes. The piece that's on its way finishes its trip as planned, and what's proved of `MOVE` holds for that trip. Every other piece is at most nudged, and ends exactly on its spot. With none on its way and none nudged, the board is idle at once.
 - **The record says where a stopped order leaves the pieces,** from the moment of the `STOP`.
 - **`STOP` is refused only if there's no order or a piece is in a hand,** and a repeat changes nothing. Telling an order's first `STOP` from a repeat, which this rule and the two above rest on, is only tested.
@@ -103,7 +110,7 @@ Each stroke is also still rehearsed before anything moves, though it's proved th
 
 ## What's only tested
 
-- That a request's words, including a FEN, are read as the right order, and that the replies show the board's state. Random sessions give orders and move hands at any moment, and compare every reply with a model.
+- That a request's words, including a FEN, are read as the right order, that none is dropped but the five that may follow a position, and that the replies show the board's state. Random sessions give orders and move hands at any moment, and compare every reply with a model.
 - Which word a refusal has, such as `nothing` or `forgotten`.
 - That `STOP` leaves alone a piece that hasn't set out, and carries on with one that's passing over a spot. It's proved only that a piece more than 10 mm from every spot counts as on its way.
 - That a `MOVE` is never listed as a `setup`, and that a piece which takes one just like it is listed as a `capture` and not a `remove`.
