@@ -1037,6 +1037,14 @@ test "entries that are taken back together stay together when their UNDO is call
   expect park.send("UNDO") == "ERR nothing"
 }
 
+test "an UNDO that's called off doesn't keep its entry from being forgotten" {
+  var park = Park()
+  park.play("MOVE h2 e2")
+  times = each(499, 500)
+  for _ in 0..times { park.send_all(["UNDO", "STOP"]) }
+  expect park.send("UNDO") == if times == 499 { "OK 501" } else { "ERR forgotten" }
+}
+
 test "stopping a later order that made no entry doesn't call off a finished UNDO" {
   var park = Park()
   for line in ["MOVE h2 e2", "UNDO"] { park.play(line) }

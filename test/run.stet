@@ -46,6 +46,17 @@ fn main() {
   watch_until_idle(onlookers)
   expect_reply(friend, "POSITION", "OK {crowded}")
 
+  // An UNDO that's called off can be given again.
+  expect_reply(friend, "SETUP {swapped}", "OK 6")
+  watch_until_idle(onlookers)
+  expect_reply(friend, "UNDO", "OK 7")
+  expect_reply(friend, "STOP", "OK 7")
+  watch_until_idle(onlookers)
+  expect_reply(friend, "SETUP {crowded}{" -".repeat(450)}", "ERR args")
+  expect_reply(friend, "UNDO", "OK 8")
+  watch_until_idle(onlookers)
+  expect_reply(friend, "POSITION", "OK {crowded}")
+
   // On Windows, :term is a kill.
   stopped = exec.stop(server, :term, 10s)
   if stopped is not :exited(0) and Process.system() is not :windows {
