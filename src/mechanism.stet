@@ -148,7 +148,6 @@ pub fn Mechanism.add_stroke(edit self, piece: Piece, to: Point, purpose: Purpose
   @rehearsed = proof_only(@rehearsed + [@planned])
   proof if old @strokes.size > 0 {
     one_more_stroke(@strokes[0].to, (old @strokes)[1..], @strokes[@strokes.size - 1])
-    prove @strokes[1..] == (old @strokes)[1..] + [@strokes[@strokes.size - 1]]
   }
 }
 
@@ -291,10 +290,7 @@ proof fn one_more_stroke(magnet: Point, strokes: [Stroke], next: Stroke) {
       + (strokes.last()?.to else magnet).steps_to(next.from)
       + next.from.steps_to(next.to)
 
-  if strokes.first() is some(first) {
-    one_more_stroke(first.to, strokes[1..], next)
-    prove (strokes + [next])[1..] == strokes[1..] + [next]
-  }
+  if strokes.first() is some(first) { one_more_stroke(first.to, strokes[1..], next) }
 }
 
 pub fn Mechanism.steps_left(self) -> Int {

@@ -146,7 +146,6 @@ proof fn matches_way(search: Search, way: [Point]) {
   }
 }
 
-// A straight lane takes as many steps as two diagonals, by the clearing or the free spot beside it.
 proof fn matches_lane(search: Search, from: Point, to: Point, steps: Int) {
   spec obstacles = search.obstacles
 
@@ -156,13 +155,14 @@ proof fn matches_lane(search: Search, from: Point, to: Point, steps: Int) {
 
   claim search.matches(to, steps + from.steps_to(to))
 
-  spec via = beside_lane(from, to)
   open_lane_is_free(obstacles, from, to)
   if from.steps_to(to) == half {
     matches_diagonal(search, from, to, steps)
   } else {
-    matches_diagonal(search, from, via, steps)
-    matches_diagonal(search, via, to, steps + half)
+    // A straight lane takes as many steps as two diagonals, by a clearing or a spot beside it.
+    spec via = beside_lane(from, to)
+    matches_diagonal(search, from, via, steps)       // Out to the side,
+    matches_diagonal(search, via, to, steps + half)  // and back onto the line.
   }
 }
 
@@ -206,7 +206,5 @@ proof fn matches_diagonal(search: Search, from: Point, to: Point, steps: Int) {
 
   claim search.matches(to, steps + half)
 
-  prove gets_to(from, to, search.lanes, search.obstacles)
-    or gets_to(to, from, search.lanes, search.obstacles)
   prove has_lane(search.lanes, from, to)
 }
