@@ -1,31 +1,5 @@
 import ./helpers
-
-const opening = "rnbakabnr/9/1c5c1/p1p1p1p1p/9/9/P1P1P1P1P/1C5C1/9/RNBAKABNR"
-
-// A board whose magnet makes a step each millisecond, and a clock that the test moves.
-type Park { board: Board = Board(1_000), time: MonotonicTime }
-
-fn Park.new() -> Park { Park { time: Clock.monotonic() } }
-
-fn Park.send(edit self, line: Str) -> Text { helpers.reply_to(edit @board, line, @time) }
-
-// Sends an order, and waits until it has been carried out.
-fn Park.play(edit self, line: Str) {
-  expect @send(line).starts_with("OK")
-  @finish()
-}
-
-fn Park.finish(edit self) {
-  @time += 10m
-  expect @send("POLL").starts_with("OK idle")
-}
-
-// Returns the pieces that aren't where they began, each with its spot.
-fn Park.changes(edit self) -> List<Text> {
-  var fresh = Park()
-  (before, now) = (fresh.send("PIECES"), @send("PIECES"))
-  now.lines().filter(line => not before.lines().has(line)).map(line => "{line.cut_last(' ').0}")
-}
+import ./park { Park, cannon_centered, horse_removed, horse_taken, opening, soldiers_advanced }
 
 test "a refused request is told why" {
   var park = Park()
@@ -198,11 +172,6 @@ test "a piece nudges blockers when that takes fewer steps" {
 }
 
 // ## Hands
-
-fn Park.move_by_hand(edit self, from: Str, to: Str) {
-  reply = @send("LIFT {from}")
-  expect @send("PLACE {reply.trim_prefix("OK ")} {to}") == "OK"
-}
 
 test "a piece in a hand isn't lost, and can't be lifted twice or set on another" {
   var park = Park()
@@ -385,28 +354,6 @@ test "a caller who has fallen too far behind is told so" {
 
 // ## The record
 
-const cannon_centered = "rnbakabnr/9/1c5c1/p1p1p1p1p/9/9/P1P1P1P1P/1C2C4/9/RNBAKABNR"
-const horse_removed = "r1bakabnr/9/1c5c1/p1p1p1p1p/9/9/P1P1P1P1P/1C5C1/9/RNBAKABNR"
-const horse_taken = "rCbakabnr/9/1c5c1/p1p1p1p1p/9/9/P1P1P1P1P/7C1/9/RNBAKABNR"
-
-fn Park.send_all(edit self, lines: [Str]) {
-  for line in lines { expect (line, @send(line).starts_with("OK")) == (line, true) }
-}
-
-fn Park.expect_record(edit self, entries: [Str]) {
-  expect @send("GAME") == "OK {entries.size}" + entries.map(entry => "\n{entry}").join("")
-}
-
-// Returns the entries without their numbers and positions.
-fn Park.story(edit self) -> List<Text> {
-  @send("GAME").lines()[1..].map(line => "{line.cut_last(' ').0.cut(' ').1 else ""}")
-}
-
-fn Park.expect_last_entry_on_board(edit self) {
-  @finish()
-  expect @send("POSITION").cut_last(' ').1 == @send("GAME").cut_last(' ').1
-}
-
 test "the park answers before the magnet has finished" {
   var park = Park()
   park.expect_record([])
@@ -517,13 +464,6 @@ test "no placing is listed while a whole position is being set up" {
   park.expect_record(["1 order setup {horse_taken}"])
 }
 
-// A hand takes the a0 chariot to a1, back to a0, and so on.
-fn Park.shuffle_chariot(edit self, times: Int) {
-  for turn in 0..times {
-    @move_by_hand("red-chariot-1", if turn % 2 == 0 { "a1" } else { "a0" })
-  }
-}
-
 test "the latest 1,000 entries are kept" {
   var park = Park()
   park.shuffle_chariot(1_001)
@@ -599,10 +539,6 @@ test "an undo is planned as a SETUP is, even while a piece is in a hand" {
   for line in ["POLL", "PLACE red-general-1 e1", "POLL", "PLAN"] {
     expect park.send(line) == other.send(line)
   }
-}
-
-fn Park.undo_times(edit self, times: Int) {
-  for _ in 0..times { @play("UNDO") }
 }
 
 test "an entry that's no longer kept can't be taken back" {
@@ -716,16 +652,6 @@ test "stale comes after a malformed order, and before the other refusals" {
 
 // ## Stopping an order
 
-const three = "rnbakabnr/9/1c5c1/p1p1p1p1p/9/P3P3P/2P3P2/1C5C1/9/RNBAKABNR"
-
-// Waits until PIECES has this line.
-fn Park.wait_for(edit self, line: Str) {
-  while not @send("PIECES").lines().has(line) {
-    expect not @send("POLL").starts_with("OK idle")
-    @time += 1ms
-  }
-}
-
 test "an order that's stopped in time moves nothing, and is still there to take back" {
   var park = Park()
   park.send_all(["MOVE h2 e2"])
@@ -779,7 +705,7 @@ test "half a capture is finished, and taken back" {
 
 test "part of a position is left on the board, and a second STOP changes nothing" {
   var park = Park()
-  park.send_all(["SETUP {three}"])
+  park.send_all(["SETUP {soldiers_advanced}"])
   park.wait_for("red-soldier-3 between 160,140")
   for _ in 0..2 {
     expect park.send("STOP") == "OK 1"
@@ -869,7 +795,7 @@ test "a piece whose destination a hand has taken stays where it was to wait" {
 
 test "the last trip is a MOVE toward hands, and a second STOP doesn't cut it short" {
   var park = Park()
-  park.send_all(["SETUP {three}"])
+  park.send_all(["SETUP {soldiers_advanced}"])
   park.wait_for("red-soldier-3 between 160,140")
   park.send_all(["STOP", "LIFT red-soldier-3"])
   expect park.send("STOP") == "ERR lifted"
@@ -1003,7 +929,7 @@ test "an UNDO that's called off has taken nothing back" {
 
 test "an UNDO that's stopped partway can be given again, and one that's stopped too late is done" {
   var park = Park()
-  park.play("SETUP {three}")
+  park.play("SETUP {soldiers_advanced}")
   park.send_all(["UNDO"])
   park.wait_for("red-soldier-3 between 160,140")
   expect park.send("STOP") == "OK 2"

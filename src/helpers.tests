@@ -1,20 +1,9 @@
 // What several modules' tests share.
 import random
-import ./board { Board }
-import ./commands
 import ./geometry { Point, Spot }
 import ./layout { Layout }
 import ./mechanism { Mechanism }
 import ./pieces { Piece, piece_count }
-import ./protocol
-
-// Handles a request as talk.stet does. A refused request's draft is discarded.
-pub fn reply_to(edit board: Board, line: Str, time: MonotonicTime) -> Text {
-  var draft = board
-  reply = commands.run(edit draft, protocol.parse(line), time) catch e { return "ERR {e.name}" }
-  board = draft
-  reply
-}
 
 pub fn spot(name: Str) -> Spot { Spot.parse(name) else panic("no such spot") }
 

@@ -1,45 +1,40 @@
 // Gives random orders, and checks NOTES.md's rules of parking from where the pieces stand before
 // and after each. Meanwhile a hand keeps touching pieces, which mustn't matter.
 import random
-import ./board { Board }
-import ./helpers
 import ./model { Letters }
+import ./park { Park }
 
 type Spots = [Spot; piece_count]
-
-type Park { board: Board = Board(1_000), time: MonotonicTime, rng: random.Rng }
-
-fn Park.send(edit self, line: Str) -> Text { helpers.reply_to(edit @board, line, @time) }
 
 fn Park.spots(self) -> Spots {
   pieces.map(piece => @board.mechanism.now.center(piece).spot() else panic("it's between spots"))
 }
 
 // Lifts a piece that has nowhere to go, and puts it back.
-fn Park.touch(edit self) {
+fn Park.touch(edit self, edit rng: random.Rng) {
   now = @board.mechanism.now
   at_home = pieces.all.filter(piece => now.center(piece) == @board.homes[piece].center())
-  piece = @rng.choice(at_home) else return
+  piece = rng.choice(at_home) else return
   expect @send("LIFT {model.name(piece)}").starts_with("OK")
   expect @send("PLACE {model.name(piece)} {@board.homes[piece]}") == "OK"
   @time += 1s
 }
 
-fn Park.play(edit self, order: Str) {
+fn Park.play_disturbed(edit self, order: Str, edit rng: random.Rng) {
   expect @send(order).starts_with("OK")
   loop {
-    @time += 1ms * @rng.between(30, 600)
+    @time += 1ms * rng.between(30, 600)
     if @send("POLL").starts_with("OK idle") { return }
-    @touch()
+    @touch(edit rng)
   }
 }
 
 // The pieces crowd beside the slots, so that routes often cross those.
-fn Park.any_position(edit self) -> Text {
+fn any_position(edit rng: random.Rng) -> Text {
   var points = geometry.spots.filter(spot => spot.column is 0 | 1 | 8), letters = Letters()
-  @rng.shuffle(edit points)
+  rng.shuffle(edit points)
   for piece in pieces.set {
-    if @rng.chance(0.6) and points.pop() is some(spot) { letters[spot] = piece.letter }
+    if rng.chance(0.6) and points.pop() is some(spot) { letters[spot] = piece.letter }
   }
 
   model.fen(letters)
@@ -70,17 +65,18 @@ fn expect_columns_fill_in_turn(before: Spots, after: Spots, mover: Piece?) {
 
 test "pieces are parked and brought back by the rules, whenever a hand stops the magnet" {
   set_time_limit(120s)
-  var park = Park { time: Clock.monotonic(), rng: random.new(u64(each(0..12))) }
+  var park = Park(), rng = random.new(u64(each(0..12)))
   for _ in 0..6 {
     var before = park.spots()
-    park.play("SETUP {park.any_position()}")
+    fen = any_position(edit rng)
+    park.play_disturbed("SETUP {fen}", edit rng)
     expect_none_is_brought_back_needlessly(before, park.spots())
     expect_columns_fill_in_turn(before, park.spots(), none)
 
     before = park.spots()
-    (mover, victim) = (park.rng.below(piece_count), park.rng.below(piece_count))
+    (mover, victim) = (rng.below(piece_count), rng.below(piece_count))
     if mover == victim { continue }
-    park.play("MOVE {before[mover]} {before[victim]}")
+    park.play_disturbed("MOVE {before[mover]} {before[victim]}", edit rng)
     expect_columns_fill_in_turn(before, park.spots(), mover)
   }
 }

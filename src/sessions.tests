@@ -1,9 +1,9 @@
 // Sends random requests at random moments, and compares every reply with the model's.
 import random
-import ./board { Board }
 import ./geometry { Spot }
-import ./helpers { piece_named, reply_to }
+import ./helpers { piece_named }
 import ./model { Letters, Model, name, ticks_per_second }
+import ./park { Park }
 import ./pieces { Piece, piece_count }
 
 // The moments that a session has to reach to be a fair test.
@@ -12,9 +12,8 @@ type Event = order_while_lifted | order_while_busy | lift_while_nudged | place_b
 type StopEvent = idle_at_once | last_trip | last_trip_while_nudged | only_put_back | repeated
 
 type Session {
-  board: Board = Board(ticks_per_second),
+  park: Park,
   model: Model = Model(),
-  time: MonotonicTime,
   rng: random.Rng,
   spots: List<Spot>,  // Where orders and hands aim. The fewer there are, the more crowded it gets.
   seen: Set<Event> = Set(),
@@ -23,11 +22,13 @@ type Session {
   stops: Bool = false,
 }
 
-fn Session.send(edit self, line: Str) -> Text { reply_to(edit @board, line, @time) }
+fn Session.new(seed: Int, spots: [Spot] = geometry.spots) -> Session {
+  Session { park: Park(ticks_per_second), rng: random.new(u64(seed)), spots }
+}
 
 fn Session.expect_reply(edit self, line: Str, expected: Str) {
-  expect (line, @send(line)) == (line, expected)
-  if @model.needs_plan() { @model.follow_plan(@send("PLAN")) }
+  expect (line, @park.send(line)) == (line, expected)
+  if @model.needs_plan() { @model.follow_plan(@park.send("PLAN")) }
 }
 
 fn Session.expect_same_view(edit self) {
@@ -49,7 +50,7 @@ fn Session.expect_same_view(edit self) {
 // The board hears nothing meanwhile, so it has to catch up at the next request.
 fn Session.wait(edit self, ticks: Int) {
   for _ in 0..ticks { @model.tick() }
-  @time += 1s / ticks_per_second * ticks
+  @park.time += 1s / ticks_per_second * ticks
 }
 
 fn Session.wait_for_nudge(edit self) {
@@ -73,7 +74,7 @@ fn Session.any_spot(edit self) -> Spot {
 fn Session.order(edit self, line: Str, latest: Int, reply: Str) {
   if reply == "ERR busy" { @seen.add(:order_while_busy) }
   if reply.starts_with("OK") and not @model.in_hand().is_empty() { @seen.add(:order_while_lifted) }
-  if latest > 0 { expect @send("AT {latest - 1} {line}") == "ERR stale" }
+  if latest > 0 { expect @park.send("AT {latest - 1} {line}") == "ERR stale" }
   @expect_reply(if latest % 2 == 0 { "AT {latest} {line}" } else { line }, reply)
 }
 
@@ -99,11 +100,11 @@ fn Session.take_back(edit self) {
 }
 
 fn Session.stop(edit self) {
-  was_stopped = @board.is_stopped
+  was_stopped = @park.board.is_stopped
   expected = @model.stop()
   @expect_reply("STOP", expected)
   if expected.starts_with("ERR") { return }
-  @stops_seen.add(match @board.order {
+  @stops_seen.add(match @park.board.order {
     _ if was_stopped => :repeated
     none => :idle_at_once
     some(:put_back) => :only_put_back
@@ -192,12 +193,12 @@ fn Session.play_round(edit self) {
 fn play_session(
   first: Int,
   last: Int,
-  seed: u64,
+  seed: Int,
   takes_back: Bool = false,
   stops: Bool = false,
 ) -> Session {
   spots = geometry.spots.filter(spot => first <= spot.column <= last and spot.rank >= 4)
-  var session = Session { time: Clock.monotonic(), rng: random.new(seed), spots, takes_back, stops }
+  var session = Session { ..Session(seed, spots), takes_back, stops }
   session.set_up()
   for _ in 0..12 {
     if session.rng.chance(0.7) { session.finish_order() }
@@ -221,14 +222,14 @@ test "every reply is the model's, on an open board and in a crowd" {
   set_time_limit(120s)
   (first, last) = each((-2, 10), (-2, 4), (1, 6), (4, 10))
   var seen = Set<Event>()
-  for seed in 0..12 { seen.add_all(play_session(first, last, u64(seed)).seen) }
+  for seed in 0..12 { seen.add_all(play_session(first, last, seed).seen) }
   expect seen == Set.of(Event.all)
 }
 
 test "every reply is the model's, when moves are taken back" {
   set_time_limit(120s)
   (first, last) = each((-2, 10), (-2, 4), (4, 10))
-  for seed in 0..6 { _ = play_session(first, last, u64(seed), takes_back: true) }
+  for seed in 0..6 { _ = play_session(first, last, seed, takes_back: true) }
 }
 
 test "every reply is the model's, when orders are stopped" {
@@ -236,7 +237,7 @@ test "every reply is the model's, when orders are stopped" {
   var seen = Set<StopEvent>()
   for (first, last) in [(-2, 10), (-2, 4), (1, 6), (4, 10)] {
     for seed in 0..12 {
-      seen.add_all(play_session(first, last, u64(seed), seed % 2 == 0, stops: true).stops_seen)
+      seen.add_all(play_session(first, last, seed, seed % 2 == 0, stops: true).stops_seen)
     }
   }
 
@@ -278,7 +279,7 @@ fn Session.move_by_hand(edit self, pawn: Pawn, site: Site) {
 test "every reply is the model's, when hands and moves compete for three spots" (
   actions: List<Action>,
 ) {
-  var session = Session { time: Clock.monotonic(), rng: random.new(0), spots: geometry.spots }
+  var session = Session(0)
   for action in actions {
     match action {
       :lift(pawn) => session.lift_piece(piece_named(pawn.piece))
@@ -311,16 +312,12 @@ fn Session.meddle(edit self, times: Int) {
 
 test "every reply is the model's, when hands come around each STOP and all is taken back" {
   set_time_limit(120s)
-  var session = Session {
-    time: Clock.monotonic(),
-    rng: random.new(u64(each(0..20))),
-    spots: geometry.spots,
-  }
-
+  var session = Session(each(0..20))
   for _ in 0..40 {
     match session.rng.below(10) {
       0 => session.set_up()
-      1..=5 => session.move(session.board.homes[session.rng.below(piece_count)], session.any_spot())
+      1..=5 =>
+        session.move(session.park.board.homes[session.rng.below(piece_count)], session.any_spot())
       else => session.undo()
     }
 
@@ -337,18 +334,13 @@ test "every reply is the model's, when hands come around each STOP and all is ta
     session.finish_order()
   }
 
-  expect session.send("UNDO") == "ERR nothing"
+  expect session.park.send("UNDO") == "ERR nothing"
   session.expect_reply("GAME", session.model.game(none))
 }
 
 test "every reply is the model's, when more is played and taken back than the record keeps" {
   set_time_limit(120s)
-  var session = Session {
-    time: Clock.monotonic(),
-    rng: random.new(u64(each(0..3))),
-    spots: geometry.spots,
-  }
-
+  var session = Session(each(0..3))
   while session.model.latest_entry() < 1_100 {
     session.move_by_hand(Pawn.all[session.rng.below(3)], Site.all[session.rng.below(3)])
   }
@@ -358,6 +350,6 @@ test "every reply is the model's, when more is played and taken back than the re
     session.undo()
   }
 
-  expect session.send("UNDO") == "ERR forgotten"
+  expect session.park.send("UNDO") == "ERR forgotten"
   session.expect_reply("GAME", session.model.game(none))
 }
