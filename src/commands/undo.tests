@@ -122,23 +122,15 @@ test "the oldest entry that's kept can be taken back, but not a capture without 
 
 // ## After a STOP
 
-test "UNDO passes over a stop, and over the hands between that and its order" {
-  var park = Park()
-  park.send_all(["MOVE h2 e2"])
-  park.move_by_hand("e6", "e5")
-  park.send_all(["STOP"])
-  park.play("UNDO")
-  expect park.send("POSITION") == "OK {opening}"
-  expect park.send("UNDO") == "ERR nothing"
-}
-
 test "UNDO doesn't play a stopped move, though a hand came before the STOP" {
   var park = Park()
-  park.send_all(["LIFT e6", "MOVE b2 b9", "PLACE black-soldier-3 e5", "STOP"])
+  park.send_all(each(["LIFT e6", "MOVE b2 b9"], ["MOVE h2 e2", "LIFT e6"]))
+  park.send_all(["PLACE black-soldier-3 e5", "STOP"])
   expect park.send("UNDO") == "OK 2"
   expect park.send("GAME 3") == "OK 1\n4 order undo {opening}"
   expect park.send("PLAN") == "OK 1\ncarry black-soldier-3 160,200 160,240"
   park.finish()
+  expect park.send("POSITION") == "OK {opening}"
   expect park.changes().is_empty()
   expect park.send("UNDO") == "ERR nothing"
 }
