@@ -133,6 +133,25 @@ test "a line that isn't a command closes the connection, and the lines after it 
   })
 }
 
+test "a line may have a carriage return, and spaces around it up to 1,024 bytes" {
+  with_server(() => {
+    for line in ["POLL\r", "  POLL  ", "POLL".pad_end(1_024)] {
+      expect send("park", line) == "OK idle order=0 steps=0/0 magnet=0,0"
+    }
+
+    expect send("park", "POLL".pad_end(1_025)) == "ERR too_long"
+  })
+}
+
+test "a last line with no newline is ignored" {
+  with_server(() => {
+    expect write_bytes("friend", "MOVE h2 e2", 1s).bytes().is_empty()
+    close("friend")
+    wait(1s)
+    expect send("park", "GAME") == "OK 0"
+  })
+}
+
 test "a shutdown doesn't wait for an idle client" {
   with_server(() => {
     expect send("park", "PIECES").starts_with("OK")

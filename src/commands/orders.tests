@@ -1,4 +1,5 @@
 // MOVE and SETUP, and the routes that they take.
+import ../geometry
 import ../helpers
 import ../park { Park, cannon_centered, opening }
 import ../pieces
@@ -49,6 +50,17 @@ test "a piece that's sent to a taken slot moves its occupant to another" {
   expect park.changes() == ["red-horse-1 w0", "red-chariot-1 w1"]
 }
 
+test "a capture is parked on the other side if its own is full" {
+  var park = Park()
+  slots = geometry.spots.filter(spot => spot.column < 0)
+  parked = pieces.set.filter(it => it.side is :black).map(it => it.name)
+    + List.filled_by(4, index => "red-soldier-{index + 1}")
+  for index, name in parked { park.move_by_hand(name, "{slots[index]}") }
+
+  park.play("MOVE h2 b2")
+  expect park.changes().has("red-cannon-1 y2")
+}
+
 test "there's room to park every piece, whatever the rules of the game say" {
   var park = Park()
   for piece in 1..pieces.piece_count {
@@ -97,6 +109,14 @@ test "a piece in play is moved, though a parked one like it is nearer" {
   expect park.changes() == ["red-chariot-1 x0", "red-chariot-2 a1"]
 }
 
+test "of two like pieces that are equally near, the first is chosen" {
+  var park = Park()
+  park.play("SETUP 9/9/9/9/9/9/9/9/9/R7R")
+  park.play("SETUP 9/9/9/9/9/4R4/9/9/9/9")
+  expect park.changes().filter(it => it.starts_with("red-chariot"))
+    == ["red-chariot-1 e4", "red-chariot-2 x0"]
+}
+
 test "the board can be cleared, crowded, turned around and set up again" {
   var park = Park()
   for fen in [
@@ -137,4 +157,23 @@ test "a piece nudges blockers when that takes fewer steps" {
   park.play("SETUP 9/9/9/9/9/pppppPPPP/4R4/9/9/9")
   expect park.measure_move("e3", "e5") == (320, 2)
   expect park.send("POSITION") == "OK 9/9/9/9/4R4/pppppPPPP/9/9/9/9"
+}
+
+test "a piece may nudge blockers when going around takes just as many steps" {
+  var park = Park()
+  park.play("SETUP 9/9/9/9/9/pppppPPPP/3R5/9/9/9")
+  var other = copy park
+  expect other.measure_move("d3", "d5") == (320, 2)
+
+  park.send_all(["MOVE d3 d5"])
+  strokes = park.send("PLAN").lines()[1..].map(line => line.words().list())
+  expect strokes.map(words => "{words[0]} {words[2]} {words[3]}") == [
+    "carry 120,120 100,140",
+    "nudge 80,160 70,160",
+    "nudge 120,160 130,160",
+    "carry 100,140 100,180",
+    "restore 70,160 80,160",
+    "restore 130,160 120,160",
+    "carry 100,180 120,200",
+  ]
 }

@@ -154,6 +154,32 @@ test "a hand after the stop is taken back first, and those before it go with the
   expect park.send("UNDO") == "ERR nothing"
 }
 
+test "a capture by hand inside a stopped order goes with the order" {
+  var park = Park()
+  park.send_all(["MOVE h2 e2"])
+  park.move_by_hand("b9", "z9")
+  park.move_by_hand("b2", "b9")
+  park.send_all(["STOP"])
+  expect park.story() == ["order move h2 e2", "hand remove b9", "hand capture b2 b9", "order stop"]
+  expect park.send("UNDO") == "OK 2"
+  expect park.send("GAME 4") == "OK 1\n5 order undo {opening}"
+  park.finish()
+  expect park.send("UNDO") == "ERR nothing"
+}
+
+test "a removal isn't completed once a stop has come between" {
+  var park = Park()
+  park.send_all(["MOVE h2 e2"])
+  park.move_by_hand("b9", "z9")
+  park.send_all(["STOP"])
+  park.move_by_hand("b2", "b9")
+  expect park.story() == ["order move h2 e2", "hand remove b9", "order stop", "hand move b2 b9"]
+  park.finish()
+  park.undo_times(2)
+  expect park.send("GAME 4") == "OK 2\n5 order undo {horse_removed}\n6 order undo {opening}"
+  expect park.send("UNDO") == "ERR nothing"
+}
+
 test "a hand is taken back by itself if the STOP came too late to make an entry" {
   var park = Park()
   park.send_all(["MOVE h2 e2"])
