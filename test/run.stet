@@ -1,26 +1,21 @@
 // Checks the built server on real sockets and a real clock, with the largest orders and many
-// clients. It runs in an empty folder, with the program's path in PROGRAM and a free port in PORT.
+// clients.
 import exec
 import net
-import settings
 import tasks
 import unix
+import ./server { ask }
 
 // Every piece is in one solid block, and then every piece trades places with another.
 const crowded = "9/9/1rnbakab1/1nrccppp1/1ppPPPPP1/1CCRNBAK1/1ABNR4/9/9/9"
 const swapped = "9/9/1RNBAKAB1/1NRCCPPP1/1PPppppp1/1ccrnbak1/1abnr4/9/9/9"
 
 fn main() {
-  program = Env.get("PROGRAM") else panic("PROGRAM isn't set")
-  port = settings.port("PORT") else panic("PORT isn't set")
-  command = exec.any_program(program, ["--listen", "127.0.0.1:{port}", "--speed", "10000"])
-  :started(server) = exec.start(command, exec.Start { output: :pipe, error: :inherit })
-    else panic("the server didn't start")
-  if Exec.stream(server, :output)?.next() is none { panic("the server didn't start") }
+  child = server.start(speed: 10_000)
 
-  friend = net.connect("127.0.0.1", port)
+  friend = server.connect()
   var onlookers = List<net.Conn>()
-  for _ in 0..100 { onlookers.push(net.connect("127.0.0.1", port)) }
+  for _ in 0..100 { onlookers.push(server.connect()) }
 
   expect_reply(friend, "SETUP {crowded}", "OK 1")
   watch_until_idle(onlookers)
@@ -58,18 +53,10 @@ fn main() {
   expect_reply(friend, "POSITION", "OK {crowded}")
 
   // On Windows, :term is a kill.
-  stopped = exec.stop(server, :term, 10s)
+  stopped = exec.stop(child, :term, 10s)
   if stopped is not :exited(0) and Process.system() is not :windows {
     panic("the server didn't stop cleanly")
   }
-}
-
-// Sends a request whose reply is one line.
-fn ask(client: net.Conn, request: Str) -> Text {
-  client.add("{request}\n".bytes)
-  var reply = List<u8>()
-  while not reply.ends_with("\n") { reply.extend(client.next() else panic("no reply")) }
-  reply.utf8_lossy().trim_end()
 }
 
 fn expect_reply(client: net.Conn, request: Str, expected: Str) {

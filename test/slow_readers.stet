@@ -1,10 +1,10 @@
 // Checks that the server lets in no more callers than it has memory for, even if they all ask for
-// long replies and are slow to read them. It runs as run.stet does.
+// long replies and are slow to read them.
 import exec
 import net
-import settings
 import tasks
 import /src/pieces
+import ./server
 
 const caller_count = 200
 
@@ -20,16 +20,10 @@ const floods: List<(Text, Int)> = [
 const crowded = "9/9/1rnbakab1/1nrccppp1/1ppPPPPP1/1CCRNBA2/1ABNR4/9/9/9"
 
 fn main() {
-  program = Env.get("PROGRAM") else panic("PROGRAM isn't set")
-  port = settings.port("PORT") else panic("PORT isn't set")
-  command = exec.any_program(program, ["--listen", "127.0.0.1:{port}", "--speed", "1"])
-  memory = exec.EnvVar { name: "STET_MEMORY", value: "16M" }
-  start = exec.Start { output: :pipe, error: :inherit, settings: [memory] }
-  :started(server) = exec.start(command, start) else panic("the server didn't start")
-  if Exec.stream(server, :output)?.next() is none { panic("the server didn't start") }
+  child = server.start(speed: 1, variables: [exec.EnvVar { name: "STET_MEMORY", value: "16M" }])
 
   // This makes the listings long.
-  hand = net.connect("127.0.0.1", port)
+  hand = server.connect()
   spread_pieces(hand)
   for turn in 0..1_000 {
     hand.add("LIFT black-elephant-1\nPLACE black-elephant-1 b{9 - turn % 2}\n".bytes)
@@ -40,7 +34,7 @@ fn main() {
 
   var callers = List<net.Conn>()
   for _ in 0..caller_count {
-    caller = net.connect("127.0.0.1", port)
+    caller = server.connect()
     if is_let_in(caller) { callers.push(caller) }
   }
 
@@ -51,7 +45,7 @@ fn main() {
     for caller in callers { expect_replies(caller, count) }
   }
 
-  _ = exec.stop(server, :term, 10s)
+  _ = exec.stop(child, :term, 10s)
 }
 
 // With a gap on each side of every piece, a FEN is as long as it can be.
@@ -67,11 +61,9 @@ fn spread_pieces(hand: net.Conn) {
 }
 
 fn is_let_in(caller: net.Conn) -> Bool {
-  caller.add("POLL\n".bytes)
-  var reply = List<u8>()
-  while not reply.ends_with("\n") { reply.extend(caller.next() else panic("no reply")) }
-  if reply == "ERR full\n" { return false }
-  if not reply.starts_with("OK") { panic("POLL got {reply.utf8_lossy()}") }
+  reply = server.ask(caller, "POLL")
+  if reply == "ERR full" { return false }
+  if not reply.starts_with("OK") { panic("POLL got {reply}") }
   true
 }
 
