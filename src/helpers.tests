@@ -30,6 +30,24 @@ pub fn shuffled(take spots: List<Spot>, seed: u64) -> [Spot; piece_count] {
   pieces.map(piece => spots[piece])
 }
 
+// The columns from `first` to `last` of the upper six ranks.
+pub fn upper_spots(first: Int, last: Int) -> List<Spot> {
+  geometry.spots.filter(spot => first <= spot.column <= last and spot.rank >= 4)
+}
+
+// Draws a position on the points among `spots`, as the FEN letter on each. One of `shares` is
+// drawn too, as each piece's chance of being in play.
+pub fn draw_position(edit rng: random.Rng, spots: [Spot], shares: [F64]) -> Map<Spot, u8> {
+  var points = spots.filter(spot => not spot.is_slot()), letters = Map<Spot, u8>()
+  rng.shuffle(edit points)
+  share = rng.choice(shares) else panic("no share was given")
+  for piece in pieces.set {
+    if rng.chance(share) and points.pop() is some(spot) { letters[spot] = piece.letter }
+  }
+
+  letters
+}
+
 // Checks one step of the magnet, by the spec's rules and with none of the program's geometry.
 pub fn expect_safe_step(before: Layout, after: Layout) {
   var moved = 0

@@ -1,7 +1,8 @@
 // Gives random orders, and checks NOTES.md's rules of parking from where the pieces stand before
 // and after each. Meanwhile a hand keeps touching pieces, which mustn't matter.
 import random
-import ./model { Letters }
+import ./helpers { draw_position }
+import ./model
 import ./park { Park }
 
 type Spots = [Spot; piece_count]
@@ -29,17 +30,6 @@ fn Park.play_disturbed(edit self, order: Str, edit rng: random.Rng) {
   }
 }
 
-// The pieces crowd beside the slots, so that routes often cross those.
-fn any_position(edit rng: random.Rng) -> Text {
-  var points = geometry.spots.filter(spot => spot.column is 0 | 1 | 8), letters = Letters()
-  rng.shuffle(edit points)
-  for piece in pieces.set {
-    if rng.chance(0.6) and points.pop() is some(spot) { letters[spot] = piece.letter }
-  }
-
-  model.fen(letters)
-}
-
 fn expect_none_is_brought_back_needlessly(before: Spots, after: Spots) {
   for piece in pieces.all {
     if not before[piece].is_slot() { continue }
@@ -65,10 +55,13 @@ fn expect_columns_fill_in_turn(before: Spots, after: Spots, mover: Piece?) {
 
 test "pieces are parked and brought back by the rules, whenever a hand stops the magnet" {
   set_time_limit(120s)
+
+  // The pieces crowd beside the slots, so that routes often cross those.
+  points = geometry.spots.filter(spot => spot.column is 0 | 1 | 8)
   var park = Park(), rng = random.new(u64(each(0..12)))
   for _ in 0..6 {
     var before = park.spots()
-    fen = any_position(edit rng)
+    fen = model.fen(draw_position(edit rng, points, shares: [0.6]))
     park.play_disturbed("SETUP {fen}", edit rng)
     expect_none_is_brought_back_needlessly(before, park.spots())
     expect_columns_fill_in_turn(before, park.spots(), none)

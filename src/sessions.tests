@@ -1,8 +1,8 @@
 // Sends random requests at random moments, and compares every reply with the model's.
 import random
 import ./geometry { Spot }
-import ./helpers { piece_named }
-import ./model { Letters, Model, name, ticks_per_second }
+import ./helpers { draw_position, piece_named, upper_spots }
+import ./model { Model, name, ticks_per_second }
 import ./park { Park }
 import ./pieces { Piece, piece_count }
 
@@ -125,13 +125,7 @@ fn Session.call_off(edit self) {
 }
 
 fn Session.set_up(edit self) {
-  var points = @spots.filter(spot => not spot.is_slot()), letters = Letters()
-  @rng.shuffle(edit points)
-  share = @rng.choice([0.3, 0.9, 1.0]) else panic("there are shares")
-  for piece in pieces.set {
-    if @rng.chance(share) and points.pop() is some(spot) { letters[spot] = piece.letter }
-  }
-
+  letters = draw_position(edit @rng, @spots, shares: [0.3, 0.9, 1.0])
   latest = @model.latest_entry()
   expected = @model.set_up(letters)
   @order("SETUP {model.fen(letters)}", latest, expected)
@@ -197,7 +191,7 @@ fn play_session(
   takes_back: Bool = false,
   stops: Bool = false,
 ) -> Session {
-  spots = geometry.spots.filter(spot => first <= spot.column <= last and spot.rank >= 4)
+  spots = upper_spots(first, last)
   var session = Session { ..Session(seed, spots), takes_back, stops }
   session.set_up()
   for _ in 0..12 {
