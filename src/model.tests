@@ -59,6 +59,13 @@ pub fn Model.has_nudged_piece(self) -> Bool {
   pieces.all.any(piece => @resting[piece] is some(spot) and @centers[piece] != spot.center())
 }
 
+// Whether a piece is exactly on a slot that it's only crossing.
+pub fn Model.is_crossing_slot(self) -> Bool {
+  pieces.all.any(piece => {
+    @resting[piece] is none and @centers[piece] is some(at) and spot_at(at)?.is_slot() == true
+  })
+}
+
 fn Model.is_paused(self) -> Bool { @ticks_to_wait > 0 or @centers.has(none) }
 
 fn Model.has_room(self, piece: Piece, at: Point) -> Bool {

@@ -6,10 +6,32 @@ import ./model { Model, name, ticks_per_second }
 import ./park { Park }
 import ./pieces { Piece, piece_count }
 
-// The moments that a session has to reach to be a fair test.
-type Event = order_while_lifted | order_while_busy | lift_while_nudged | place_blocked
+// What a session may do besides orders and hands, with its chance after each action.
+table Extra | chance: F64 {
+  take_back | 0.15
+  call_off  | 0.1
+}
 
-type StopEvent = idle_at_once | last_trip | last_trip_while_nudged | only_put_back | repeated
+// What a test's sessions are meant to try.
+type Aim = hands | stops | crossing
+
+// The moments that sessions have to reach, to be a fair test of each aim.
+table Event                | aim: Aim {
+  order_while_lifted       | :hands
+  order_while_busy         | :hands
+  lift_while_nudged        | :hands
+  place_blocked            | :hands
+  stop_at_once             | :stops
+  stop_on_trip             | :stops
+  stop_while_nudged        | :stops
+  stop_with_only_nudges    | :stops
+  stop_repeated            | :stops
+  plan_while_crossing_slot | :crossing
+}
+
+fn expect_reached(seen: Set<Event>, aim: Aim) {
+  expect Event.all.filter(event => event.aim == aim and not seen.has(event)) == []
+}
 
 type Session {
   park: Park,
@@ -17,9 +39,6 @@ type Session {
   rng: random.Rng,
   spots: List<Spot>,  // Where orders and hands aim. The fewer there are, the more crowded it gets.
   seen: Set<Event> = Set(),
-  stops_seen: Set<StopEvent> = Set(),
-  takes_back: Bool = false,
-  stops: Bool = false,
 }
 
 fn Session.new(seed: Int, spots: [Spot] = geometry.spots) -> Session {
@@ -28,7 +47,9 @@ fn Session.new(seed: Int, spots: [Spot] = geometry.spots) -> Session {
 
 fn Session.expect_reply(edit self, line: Str, expected: Str) {
   expect (line, @park.send(line)) == (line, expected)
-  if @model.needs_plan() { @model.follow_plan(@park.send("PLAN")) }
+  if not @model.needs_plan() { return }
+  if @model.is_crossing_slot() { @seen.add(:plan_while_crossing_slot) }
+  @model.follow_plan(@park.send("PLAN"))
 }
 
 fn Session.expect_same_view(edit self) {
@@ -104,11 +125,11 @@ fn Session.stop(edit self) {
   expected = @model.stop()
   @expect_reply("STOP", expected)
   if expected.starts_with("ERR") { return }
-  @stops_seen.add(match @park.board.order {
-    _ if was_stopped => :repeated
-    none => :idle_at_once
-    some(:put_back) => :only_put_back
-    else => if @model.has_nudged_piece() { :last_trip_while_nudged } else { :last_trip }
+  @seen.add(match @park.board.order {
+    _ if was_stopped => :stop_repeated
+    none => :stop_at_once
+    some(:put_back) => :stop_with_only_nudges
+    else => if @model.has_nudged_piece() { :stop_while_nudged } else { :stop_on_trip }
   })
 }
 
@@ -160,7 +181,7 @@ fn Session.place_piece(edit self, piece: Piece, spot: Spot) {
 fn Session.place(edit self) { @place_on(@any_spot()) }
 
 // Hands and orders keep coming back to two spots, so that they get in each other's way.
-fn Session.play_round(edit self) {
+fn Session.play_round(edit self, extras: [Extra]) {
   disputed = [@any_spot(), @any_spot()]
   for _ in 0..20 {
     side = @rng.below(2)
@@ -177,69 +198,72 @@ fn Session.play_round(edit self) {
       else => @wait_for_nudge()
     }
 
-    if @takes_back and @rng.chance(0.15) { @take_back() }
-    if @stops and @rng.chance(0.1) { @call_off() }
+    for extra in extras {
+      if not @rng.chance(extra.chance) { continue }
+      match extra {
+        :take_back => @take_back()
+        :call_off => @call_off()
+      }
+    }
+
     @expect_same_view()
   }
 }
 
-// Plays in the columns from `first` to `last` of the upper six ranks.
-fn play_session(
-  first: Int,
-  last: Int,
-  seed: Int,
-  takes_back: Bool = false,
-  stops: Bool = false,
-) -> Session {
-  spots = upper_spots(first, last)
-  var session = Session { ..Session(seed, spots), takes_back, stops }
+// Returns the moments that the session reached.
+fn play_session(seed: Int, spots: [Spot], extras: [Extra] = []) -> Set<Event> {
+  var session = Session(seed, spots)
   session.set_up()
   for _ in 0..12 {
     if session.rng.chance(0.7) { session.finish_order() }
-    if stops and session.rng.chance(0.3) {
+    if extras.has(:call_off) and session.rng.chance(0.3) {
       session.set_up()
       session.wait(session.rng.below(10_000))
       session.call_off()
     }
 
-    session.play_round()
+    session.play_round(extras)
   }
 
   session.finish_order()
   session.expect_same_view()
   session.expect_reply("SENSORS", session.model.sensors(none))
   session.expect_reply("GAME", session.model.game(none))
-  session
+  session.seen
 }
 
 test "every reply is the model's, on an open board and in a crowd" {
   set_time_limit(120s)
   (first, last) = each((-2, 10), (-2, 4), (1, 6), (4, 10))
   var seen = Set<Event>()
-  for seed in 0..12 { seen.add_all(play_session(first, last, seed).seen) }
-  expect seen == Set.of(Event.all)
+  for seed in 0..12 { seen.add_all(play_session(seed, upper_spots(first, last))) }
+  expect_reached(seen, :hands)
 }
 
 test "every reply is the model's, when moves are taken back" {
   set_time_limit(120s)
   (first, last) = each((-2, 10), (-2, 4), (4, 10))
-  for seed in 0..6 { _ = play_session(first, last, seed, takes_back: true) }
+  for seed in 0..6 {
+    _ = play_session(seed, upper_spots(first, last), [:take_back])
+  }
 }
 
 test "every reply is the model's, when orders are stopped" {
   set_time_limit(120s)
-  var seen = Set<StopEvent>()
+  var seen = Set<Event>()
   for (first, last) in [(-2, 10), (-2, 4), (1, 6), (4, 10)] {
     for seed in 0..12 {
-      seen.add_all(play_session(first, last, seed, seed % 2 == 0, stops: true).stops_seen)
+      extras: List<Extra> = if seed % 2 == 0 { [:take_back, :call_off] } else { [:call_off] }
+      seen.add_all(play_session(seed, upper_spots(first, last), extras))
     }
   }
 
-  expect seen == Set.of(StopEvent.all)
+  expect_reached(seen, :stops)
 }
 
 test "every reply is the model's, when a hand stops a piece exactly on a slot that it's crossing" {
-  _ = play_session(-2, 10, 119)
+  // Few seeds get there. If a change to the sessions loses the moment, look for another that does.
+  expect_reached(play_session(119, upper_spots(-2, 10)), :crossing)
 }
 
 // ## A small world
