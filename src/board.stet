@@ -282,7 +282,7 @@ pub fn Board.move(edit self, from: Spot, to: Spot) {
   position = Position.of_pieces(points)
   proof one_piece_moves(@record.position.value, position, was, points, piece)
   var record = @record
-  record.note_move(:order, from.unless_slot(), to.unless_slot(), position)
+  record.note_move(from.unless_slot(), to.unless_slot(), position)
   prove record.position.shows(points)
   @start(order, record)
 }
@@ -670,10 +670,10 @@ fn note_placing(
   position = Position.of_pieces(points)
   if points[piece] != was[piece] {
     proof one_piece_moves(record.position.value, position, was, points, piece)
-    record.note_move(:hand, was[piece], points[piece], position)
+    record.note_hand(was[piece], points[piece], position)
   } else {
     // It ends up where it would have, so it can only have ousted a lifted piece.
     proof one_piece_may_leave(record.position.value, position, was, points, spot)
-    record.note_move(:hand, spot.unless_slot(), none, position)
+    record.note_hand(spot.unless_slot(), none, position)
   }
 }

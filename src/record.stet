@@ -1,4 +1,7 @@
 // The record of the game: an entry for each request that changed the game's position.
+//
+// The claims on what's kept say 1_000 on purpose, where the code says `max_kept`. That's the limit
+// in NOTES.md, so a slip in the constant fails a proof.
 part proofs/record
 
 import ./geometry { Spot }
@@ -32,12 +35,13 @@ pub type Record {
   // What hasn't been taken back, with the latest last.
   takebacks: Frozen<List<Takeback>> = Frozen.of([]),
 
-  // What's next to take back if the latest order is stopped: that order, or for an `UNDO`, what it
-  // was taking back. It's none if the order made no entry.
+  // What's next to take back if the latest order is stopped. Each order sets it: a `MOVE` or
+  // `SETUP` to its own entry, or none if it made none, and an `UNDO` to what it's taking back.
   after_stop: Takeback? = none,
 }
   claim @takebacks.size <= max_kept + 1 and are_in_order(@takebacks.value, @entries.latest)
   claim if @after_stop is some(next) { next.number <= @entries.latest }
+  claim every pub method except [note_move, note_set_up, undo] { @after_stop == old @after_stop }
 
   // The position is the latest entry's, or the opening if there's no entry.
   claim if @entries.kept.last() is some(entry) {
@@ -135,39 +139,35 @@ pub fn Record.new() -> Record {
   Record { position: Frozen.of(Position.of_pieces(pieces.map(it => some(pieces.opening[it])))) }
 }
 
-// Notes that a piece has gone from one point to another. None stands for being out of play.
-pub fn Record.note_move(edit self, who: Who, from: Spot?, to: Spot?, take position: Position) {
+// Notes a `MOVE` from one point to another. None stands for being out of play.
+pub fn Record.note_move(edit self, from: Spot?, to: Spot?, take position: Position) {
   proved require position.matches(@position.value) or position.follows(@position.value, from, to)
 
-  claim @position.matches(position) and @notes(who, old self)
+  claim @position.matches(position) and @notes(:order, old self)
 
-  if who is :order { @after_stop = none }
-  completes_capture = who is :hand and from is not none and to is some(end) and @has_put_aside(end)
-  change: Change = match (from, to) {
-    (some(start), some(end)) => if @position.is_taken(end) or completes_capture {
-      :capture(start, end)
-    } else {
-      :move(start, end)
-    }
-    (some(start), none) => :remove(start)
-    (none, some(end)) => :add(end)
-    (none, none) => return
-  }
-
-  if position.matches(@position.value) { return }
-  before = copy @position
-  @add(who, change, Frozen.of(position))
-  if not completes_capture { @allow_takeback(who, before) }
+  @after_stop = @note(:order, @describe_move(from, to), position)
 }
 
 pub fn Record.note_set_up(edit self, take position: Position) {
   claim @position.matches(position) and @notes(:order, old self)
 
-  @after_stop = none
-  if position.matches(@position.value) { return }
-  before = copy @position
-  @add(:order, :set_up, Frozen.of(position))
-  @allow_takeback(:order, before)
+  @after_stop = @note(:order, :set_up, position)
+}
+
+// Notes that a hand has taken a piece from one point to another, or into or out of play.
+pub fn Record.note_hand(edit self, from: Spot?, to: Spot?, take position: Position) {
+  proved require position.matches(@position.value) or position.follows(@position.value, from, to)
+
+  claim @position.matches(position) and @notes(:hand, old self)
+
+  if (from, to) is (some(start), some(end)) and @has_put_aside(end) {
+    // This goes with the removal that it completes, so it has no takeback of its own.
+    if not position.matches(@position.value) {
+      @add(:hand, :capture(start, end), Frozen.of(position))
+    }
+  } else {
+    _ = @note(:hand, @describe_move(from, to), position)
+  }
 }
 
 pub fn Record.note_stop(edit self, take position: Position) {
@@ -203,13 +203,27 @@ fn Record.has_put_aside(self, point: Spot) -> Bool {
   @entries.kept.last() is some(last) and last.who is :hand and last.change == :remove(point)
 }
 
-// Lets `undo` take back the entry that has just been added.
-fn Record.allow_takeback(edit self, who: Who, take before: Frozen<Position>) {
-  proved require every it in @takebacks.value { it.number < @entries.latest }
+fn Record.describe_move(self, from: Spot?, to: Spot?) -> Change? {
+  match (from, to) {
+    (some(start), some(end)) => if @position.is_taken(end) {
+      :capture(start, end)
+    } else {
+      :move(start, end)
+    }
+    (some(start), none) => :remove(start)
+    (none, some(end)) => :add(end)
+    (none, none) => none
+  }
+}
 
+// Adds an entry that `undo` can take back, if anything has changed. Returns what takes it back.
+fn Record.note(edit self, who: Who, change: Change?, take position: Position) -> Takeback? {
+  if position.matches(@position.value) { return none }
+  before = copy @position
+  @add(who, try change, Frozen.of(position))
   takeback = Takeback { number: @entries.latest, before }
-  if who is :order { @after_stop = takeback }
   @push_takeback(takeback)
+  takeback
 }
 
 fn Record.push_takeback(edit self, take takeback: Takeback) {
