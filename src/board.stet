@@ -12,7 +12,7 @@ import ./orders { Move, Order }
 import ./parking { Parking }
 import ./pieces { Piece, piece_count }
 import ./planner
-import ./position { Position, are_separate_points }
+import ./position { Position, pieces_share_no_point }
 import ./record { Record }
 import ./refusal { Refusal }
 import ./route
@@ -277,7 +277,7 @@ pub fn Board.move(edit self, from: Spot, to: Spot) {
 
   points = game_points(order, @mechanism.now, @toyed_with, @homes)
   spec was = points_of(none, @mechanism.now, @toyed_with, @homes)
-  prove @record.position.shows(was) and are_separate_points(was)
+  prove @record.position.shows(was) and pieces_share_no_point(was)
   prove was[piece] == from.unless_slot() and points[piece] == to.unless_slot()
   position = Position.of_pieces(points)
   proof one_piece_moves(@record.position.value, position, was, points, piece)
@@ -586,7 +586,7 @@ spec fn foresees(position: Position, order: Order?, points: [Spot?; piece_count]
   if order is some(:set_up(wanted)) {
     position.matches(wanted)
   } else {
-    position.shows(points) and are_separate_points(points)
+    position.shows(points) and pieces_share_no_point(points)
   }
 }
 
@@ -654,8 +654,8 @@ fn note_placing(
   points: [Spot?; piece_count],
 ) {
   proved require record.position.shows(was)
-    and are_separate_points(was)
-    and are_separate_points(points)
+    and pieces_share_no_point(was)
+    and pieces_share_no_point(points)
   proved require every other: Piece {
     other == piece or points[other] == was[other] or (was[other] == spot and points[other] is none)
   }

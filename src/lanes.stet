@@ -1,12 +1,12 @@
 // Lists the ways that one piece can go from a waypoint to the next, while the others stand on
 // spots.
 //
-// Between two clearings is a gap, which is too narrow if there's a piece on each side, but wide
+// Between two middles is a gap, which is too narrow if there's a piece on each side, but wide
 // enough once both are nudged. So the lanes join every waypoint, however crowded the board is.
 import ./geometry { Point, Spot, pitch }
 import ./layout { Layout }
 import ./pieces { Piece }
-import ./tracks { half, is_clearing, nudge_distance }
+import ./tracks { half, is_middle_of_square, nudge_distance }
 
 // Lengths are about the distance that the magnet goes, in millimeters. They only decide between
 // routes of equally many steps, so that a piece doesn't zigzag.
@@ -24,7 +24,7 @@ pub const max_cost = 1_000 * step_cost
 pub const squeeze_steps =
   4 * nudge_distance + 2 * (pitch + nudge_distance) + 2 * (half + nudge_distance) + pitch + half
 
-// A spot has up to 12 lanes, and the clearing beside it has up to 4.
+// A spot has up to 12 lanes, and the middle beside it has up to 4.
 pub const max_lanes = 16 * geometry.spots.size
 
 pub data Nudge { piece: Piece, from: Point, to: Point }
@@ -109,7 +109,7 @@ pub spec fn are_complete(lanes: [Lane], obstacles: Obstacles) -> Bool {
   every point: Point { has_lanes_of(point, lanes, obstacles) }
 }
 
-// A free spot is joined to the clearings around it. A clearing is joined to the next, unless
+// A free spot is joined to the middles around it. A middle is joined to the next, unless
 // there's a free spot beside the gap.
 spec fn has_lanes_of(from: Point, lanes: [Lane], obstacles: Obstacles) -> Bool {
   every to: Point {
@@ -117,13 +117,13 @@ spec fn has_lanes_of(from: Point, lanes: [Lane], obstacles: Obstacles) -> Bool {
   }
 }
 
-pub spec fn gets_to(from: Point, clearing: Point, lanes: [Lane], obstacles: Obstacles) -> Bool {
+pub spec fn gets_to(from: Point, middle: Point, lanes: [Lane], obstacles: Obstacles) -> Bool {
   if tracks.is_spot(from) {
     obstacles.on(from) is not none
-      or (has_lane(lanes, from, clearing) and has_lane(lanes, clearing, from))
+      or (has_lane(lanes, from, middle) and has_lane(lanes, middle, from))
   } else {
-    has_lane(lanes, from, clearing) or any side: Point {
-      tracks.flanks(side, from, clearing) and obstacles.on(side) is none
+    has_lane(lanes, from, middle) or any side: Point {
+      tracks.flanks(side, from, middle) and obstacles.on(side) is none
     }
   }
 }
@@ -184,7 +184,7 @@ pub fn open_lanes(obstacles: Obstacles) -> List<Lane> {
     center = spot.center()
     if obstacles.on(center) is none { add_lanes_of_spot(edit lanes, obstacles, spot) }
     if spot.column < geometry.file_count + 1 and spot.rank < geometry.rank_count - 1 {
-      add_lanes_of_clearing(edit lanes, obstacles, center.offset(half, half))
+      add_lanes_of_middle(edit lanes, obstacles, center.offset(half, half))
     }
   }
 
@@ -223,13 +223,13 @@ fn add_lanes_of_spot(edit lanes: List<Lane>, obstacles: Obstacles, spot: Spot) {
     }
 
     if spot.neighbor(dx, dy) is none { continue }
-    clearing = from.offset(dx * half, dy * half)
-    add_open_lane(edit lanes, proof_only(obstacles), from, clearing, diagonal_length)
-    add_open_lane(edit lanes, proof_only(obstacles), clearing, from, diagonal_length)
+    middle = from.offset(dx * half, dy * half)
+    add_open_lane(edit lanes, proof_only(obstacles), from, middle, diagonal_length)
+    add_open_lane(edit lanes, proof_only(obstacles), middle, from, diagonal_length)
   }
 }
 
-fn add_lanes_of_clearing(edit lanes: List<Lane>, obstacles: Obstacles, from: Point) {
+fn add_lanes_of_middle(edit lanes: List<Lane>, obstacles: Obstacles, from: Point) {
   proved require are_passable(lanes, obstacles) and tracks.is_middle(from)
 
   claim never panics
@@ -247,7 +247,7 @@ fn add_lanes_of_clearing(edit lanes: List<Lane>, obstacles: Obstacles, from: Poi
     left = gap.offset(-dy * half, dx * half)
     right = gap.offset(dy * half, -dx * half)
     to = gap.offset(dx * half, dy * half)
-    if not is_clearing(to) { continue }
+    if not is_middle_of_square(to) { continue }
 
     prove tracks.flanks(left, from, to) and tracks.flanks(right, from, to)
     match (obstacles.on(left), obstacles.on(right)) {

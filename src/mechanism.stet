@@ -24,15 +24,18 @@ pub type Mechanism {
   // Where the pieces were after each stroke, when it was rehearsed.
   rehearsed: ProofOnly<List<Layout>> = proof_only([]),
 }
-  claim every piece: Piece { @planned.centers[piece] == end_of(piece, @now, @strokes) }
+  claim every piece: Piece {
+    @planned.centers[piece] == center_after(piece, @now, @strokes)
+  }
 
   // **The way is still clear for each stroke when its turn comes.**
   claim @rehearsed.size == @strokes.size and @planned == (@rehearsed.last() else @now)
-  claim if @strokes.size > 0 { leads(@now, @strokes[0], @rehearsed[0]) }
+  claim if @strokes.size > 0 { is_clear_stroke(@now, @strokes[0], @rehearsed[0]) }
   claim every index in 1..@strokes.size {
     spec before = @rehearsed[index - 1]
     spec stroke = @strokes[index]
-    before.centers[stroke.piece] == stroke.from and leads(before, stroke, @rehearsed[index])
+    before.centers[stroke.piece] == stroke.from
+      and is_clear_stroke(before, stroke, @rehearsed[index])
   }
 
   // **The pieces travel one at a time,** and the others are at most a nudge away from a spot.
@@ -62,14 +65,14 @@ pub spec fn suits(purpose: Purpose, before: Layout, piece: Piece, to: Point) -> 
 }
 
 // Whether a stroke, or what's left of it, is clear and turns one layout into the other.
-spec fn leads(before: Layout, stroke: Stroke, after: Layout) -> Bool {
+spec fn is_clear_stroke(before: Layout, stroke: Stroke, after: Layout) -> Bool {
   before.has_way(stroke.piece, stroke.to)
     and before.centers[stroke.piece] != stroke.to
     and after.centers[stroke.piece] == stroke.to
     and after.differs_only_in(stroke.piece, before)
 }
 
-spec fn end_of(piece: Piece, now: Layout, strokes: [Stroke]) -> Point? {
+spec fn center_after(piece: Piece, now: Layout, strokes: [Stroke]) -> Point? {
   last = strokes.last_where(stroke => stroke.piece == piece) else return now.centers[piece]
   last.to
 }
@@ -223,7 +226,7 @@ pub fn Mechanism.cut_short(edit self) {
   for index, stroke in @strokes[..kept] {
     invariant planned == if index == 0 { @now } else { @rehearsed[index - 1] }
     invariant every piece: Piece {
-      planned.centers[piece] == end_of(piece, @now, @strokes[..index])
+      planned.centers[piece] == center_after(piece, @now, @strokes[..index])
     }
 
     invariant every piece: Piece {

@@ -80,7 +80,7 @@ pub fn Order.homes_after(
   }
 
   claim never panics
-  claim @is_done_at(result) and pieces.are_separate(result)
+  claim @is_done_at(result) and pieces.share_no_home(result)
   claim @parks_properly(parking, result)
   claim every piece: Piece {
     if layout.centers[piece] == homes[piece].center() {
@@ -132,7 +132,7 @@ fn homes_in(wanted: Position, layout: Layout, parking: Parking) -> [Spot; piece_
   proved require not layout.has_piece_in_hand() and parking.agrees_with(layout)
 
   claim never panics
-  claim wanted.is_done_at(result) and pieces.are_separate(result)
+  claim wanted.is_done_at(result) and pieces.share_no_home(result)
   claim parking.is_last_resort(result) and every piece: Piece { parking.is_in_turn(piece, result) }
   claim every piece: Piece, spot: Spot {
     if layout.centers[piece] == spot.center()

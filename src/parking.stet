@@ -89,7 +89,7 @@ pub fn park_the_rest(
 
   // **There's always a slot.**
   claim never panics
-  claim pieces.are_separate(result)
+  claim pieces.share_no_home(result)
   claim every piece: Piece {
     if wanted[piece] is some(spot) { result[piece] == spot } else { result[piece].is_slot() }
   }

@@ -34,7 +34,7 @@ pub data Description { name: Text, side: Side, letter: u8, start: Spot }
 pub const set: List<Description> = describe_set()
 pub const opening: [Spot; piece_count] = map(piece => set[piece].start)
 
-pub spec fn are_separate(homes: [Spot; piece_count]) -> Bool {
+pub spec fn share_no_home(homes: [Spot; piece_count]) -> Bool {
   every a: Piece, b: Piece { a == b or homes[a] != homes[b] }
 }
 

@@ -47,7 +47,7 @@ pub fn settle(edit mechanism: Mechanism) {
     invariant every done in 0..piece { not mechanism.planned.is_in_gap(done) }
 
     waypoint = tracks.nearest_waypoint(mechanism.planned.center(piece))
-    if tracks.is_clearing(waypoint) { take_to_waypoint(edit mechanism, piece, :carry) }
+    if tracks.is_middle_of_square(waypoint) { take_to_waypoint(edit mechanism, piece, :carry) }
   }
 
   for piece in 0..piece_count {
@@ -91,7 +91,7 @@ fn take_to_waypoint(edit mechanism: Mechanism, piece: Piece, purpose: Purpose) {
 // Takes each piece to its home, and leaves alone those that are there.
 pub fn arrange(edit mechanism: Mechanism, homes: [Spot; piece_count]) {
   require Set.of(homes).size == piece_count  // Two pieces would take turns at one home forever.
-  proved require mechanism.planned.is_settled() and pieces.are_separate(homes)
+  proved require mechanism.planned.is_settled() and pieces.share_no_home(homes)
 
   // **The plan comes to an end,** even if the pieces form rings.
   claim terminates
@@ -139,9 +139,9 @@ fn next_to_carry(mechanism: Mechanism, homes: [Spot; piece_count]) -> Piece? {
   layout = mechanism.planned
   magnet = mechanism.planned_magnet()
 
-  // A piece that was stopped in a clearing goes first, since routes expect the others on spots.
+  // A piece that was stopped on a middle goes first, since routes expect the others on spots.
   if pieces.all.first_where(piece => layout.center(piece).spot() is none) is some(piece) {
-    proof only_one_is_in_a_clearing(layout, piece)
+    proof only_one_is_on_a_middle(layout, piece)
     return piece
   }
 
@@ -189,12 +189,12 @@ fn carry(edit mechanism: Mechanism, piece: Piece, goal: Spot) {
   spec start = mechanism.planned.center(piece)
   for index, leg in legs {
     invariant leaves_others(mechanism, piece, old mechanism)
-    invariant mechanism.planned.centers[piece] == route.end_of(legs[..index], start)
-    invariant tracks.is_waypoint(route.end_of(legs[..index], start))
-    invariant steps_to_reach(mechanism, route.end_of(legs[..index], magnet))
+    invariant mechanism.planned.centers[piece] == route.point_after(legs[..index], start)
+    invariant tracks.is_waypoint(route.point_after(legs[..index], start))
+    invariant steps_to_reach(mechanism, route.point_after(legs[..index], magnet))
       <= (old mechanism).distance_left() + route.steps_of(legs[..index], start, magnet)
 
-    prove leg.is_passable(mechanism.planned, piece, route.end_of(legs[..index], start))
+    prove leg.is_passable(mechanism.planned, piece, route.point_after(legs[..index], start))
     match leg.nudges {
       none => mechanism.add_stroke(piece, leg.to, :carry)
       some((first, second)) => squeeze(edit mechanism, piece, leg.to, first, second)
@@ -202,8 +202,8 @@ fn carry(edit mechanism: Mechanism, piece: Piece, goal: Spot) {
   }
 }
 
-// The one magnet leaves the piece in a clearing, parts the two in its way, takes it through to the
-// next clearing, and closes the gap again.
+// The one magnet leaves the piece on a middle, parts the two in its way, takes it through to the
+// next middle, and closes the gap again.
 fn squeeze(edit mechanism: Mechanism, piece: Piece, to: Point, first: Nudge, second: Nudge) {
   proved require mechanism.planned.others_are_on_spots(piece)
   proved require mechanism.planned.centers[piece] is some(from)

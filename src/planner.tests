@@ -187,7 +187,7 @@ test "a plan that's cut short after any step finishes the trip that has begun, a
 data Trip { mechanism: Mechanism, goal: Spot }
 
 // Draws a scattered or a crowded board. If `is_paused`, a hand has stopped piece 0 on its way, so
-// it may be in a clearing, with the magnet under another piece.
+// it may be on a middle, with the magnet under another piece.
 fn draw_trip(seed: Int, is_paused: Bool) -> Trip {
   var rng = random.new(u64(seed))
   (columns, ranks) = (rng.between(6, 13), rng.between(6, 10))

@@ -9,9 +9,9 @@ pub data Placement { letter: u8, spot: Spot }
 
 // It needn't be legal in the game, but it has to be possible with this board and this set.
 pub type Position { pub readonly placements: List<Placement> }
-  claim are_on_separate_points(@placements) and are_in_the_set(@placements)
+  claim placements_share_no_point(@placements) and are_in_the_set(@placements)
 
-spec fn are_on_separate_points(placements: [Placement]) -> Bool {
+spec fn placements_share_no_point(placements: [Placement]) -> Bool {
   placements.all(it => not it.spot.is_slot()) and placements.all_distinct(it => it.spot)
 }
 
@@ -24,7 +24,7 @@ spec fn are_in_the_set(placements: [Placement]) -> Bool {
 }
 
 pub fn Position.new(take placements: List<Placement>) -> Position {
-  proved require are_on_separate_points(placements)
+  proved require placements_share_no_point(placements)
 
   claim succeeds == are_in_the_set(placements)
   claim if succeeds { result.placements == placements }
@@ -40,7 +40,7 @@ pub fn Position.new(take placements: List<Placement>) -> Position {
 // The position in which each piece is on its point, or out of play if it has none. It's listed in
 // a FEN's order, since `SETUP` breaks ties by that.
 pub fn Position.of_pieces(points: [Spot?; piece_count]) -> Position {
-  proved require are_separate_points(points)
+  proved require pieces_share_no_point(points)
 
   claim never panics
   claim result.shows(points)
@@ -68,11 +68,11 @@ pub fn Position.of_pieces(points: [Spot?; piece_count]) -> Position {
   }
 
   placements.sort_by(it => (-it.spot.rank, it.spot.column))
-  prove are_on_separate_points(placements)
+  prove placements_share_no_point(placements)
   Position { placements }
 }
 
-pub spec fn are_separate_points(points: [Spot?; piece_count]) -> Bool {
+pub spec fn pieces_share_no_point(points: [Spot?; piece_count]) -> Bool {
   (every piece: Piece {
     if points[piece] is some(spot) { not spot.is_slot() }
   }) and every a: Piece, b: Piece { a == b or points[a] is none or points[a] != points[b] }
@@ -93,7 +93,7 @@ pub spec fn Position.shows(self, points: [Spot?; piece_count]) -> Bool {
 
 // Whether one piece has left `from` and reached `to`, in place of any there, and no other point has
 // changed. None stands for being out of play.
-pub spec fn Position.follows(self, before: Position, from: Spot?, to: Spot?) -> Bool {
+pub spec fn Position.is_one_move_from(self, before: Position, from: Spot?, to: Spot?) -> Bool {
   opaque
   (every it in @placements {
     to == it.spot or (from != it.spot and before.placements.has(it))
@@ -149,7 +149,7 @@ pub fn parse(fen: Str) -> Position {
 
 fn parse_row(row: Str, rank: geometry.Rank) -> List<Placement> {
   claim if succeeds {
-    are_on_separate_points(result) and result.all(it => it.spot.rank == rank)
+    placements_share_no_point(result) and result.all(it => it.spot.rank == rank)
   }
 
   var placements = List<Placement>(), file = 0

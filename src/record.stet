@@ -85,13 +85,13 @@ pub spec fn Record.notes(self, who: Who, before: Record) -> Bool {
 spec fn Entry.is_true_after(self, record: Record) -> Bool {
   (before, after) = (record.position.value, @position.value)
   match @change {
-    :move(from, to) => after.follows(before, from, to)
+    :move(from, to) => after.is_one_move_from(before, from, to)
       and not before.is_taken(to)
       and not @follows_removal(to, record)
-    :capture(from, to) =>
-      after.follows(before, from, to) and (before.is_taken(to) or @follows_removal(to, record))
-    :remove(point) => after.follows(before, point, none)
-    :add(point) => after.follows(before, none, point)
+    :capture(from, to) => after.is_one_move_from(before, from, to)
+      and (before.is_taken(to) or @follows_removal(to, record))
+    :remove(point) => after.is_one_move_from(before, point, none)
+    :add(point) => after.is_one_move_from(before, none, point)
     :set_up => @who is :order
     :undo | :stop => false  // `undoes` and `notes_stop` describe those.
   }
@@ -141,7 +141,8 @@ pub fn Record.new() -> Record {
 
 // Notes a `MOVE` from one point to another. None stands for being out of play.
 pub fn Record.note_move(edit self, from: Spot?, to: Spot?, take position: Position) {
-  proved require position.matches(@position.value) or position.follows(@position.value, from, to)
+  proved require position.matches(@position.value)
+    or position.is_one_move_from(@position.value, from, to)
 
   claim @position.matches(position) and @notes(:order, old self)
 
@@ -156,7 +157,8 @@ pub fn Record.note_set_up(edit self, take position: Position) {
 
 // Notes that a hand has taken a piece from one point to another, or into or out of play.
 pub fn Record.note_hand(edit self, from: Spot?, to: Spot?, take position: Position) {
-  proved require position.matches(@position.value) or position.follows(@position.value, from, to)
+  proved require position.matches(@position.value)
+    or position.is_one_move_from(@position.value, from, to)
 
   claim @position.matches(position) and @notes(:hand, old self)
 

@@ -12,17 +12,20 @@ import ./pieces { Piece }
 import ./tracks { half }
 
 // Where a piece is once it has made these legs.
-pub spec fn end_of(legs: [Leg], start: Point) -> Point { legs.last()?.to else start }
+pub spec fn point_after(legs: [Leg], start: Point) -> Point { legs.last()?.to else start }
 
 spec fn is_route(legs: [Leg], layout: Layout, piece: Piece, start: Point) -> Bool {
-  every index, leg in legs { leg.is_passable(layout, piece, end_of(legs[..index], start)) }
+  every index, leg in legs {
+    leg.is_passable(layout, piece, point_after(legs[..index], start))
+  }
 }
 
 // The steps of these legs, from when the magnet is at `magnet`.
 pub spec fn steps_of(legs: [Leg], start: Point, magnet: Point) -> Int {
   last = legs.last() else return 0
   before = legs[..legs.size - 1]
-  steps_of(before, start, magnet) + last.steps(end_of(before, start), end_of(before, magnet))
+  steps_of(before, start, magnet)
+    + last.steps(point_after(before, start), point_after(before, magnet))
 }
 
 pub spec fn steps_along(way: [Point]) -> Int {
@@ -63,7 +66,7 @@ pub fn find(layout: Layout, piece: Piece, goal: Spot, magnet: Point) -> List<Leg
   // **Each leg is clear,** once its two pieces are nudged, and the last one ends on the goal.
   claim layout.centers[piece] is some(start)
     and is_route(result, layout, piece, start)
-    and end_of(result, start) == goal.center()
+    and point_after(result, start) == goal.center()
 
   claim every leg in result { tracks.is_waypoint(leg.to) }
 
@@ -79,7 +82,7 @@ pub fn find(layout: Layout, piece: Piece, goal: Spot, magnet: Point) -> List<Leg
   path = paths.path(node(goal.center())) else panic("every free spot can be reached")
 
   chosen = path.edges.map(edge => lanes[edge])
-  if not leads(chosen, start, goal.center()) { path_is_broken() }
+  if not joins_up(chosen, start, goal.center()) { path_is_broken() }
   if not adds_up(chosen, magnet, path.cost) { path_is_broken() }
   legs = join_straight_lanes(chosen, proof_only(obstacles), proof_only(start), proof_only(magnet))
   spec done = Search { paths, lanes, obstacles, start, magnet }
@@ -104,7 +107,7 @@ fn search(lanes: [Lane], start: Point, magnet: Point) -> ShortestPaths {
   network.shortest_paths([node(start)], costs)
 }
 
-fn leads(lanes: [Lane], start: Point, goal: Point) -> Bool {
+fn joins_up(lanes: [Lane], start: Point, goal: Point) -> Bool {
   claim result == (are_joined(lanes, start) and (lanes.last()?.leg.to else start) == goal)
 
   var at = start
@@ -163,7 +166,7 @@ fn join_straight_lanes(
   proved require are_passable(lanes, obstacles) and are_joined(lanes, start)
 
   claim is_route(result, obstacles.layout, obstacles.traveler, start)
-  claim end_of(result, start) == (lanes.last()?.leg.to else start)
+  claim point_after(result, start) == (lanes.last()?.leg.to else start)
   claim every leg in result { tracks.is_waypoint(leg.to) }
   claim steps_of(result, start, magnet) <= lane_steps(lanes, magnet)
 
@@ -171,18 +174,19 @@ fn join_straight_lanes(
   for index, lane in lanes {
     invariant if index < lanes.size {
       spec next = lanes[index]
-      steps_of(legs, start, magnet) + next.leg.steps(end_of(legs, start), end_of(legs, magnet))
+      steps_of(legs, start, magnet)
+          + next.leg.steps(point_after(legs, start), point_after(legs, magnet))
         <= lane_steps(lanes[..index + 1], magnet)
     } else {
       steps_of(legs, start, magnet) <= lane_steps(lanes, magnet)
     }
 
     invariant if index < lanes.size {
-      spec from = end_of(legs, start)
+      spec from = point_after(legs, start)
       lanes[index].leg.is_passable(obstacles.layout, obstacles.traveler, from)
         and from.direction_to(lanes[index].leg.to) == lanes[index].direction()
     } else {
-      end_of(legs, start) == (lanes.last()?.leg.to else start)
+      point_after(legs, start) == (lanes.last()?.leg.to else start)
     }
 
     carries_on = lanes.get(index + 1) is some(next)
@@ -190,7 +194,11 @@ fn join_straight_lanes(
       and next.leg.nudges is none
       and lane.leg.nudges is none
     if carries_on {
-      proof geometry.straight_lines_join(end_of(legs, start), lane.leg.to, lanes[index + 1].leg.to)
+      proof geometry.straight_lines_join(
+        point_after(legs, start),
+        lane.leg.to,
+        lanes[index + 1].leg.to,
+      )
     } else {
       legs.push(lane.leg)
     }

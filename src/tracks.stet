@@ -1,8 +1,7 @@
 // Where a piece may be while the magnet works, and where it goes if a hand stops it there.
 //
-// A waypoint is a spot or a clearing. A clearing is the middle of a square of four spots, and has
-// just room for a piece even if all four are taken. The tracks are the straight lines that join
-// neighboring waypoints.
+// A waypoint is a spot, or the middle of a square of four spots. A middle has just room for a piece
+// even if all four are taken. The tracks are the straight lines that join neighboring waypoints.
 part proofs/tracks
 
 import ./geometry { Point, Spot, pitch }
@@ -12,7 +11,8 @@ pub const half = pitch / 2
 // This leaves a nudged piece 30 mm from both the passing piece and its own next neighbor.
 pub const nudge_distance = 10
 
-pub fn is_clearing(point: Point) -> Bool {
+// The claims have their own wording of this, in `is_middle`.
+pub fn is_middle_of_square(point: Point) -> Bool {
   claim result == is_middle(point)
 
   point.offset(-half, -half).spot() is not none and point.offset(half, half).spot() is not none
@@ -24,7 +24,7 @@ pub fn nearest_waypoint(point: Point) -> Point {
   (x, y) = (point.x.floor_mod(pitch), point.y.floor_mod(pitch))
   corner = point.offset(-x, -y)
   middle = corner.offset(half, half)
-  if (x == half or y == half) and is_clearing(middle) { return middle }
+  if (x == half or y == half) and is_middle_of_square(middle) { return middle }
   corner.offset(if x > half { pitch } else { 0 }, if y > half { pitch } else { 0 })
 }
 
@@ -44,8 +44,9 @@ pub spec fn is_middle(point: Point) -> Bool {
 
 pub spec fn is_waypoint(point: Point) -> Bool { is_spot(point) or is_middle(point) }
 
-// Whether a piece here is on a spot, or no farther from one than a nudge takes it.
-pub spec fn is_near_spot(point: Point) -> Bool {
+// Whether this is on the cross that nudges trace around a spot: straight along its file or its
+// rank, as far as a nudge goes. A point on a diagonal is not.
+pub spec fn is_on_nudge_line(point: Point) -> Bool {
   (x, y) = (point.x.floor_mod(pitch), point.y.floor_mod(pitch))
   is_within(point, nudge_distance)
     and (x == 0 or y == 0)
@@ -54,7 +55,7 @@ pub spec fn is_near_spot(point: Point) -> Bool {
 
 pub spec fn is_on_track(point: Point) -> Bool {
   (x, y) = (point.x.floor_mod(pitch), point.y.floor_mod(pitch))
-  is_near_spot(point)
+  is_on_nudge_line(point)
     or (is_within(point, 0)
       and (x == 0 or y == 0 or x == half or y == half or x == y or x + y == pitch))
 }
@@ -66,10 +67,11 @@ pub spec fn are_clear(a: Point, b: Point) -> Bool {
   dx > 28 or dy > 28 or dx + dy >= 40
 }
 
-// Whether a piece here is at most a nudge away from this spot.
+// Whether this is in the square around a spot, at most a nudge from it on each axis. That takes in
+// a traveler that has just set out on a diagonal.
 pub spec fn is_by(point: Point, spot: Spot) -> Bool { point.steps_to(spot.center()) <= 10 }
 
-// Whether a piece here is at most a nudge away from some spot.
+// Whether this is in that square around any spot.
 pub spec fn is_by_a_spot(point: Point) -> Bool {
   (point.x + nudge_distance).floor_mod(pitch) <= 2 * nudge_distance
     and (point.y + nudge_distance).floor_mod(pitch) <= 2 * nudge_distance
@@ -83,25 +85,25 @@ pub spec fn fit(a: Point, b: Point) -> Bool {
   are_clear(a, b)
     and (is_spot(a)
       or is_spot(b)
-      or (is_near_spot(a) and is_near_spot(b))
+      or (is_on_nudge_line(a) and is_on_nudge_line(b))
       or passes(a, b)
       or passes(b, a))
 }
 
-// A piece only travels while another is nudged if it's in a gap, with a clearing to escape to.
+// A piece only travels while another is nudged if it's in a gap, with a middle to escape to.
 spec fn passes(traveler: Point, nudged: Point) -> Bool {
   stop = nearest_waypoint(traveler)
-  is_near_spot(nudged) and is_middle(stop) and are_clear(stop, nudged)
+  is_on_nudge_line(nudged) and is_middle(stop) and are_clear(stop, nudged)
 }
 
-// Whether a piece has yet to reach the clearing that's its nearest waypoint.
+// Whether a piece has yet to reach the middle that's its nearest waypoint.
 pub spec fn is_in_gap(point: Point) -> Bool {
   is_middle(nearest_waypoint(point)) and not is_middle(point)
 }
 
 // ## Lanes
 
-// Whether these are two clearings side by side.
+// Whether these are two middles side by side.
 pub spec fn is_gap(from: Point, to: Point) -> Bool {
   is_middle(from) and is_middle(to) and (to.x - from.x).abs() + (to.y - from.y).abs() == pitch
 }
@@ -111,11 +113,11 @@ pub spec fn flanks(point: Point, from: Point, to: Point) -> Bool {
   is_spot(point) and point.steps_to(from) == half and point.steps_to(to) == half
 }
 
-// Whether a piece that goes from `home` to `aside` is nudged straight out of the gap.
-pub spec fn makes_way(home: Point, aside: Point, from: Point, to: Point) -> Bool {
-  flanks(home, from, to)
-    and 4 * (aside.x - home.x) == 2 * home.x - from.x - to.x
-    and 4 * (aside.y - home.y) == 2 * home.y - from.y - to.y
+// Whether a piece that stands on `spot` is nudged straight out of the gap if it goes to `aside`.
+pub spec fn makes_way(spot: Point, aside: Point, from: Point, to: Point) -> Bool {
+  flanks(spot, from, to)
+    and 4 * (aside.x - spot.x) == 2 * spot.x - from.x - to.x
+    and 4 * (aside.y - spot.y) == 2 * spot.y - from.y - to.y
 }
 
 // Whether these are neighboring waypoints.

@@ -9,12 +9,12 @@ proof fn one_piece_moves(
   points: [Spot?; piece_count],
   piece: Piece,
 ) {
-  require before.shows(was), after.shows(points), are_separate_points(was)
+  require before.shows(was), after.shows(points), pieces_share_no_point(was)
   require every other: Piece {
     other == piece or points[other] == if was[other] == points[piece] { none } else { was[other] }
   }
 
-  claim after.matches(before) or after.follows(before, was[piece], points[piece])
+  claim after.matches(before) or after.is_one_move_from(before, was[piece], points[piece])
 }
 
 // Whichever piece counted on this spot may leave play, and the others stay.
@@ -25,12 +25,12 @@ proof fn one_piece_may_leave(
   points: [Spot?; piece_count],
   spot: Spot,
 ) {
-  require before.shows(was), after.shows(points), are_separate_points(was)
+  require before.shows(was), after.shows(points), pieces_share_no_point(was)
   require every other: Piece {
     points[other] == was[other] or (was[other] == spot and points[other] is none)
   }
 
-  claim after.matches(before) or after.follows(before, spot.unless_slot(), none)
+  claim after.matches(before) or after.is_one_move_from(before, spot.unless_slot(), none)
 
   if pieces.all.first_where(it => points[it] != was[it]) is some(ousted) {
     one_piece_moves(before, after, was, points, ousted)
@@ -68,7 +68,7 @@ proof fn comes_true(
   claim position.is_done_at(homes)
   claim foresees(position, none, points_of(none, now, toyed_with, homes))
 
-  prove pieces.are_separate(homes)
+  prove pieces.share_no_home(homes)
 
   // This spares the prover a long search.
   if order is not :set_up(_) {

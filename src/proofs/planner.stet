@@ -1,7 +1,7 @@
 // Why arranging the pieces comes to an end, and why a squeeze is clear and rightly priced.
 part of planner
 
-proof fn only_one_is_in_a_clearing(layout: Layout, piece: Piece) {
+proof fn only_one_is_on_a_middle(layout: Layout, piece: Piece) {
   require layout.is_settled(), layout.centers[piece] is some(center) and tracks.is_middle(center)
 
   claim layout.others_are_on_spots(piece)
@@ -24,7 +24,7 @@ spec fn count_away(layout: Layout, homes: [Spot; piece_count]) -> Int {
 
 // A piece that's carried home is one fewer to carry. If it can only step aside, it frees a home.
 proof fn carrying_helps(before: Layout, after: Layout, piece: Piece, homes: [Spot; piece_count]) {
-  require pieces.are_separate(homes), after.differs_only_in(piece, before)
+  require pieces.share_no_home(homes), after.differs_only_in(piece, before)
   require before.centers[piece] != homes[piece].center(),
     after.centers[piece] != before.centers[piece]
 

@@ -19,13 +19,13 @@ proof fn reaches_every_free_spot(
 
   claim reaches(paths, goal, max_steps * step_cost)
 
-  spec first = if tracks.is_middle(start) { start } else { clearing_beside(start) }
-  spec last = clearing_beside(goal)
+  spec first = if tracks.is_middle(start) { start } else { middle_beside(start) }
+  spec last = middle_beside(goal)
   prove first == start or gets_to(start, first, lanes, obstacles)
-  reaches_every_clearing(paths, lanes, obstacles, first, last, max_cost)
+  reaches_every_middle(paths, lanes, obstacles, first, last, max_cost)
 }
 
-spec fn clearing_beside(spot: Point) -> Point {
+spec fn middle_beside(spot: Point) -> Point {
   Point {
     x: if spot.x > 0 { spot.x - half } else { spot.x + half },
     y: if spot.y > 0 { spot.y - half } else { spot.y + half },
@@ -33,7 +33,7 @@ spec fn clearing_beside(spot: Point) -> Point {
 }
 
 // Each gap on the way takes one lane, or two by the free spot beside it.
-proof fn reaches_every_clearing(
+proof fn reaches_every_middle(
   paths: ShortestPaths,
   lanes: [Lane],
   obstacles: Obstacles,
@@ -56,12 +56,12 @@ proof fn reaches_every_clearing(
       from.offset((to.x - from.x).sign() * pitch, 0)
     }
 
-    reaches_next_clearing(paths, lanes, obstacles, from, next, cost)
-    reaches_every_clearing(paths, lanes, obstacles, next, to, cost + 2 * max_cost)
+    reaches_next_middle(paths, lanes, obstacles, from, next, cost)
+    reaches_every_middle(paths, lanes, obstacles, next, to, cost + 2 * max_cost)
   }
 }
 
-proof fn reaches_next_clearing(
+proof fn reaches_next_middle(
   paths: ShortestPaths,
   lanes: [Lane],
   obstacles: Obstacles,
@@ -159,7 +159,7 @@ proof fn matches_lane(search: Search, from: Point, to: Point, steps: Int) {
   if from.steps_to(to) == half {
     matches_diagonal(search, from, to, steps)
   } else {
-    // A straight lane takes as many steps as two diagonals, by a clearing or a spot beside it.
+    // A straight lane takes as many steps as two diagonals, by a middle or a spot beside it.
     spec via = beside_lane(from, to)
     matches_diagonal(search, from, via, steps)       // Out to the side,
     matches_diagonal(search, via, to, steps + half)  // and back onto the line.
@@ -168,7 +168,7 @@ proof fn matches_lane(search: Search, from: Point, to: Point, steps: Int) {
 
 spec fn beside_lane(from: Point, to: Point) -> Point {
   opaque
-  inward = clearing_beside(from)
+  inward = middle_beside(from)
   if from.x == to.x {
     Point { x: inward.x, y: (from.y + to.y) / 2 }
   } else {

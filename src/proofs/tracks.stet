@@ -47,7 +47,7 @@ pub proof fn way_to_waypoint_is_clear(from: Point, point: Point, other: Point) {
     prove point == from  // It has nowhere to go.
   } else if is_spot(other) {
     way_is_clear_of_spot(from, point, other)
-  } else if is_near_spot(from) {
+  } else if is_on_nudge_line(from) {
     way_back_is_clear(from, point, other)
   } else {
     way_out_of_gap_is_clear(from, point, other)  // It's passing the other, which is nudged.
@@ -58,7 +58,7 @@ pub proof fn way_to_waypoint_is_on_track(from: Point, point: Point) {
   require is_on_track(from), point.lies_on(from, nearest_waypoint(from))
 
   claim is_on_track(point) and nearest_waypoint(point) == nearest_waypoint(from)
-  claim if is_near_spot(from) { is_near_spot(point) }
+  claim if is_on_nudge_line(from) { is_on_nudge_line(point) }
 }
 
 proof fn way_is_clear_of_spot(from: Point, point: Point, other: Point) {
@@ -69,8 +69,8 @@ proof fn way_is_clear_of_spot(from: Point, point: Point, other: Point) {
 }
 
 proof fn way_back_is_clear(from: Point, point: Point, other: Point) {
-  require is_near_spot(from), point.lies_on(from, nearest_waypoint(from))
-  require is_near_spot(other) or is_middle(other), are_clear(from, other)
+  require is_on_nudge_line(from), point.lies_on(from, nearest_waypoint(from))
+  require is_on_nudge_line(other) or is_middle(other), are_clear(from, other)
 
   claim are_clear(point, other)
 }
@@ -99,27 +99,27 @@ pub proof fn lane_is_clear(from: Point, to: Point, point: Point) {
   }
 }
 
-// A piece can be nudged out of a gap and back, while the traveler waits in either clearing, and
+// A piece can be nudged out of a gap and back, while the traveler waits on either middle, and
 // whether or not the piece that faces it has been nudged.
 pub proof fn nudge_is_clear(
-  home: Point,
+  spot: Point,
   aside: Point,
   facing: Point,
   facing_aside: Point,
   from: Point,
   to: Point,
 ) {
-  require is_gap(from, to), home != facing
-  require makes_way(home, aside, from, to), makes_way(facing, facing_aside, from, to)
+  require is_gap(from, to), spot != facing
+  require makes_way(spot, aside, from, to), makes_way(facing, facing_aside, from, to)
 
   claim every point: Point {
-    if point.lies_on(home, aside) or point.lies_on(aside, home) {
-      is_near_spot(point)
+    if point.lies_on(spot, aside) or point.lies_on(aside, spot) {
+      is_on_nudge_line(point)
         and fit(point, from)
         and fit(point, to)
         and fit(point, facing_aside)
         and every other: Point {
-          if is_spot(other) and other != home { fit(point, other) }
+          if is_spot(other) and other != spot { fit(point, other) }
         }
     }
   }
