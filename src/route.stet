@@ -78,14 +78,14 @@ pub fn find(layout: Layout, piece: Piece, goal: Spot, magnet: Point) -> List<Leg
   lanes = open_lanes(obstacles)
   start = layout.center(piece)
   paths = search(lanes, start, magnet)
-  proof reaches_every_free_spot(paths, lanes, obstacles, start, goal.center())
+  spec done = Search { paths, lanes, obstacles, start, magnet }
+  proof reaches_every_free_spot(done, goal.center())
   path = paths.path(node(goal.center())) else panic("every free spot can be reached")
 
   chosen = path.edges.map(edge => lanes[edge])
   if not joins_up(chosen, start, goal.center()) { path_is_broken() }
-  if not adds_up(chosen, magnet, path.cost) { path_is_broken() }
+  if not adds_up(chosen, start, magnet, path.cost) { path_is_broken() }
   legs = join_straight_lanes(chosen, proof_only(obstacles), proof_only(start), proof_only(magnet))
-  spec done = Search { paths, lanes, obstacles, start, magnet }
   proof no_way_around_is_quicker(done, goal.center(), steps_of(legs, start, magnet))
   legs
 }
@@ -94,39 +94,51 @@ pub fn find(layout: Layout, piece: Piece, goal: Spot, magnet: Point) -> List<Leg
 // checks that.
 pub fn path_is_broken() -> never { panic("a path's edges don't join up or add up") }
 
+// The first lane, which is the one from `start`, includes the magnet's way there. At each later one
+// the magnet is under the piece already.
+fn price(lane: Lane, start: Point, magnet: Point) -> u32 {
+  lane.cost(if lane.from == start { magnet } else { lane.from })
+}
+
 fn search(lanes: [Lane], start: Point, magnet: Point) -> ShortestPaths {
   proved require tracks.is_waypoint(start) and lanes.size <= max_lanes
 
   claim never panics
-  claim result.edge_count == lanes.size and reaches(result, start, 0) and follows(result, lanes)
+  claim result.edge_count == lanes.size and reaches(result, start, 0)
   claim is_cheapest(result, lanes, start, magnet)
 
   edges = lanes.map(lane => (node(lane.from), node(lane.leg.to)))
   network = graph.Network.from_edges(node_count, edges) else panic("each waypoint has a node")
-  costs = lanes.map(lane => lane.cost(if lane.from == start { magnet } else { lane.from }))
+  costs = lanes.map(lane => price(lane, start, magnet))
   network.shortest_paths([node(start)], costs)
 }
 
+// Whether these lanes go from `start` to `goal`, and only the first of them leaves `start`.
 fn joins_up(lanes: [Lane], start: Point, goal: Point) -> Bool {
-  claim result == (are_joined(lanes, start) and (lanes.last()?.leg.to else start) == goal)
+  claim result
+    == (are_joined(lanes, start)
+      and never_return(lanes, start)
+      and (lanes.last()?.leg.to else start) == goal)
 
   var at = start
   for lane in lanes {
-    if lane.from != at { return false }
+    if lane.from != at or lane.leg.to == start { return false }
     at = lane.leg.to
   }
 
   at == goal
 }
 
-fn adds_up(lanes: [Lane], magnet: Point, cost: Int) -> Bool {
+fn adds_up(lanes: [Lane], start: Point, magnet: Point, cost: Int) -> Bool {
+  proved require are_joined(lanes, start) and never_return(lanes, start)
+
   claim if result { lane_steps(lanes, magnet) * step_cost <= cost }
 
   var left = cost
   for index, lane in lanes {
     invariant lane_steps(lanes[..index], magnet) * step_cost <= cost - left
 
-    spent = lane.cost(if index == 0 { magnet } else { lane.from })
+    spent = price(lane, start, magnet)
     if spent > left { return false }
     left -= spent
   }
@@ -145,6 +157,10 @@ spec fn are_joined(lanes: [Lane], start: Point) -> Bool {
   every index, lane in lanes {
     lane.from == if index == 0 { start } else { lanes[index - 1].leg.to }
   }
+}
+
+spec fn never_return(lanes: [Lane], start: Point) -> Bool {
+  every lane in lanes { lane.leg.to != start }
 }
 
 // The graph has a node for every half pitch, though only waypoints have edges.
@@ -213,24 +229,11 @@ spec fn reaches(paths: ShortestPaths, point: Point, cost: Int) -> Bool {
   tracks.is_waypoint(point) and paths.cost(node(point)) is some(found) and found <= cost
 }
 
-// Whether the search went along each lane whose beginning it reached.
-spec fn follows(paths: ShortestPaths, lanes: [Lane]) -> Bool {
-  every lane in lanes {
-    if paths.cost(node(lane.from)) is some(cost) and cost <= cost_limit {
-      reaches(paths, lane.leg.to, cost + max_cost)
-    }
-  }
-}
-
 // Whether no lane that the search went along is a cheaper way to its end.
 spec fn is_cheapest(paths: ShortestPaths, lanes: [Lane], start: Point, magnet: Point) -> Bool {
   every lane in lanes {
     if paths.cost(node(lane.from)) is some(cost) and cost <= cost_limit {
-      reaches(
-        paths,
-        lane.leg.to,
-        cost + lane.cost(if lane.from == start { magnet } else { lane.from }),
-      )
+      reaches(paths, lane.leg.to, cost + price(lane, start, magnet))
     }
   }
 }

@@ -7,85 +7,6 @@ const cost_limit = 100 * max_cost
 // No two waypoints are farther apart than this, even on a crowded board.
 const max_steps = 42_000
 
-proof fn reaches_every_free_spot(
-  paths: ShortestPaths,
-  lanes: [Lane],
-  obstacles: Obstacles,
-  start: Point,
-  goal: Point,
-) {
-  require are_complete(lanes, obstacles), follows(paths, lanes), reaches(paths, start, 0)
-  require obstacles.on(start) is none, tracks.is_spot(goal), obstacles.on(goal) is none
-
-  claim reaches(paths, goal, max_steps * step_cost)
-
-  spec first = if tracks.is_middle(start) { start } else { middle_beside(start) }
-  spec last = middle_beside(goal)
-  prove first == start or gets_to(start, first, lanes, obstacles)
-  reaches_every_middle(paths, lanes, obstacles, first, last, max_cost)
-}
-
-spec fn middle_beside(spot: Point) -> Point {
-  Point {
-    x: if spot.x > 0 { spot.x - half } else { spot.x + half },
-    y: if spot.y > 0 { spot.y - half } else { spot.y + half },
-  }
-}
-
-// Each gap on the way takes one lane, or two by the free spot beside it.
-proof fn reaches_every_middle(
-  paths: ShortestPaths,
-  lanes: [Lane],
-  obstacles: Obstacles,
-  from: Point,
-  to: Point,
-  cost: Int,
-) {
-  spec gaps = ((to.x - from.x).abs() + (to.y - from.y).abs()) / pitch
-
-  require are_complete(lanes, obstacles), follows(paths, lanes), reaches(paths, from, cost)
-  require tracks.is_middle(from), tracks.is_middle(to), cost + 2 * max_cost * gaps <= cost_limit
-  decreases gaps
-
-  claim reaches(paths, to, cost + 2 * max_cost * gaps)
-
-  if from != to {
-    spec next = if from.x == to.x {
-      from.offset(0, (to.y - from.y).sign() * pitch)
-    } else {
-      from.offset((to.x - from.x).sign() * pitch, 0)
-    }
-
-    reaches_next_middle(paths, lanes, obstacles, from, next, cost)
-    reaches_every_middle(paths, lanes, obstacles, next, to, cost + 2 * max_cost)
-  }
-}
-
-proof fn reaches_next_middle(
-  paths: ShortestPaths,
-  lanes: [Lane],
-  obstacles: Obstacles,
-  from: Point,
-  to: Point,
-  cost: Int,
-) {
-  require are_complete(lanes, obstacles), follows(paths, lanes), reaches(paths, from, cost)
-  require tracks.is_gap(from, to), cost + max_cost <= cost_limit
-
-  claim reaches(paths, to, cost + 2 * max_cost)
-
-  prove gets_to(from, to, lanes, obstacles)
-
-  // If there's no lane through the gap, there are two by way of the free spot beside it.
-  prove every side: Point {
-    if tracks.flanks(side, from, to) and obstacles.on(side) is none {
-      reaches(paths, to, cost + 2 * max_cost)
-    }
-  }
-}
-
-// ## Going around
-
 spec data Search {
   paths: ShortestPaths,
   lanes: List<Lane>,
@@ -100,6 +21,69 @@ spec fn Search.is_done(self) -> Bool {
     and is_cheapest(@paths, @lanes, @start, @magnet)
     and reaches(@paths, @start, 0)
 }
+
+// ## Reaching every spot
+
+proof fn reaches_every_free_spot(search: Search, goal: Point) {
+  spec (start, obstacles) = (search.start, search.obstacles)
+
+  require search.is_done(), obstacles.on(start) is none
+  require tracks.is_spot(goal), obstacles.on(goal) is none
+
+  claim reaches(search.paths, goal, max_steps * step_cost)
+
+  spec first = if tracks.is_middle(start) { start } else { middle_beside(start) }
+  spec last = middle_beside(goal)
+  prove first == start or gets_to(start, first, search.lanes, obstacles)
+  reaches_every_middle(search, first, last, max_cost)
+}
+
+spec fn middle_beside(spot: Point) -> Point {
+  Point {
+    x: if spot.x > 0 { spot.x - half } else { spot.x + half },
+    y: if spot.y > 0 { spot.y - half } else { spot.y + half },
+  }
+}
+
+// Each gap on the way takes one lane, or two by the free spot beside it.
+proof fn reaches_every_middle(search: Search, from: Point, to: Point, cost: Int) {
+  spec gaps = ((to.x - from.x).abs() + (to.y - from.y).abs()) / pitch
+
+  require search.is_done(), reaches(search.paths, from, cost)
+  require tracks.is_middle(from), tracks.is_middle(to), cost + 2 * max_cost * gaps <= cost_limit
+  decreases gaps
+
+  claim reaches(search.paths, to, cost + 2 * max_cost * gaps)
+
+  if from != to {
+    spec next = if from.x == to.x {
+      from.offset(0, (to.y - from.y).sign() * pitch)
+    } else {
+      from.offset((to.x - from.x).sign() * pitch, 0)
+    }
+
+    reaches_next_middle(search, from, next, cost)
+    reaches_every_middle(search, next, to, cost + 2 * max_cost)
+  }
+}
+
+proof fn reaches_next_middle(search: Search, from: Point, to: Point, cost: Int) {
+  require search.is_done(), reaches(search.paths, from, cost)
+  require tracks.is_gap(from, to), cost + max_cost <= cost_limit
+
+  claim reaches(search.paths, to, cost + 2 * max_cost)
+
+  prove gets_to(from, to, search.lanes, search.obstacles)
+
+  // If there's no lane through the gap, there are two by way of the free spot beside it.
+  prove every side: Point {
+    if tracks.flanks(side, from, to) and search.obstacles.on(side) is none {
+      reaches(search.paths, to, cost + 2 * max_cost)
+    }
+  }
+}
+
+// ## Going around
 
 // Whether the search got here as cheaply as a way around of this many steps would. Such a way's
 // length is at most twice its steps.
