@@ -8,16 +8,30 @@ import ./layout { Layout }
 import ./pieces { Piece }
 import ./tracks { half, is_middle_of_square, nudge_distance }
 
-// Lengths are about the distance that the magnet goes, in millimeters. They only decide between
-// routes of equally many steps, so that a piece doesn't zigzag.
+// A lane's cost is its steps, each worth `step_cost`, plus its length. So lengths only decide
+// between routes of equally many steps, which keeps a piece from zigzagging. They're about the
+// distance that the magnet goes, in millimeters.
 const line_length = pitch
 const diagonal_length = 29
 const open_gap_length = pitch + 1  // Of two equal routes, take the one along the board's lines.
-const squeeze_length = pitch + 200
 
-// One step costs more than any route's length.
+// This is a low guess at the magnet's extra way to open and close a gap, which is really 240 steps.
+// Because it's low, a route that nudges tends to win a tie, so changing it changes plans.
+const nudging_length = 200
+const squeeze_length = pitch + nudging_length
+
+// No lane that nudges nothing is longer than this for each of its steps. A diagonal comes nearest.
+const max_length_per_step = 2
+
+// One step costs more than the length of any route that could be chosen.
 pub const step_cost = 100_000
-pub const max_cost = 1_000 * step_cost
+
+// The most that a step costs with its share of the length, on a lane that nudges nothing.
+pub const max_open_step_cost = step_cost + max_length_per_step
+
+// Any two points are within 700 steps, so the magnet's way to a lane and a squeeze take under this.
+pub const max_lane_steps = 1_000
+pub const max_cost = max_lane_steps * step_cost
 
 // From the first piece of a gap, the magnet slides each of the two out and back, crosses between
 // them twice, goes to the traveler and away again, carries it through, and ends under it.
@@ -40,12 +54,12 @@ pub fn Leg.steps(self, from: Point, magnet: Point) -> Int {
 
 pub type Lane { pub readonly from: Point, pub readonly leg: Leg, length: Size }
   claim tracks.is_lane(@from, @leg.to) and @length <= squeeze_length
-  claim @leg.nudges is not none or @length <= 2 * @from.steps_to(@leg.to)
+  claim @leg.nudges is not none or @length <= max_length_per_step * @from.steps_to(@leg.to)
 
 pub fn Lane.cost(self, magnet: Point) -> u32 {
   spec steps = @leg.steps(@from, magnet)
   claim steps * step_cost <= result <= max_cost
-  claim @leg.nudges is not none or result <= steps * (step_cost + 2)
+  claim @leg.nudges is not none or result <= steps * max_open_step_cost
 
   u32(@leg.steps(@from, magnet) * step_cost + @length)
 }
@@ -282,7 +296,7 @@ fn add_open_lane(
 ) {
   proved require are_passable(lanes, obstacles)
     and tracks.is_lane(from, to)
-    and length <= 2 * from.steps_to(to)
+    and length <= max_length_per_step * from.steps_to(to)
   proved require every point: Point {
     if tracks.is_spot(point) and (point == from or point == to or tracks.flanks(point, from, to)) {
       obstacles.on(point) is none

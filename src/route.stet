@@ -5,7 +5,7 @@ import graph { ShortestPaths }
 import ./geometry { Point, Spot, pitch }
 import ./lanes {
   Lane, Leg, Obstacles, are_complete, are_passable, gets_to, has_lane, is_open, is_way_around,
-  max_cost, max_lanes, open_lanes, step_cost,
+  max_cost, max_lane_steps, max_lanes, max_open_step_cost, open_lanes, step_cost,
 }
 import ./layout { Layout }
 import ./pieces { Piece }
@@ -110,7 +110,10 @@ fn search(lanes: [Lane], start: Point, magnet: Point) -> ShortestPaths {
   edges = lanes.map(lane => (node(lane.from), node(lane.leg.to)))
   network = graph.Network.from_edges(node_count, edges) else panic("each waypoint has a node")
   costs = lanes.map(lane => price(lane, start, magnet))
-  network.shortest_paths([node(start)], costs)
+
+  // The type shows that it's in the graph, which spares a check at run time.
+  first: Node = node(start)
+  network.shortest_paths([first], costs)
 }
 
 // Whether these lanes go from `start` to `goal`, and only the first of them leaves `start`.
@@ -166,6 +169,8 @@ spec fn never_return(lanes: [Lane], start: Point) -> Bool {
 // The graph has a node for every half pitch, though only waypoints have edges.
 const nodes_per_row = 2 * (geometry.file_count + 4) - 1
 const node_count = nodes_per_row * (2 * geometry.rank_count - 1)
+
+type Node = Int where 0 <= it < node_count
 
 fn node(waypoint: Point) -> Int {
   claim if tracks.is_waypoint(waypoint) { 0 <= result < node_count }

@@ -4,8 +4,14 @@ part of route
 // The search would take a large enough cost for no path at all, so the proofs keep below this.
 const cost_limit = 100 * max_cost
 
-// No two waypoints are farther apart than this, even on a crowded board.
-const max_steps = 42_000
+// From a middle in one corner to the one opposite, a piece passes every column and rank of spots
+// but the outermost, each by a gap.
+const max_gaps = (geometry.file_count + 4 - 2) + (geometry.rank_count - 2)
+
+// So even on a crowded board, no trip needs more steps than this: a lane to a middle, up to two for
+// each gap, and one to the goal. It's few enough that the lengths of an open way that long are
+// worth less than one step.
+const max_steps = (1 + 2 * max_gaps + 1) * max_lane_steps
 
 spec data Search {
   paths: ShortestPaths,
@@ -85,10 +91,9 @@ proof fn reaches_next_middle(search: Search, from: Point, to: Point, cost: Int) 
 
 // ## Going around
 
-// Whether the search got here as cheaply as a way around of this many steps would. Such a way's
-// length is at most twice its steps.
+// Whether the search got here as cheaply as a way around of this many steps would.
 spec fn Search.matches(self, point: Point, steps: Int) -> Bool {
-  point == @start or reaches(@paths, point, steps * (step_cost + 2))
+  point == @start or reaches(@paths, point, steps * max_open_step_cost)
 }
 
 proof fn no_way_around_is_quicker(search: Search, goal: Point, steps: Int) {
