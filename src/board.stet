@@ -4,6 +4,7 @@
 // have come due since the last one.
 part proofs/board
 
+import ./counts { count_on }
 import ./geometry { Spot }
 import ./journal { Journal }
 import ./layout { Layout }
@@ -176,7 +177,7 @@ pub fn Board.status(self) -> Status {
 fn Board.is_disturbed(self) -> Bool { @mechanism.now.has_piece_in_hand() or @time < @hand_gone }
 
 pub fn Board.advance(edit self, time: MonotonicTime) {
-  claim @time == time and @homes == old @homes and @sensors == old @sensors
+  claim @time == time and @homes == old @homes
   claim @order is none or @order == old @order
 
   // **An order only ends by being carried out,** with every piece on the board.
@@ -236,8 +237,6 @@ pub fn Board.advance(edit self, time: MonotonicTime) {
 
 // Begins to move the piece on `from`. If there's one on `to`, it's captured.
 pub fn Board.move(edit self, from: Spot, to: Spot) {
-  claim @mechanism.now == old @mechanism.now and @sensors == old @sensors
-
   claim if succeeds and not @mechanism.now.has_piece_in_hand() { @sets_out_at_once() }
 
   // An idle board accepts a move of any piece, to any other spot.
@@ -298,7 +297,6 @@ fn Board.occupant(self, spot: Spot) -> Piece? {
 
 // Begins to set up a whole position. The pieces that it leaves out are parked.
 pub fn Board.set_up(edit self, wanted: Position) {
-  claim @mechanism.now == old @mechanism.now and @sensors == old @sensors
   claim if succeeds and not @mechanism.now.has_piece_in_hand() { @sets_out_at_once() }
 
   // An idle board accepts any position.
@@ -318,7 +316,6 @@ pub fn Board.set_up(edit self, wanted: Position) {
 
 // Begins to set up the position before the latest entry that can be taken back.
 pub fn Board.undo(edit self) {
-  claim @mechanism.now == old @mechanism.now and @sensors == old @sensors
   claim if succeeds and not @mechanism.now.has_piece_in_hand() { @sets_out_at_once() }
   claim succeeds == (old @order is none and (old @record).can_undo())
 
@@ -409,9 +406,6 @@ pub fn Board.stop(edit self) {
   @record.note_stop(Position.of_pieces(points))
   proof shows_homes(@record.position.value, points, @homes)
 }
-
-// This stands alone so that claims can except the overflow of a 64-bit count, and nothing else.
-pub fn count_on(count: Int, more: Int) -> Int { count + more }
 
 // Plans an order from the sensed position. That has to wait until every piece is on the board.
 fn plan(

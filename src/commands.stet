@@ -1,7 +1,8 @@
 // Carries out a request, and words its reply. Nothing here waits.
 //
 // The claims say 1_000 and not `journal.max_kept` on purpose, as those in record.stet do.
-import ./board { Board, count_on }
+import ./board { Board }
+import ./counts { count_on }
 import ./journal { Journal }
 import ./layout { Layout }
 import ./mechanism { Stroke }
