@@ -5,6 +5,7 @@
 part proofs/board
 
 import ./counts { count_on }
+import ./game { Game, comes_true, points_of }
 import ./geometry { Spot }
 import ./journal { Journal }
 import ./layout { Layout }
@@ -13,7 +14,7 @@ import ./orders { Move, Order }
 import ./parking { Parking }
 import ./pieces { Piece, piece_count }
 import ./planner
-import ./position { Position, pieces_share_no_point }
+import ./position { Position }
 import ./record { Record }
 import ./refusal { Refusal }
 import ./route
@@ -31,16 +32,9 @@ pub type Board {
   pub readonly mechanism: Mechanism,
   pub readonly sensors: Journal<Report> = Journal(),
   pub readonly record: Record = Record(),
-
-  // Where each piece belongs. An order or a hand changes that, and a nudge doesn't.
-  pub readonly homes: [Spot; piece_count],
-
+  pub readonly game: Game = Game {},
   parking: Parking = Parking(),  // As of the latest plan.
 
-  // The lifted pieces whose homes no other piece has been put on since.
-  toyed_with: List<Piece> = [],
-
-  pub readonly order: Order? = none,      // It's none once it has been carried out.
   pub readonly order_number: Int = 0,     // Of the latest order. They count from 1.
   pub readonly is_stopped: Bool = false,  // Whether `STOP` has cut the latest order short.
   pub readonly steps_done: Int = 0,       // For the latest order.
@@ -53,30 +47,31 @@ pub type Board {
   pub readonly hand_gone: MonotonicTime = MonotonicTime.distant_past(),
 }
   // **When the magnet has finished, every piece is where it belongs,** unless a hand has it.
-  claim if @order is none {
+  claim if @game.order is none {
     @mechanism.strokes.is_empty() and every piece: Piece {
       @mechanism.now.centers[piece] is none
-        or @mechanism.now.centers[piece] == @homes[piece].center()
+        or @mechanism.now.centers[piece] == @game.homes[piece].center()
     }
   }
 
   // Until then, the plan ends with every piece where it belongs, and that's what was ordered.
-  claim @mechanism.now.has_piece_in_hand()
-    or every piece: Piece { @mechanism.planned.centers[piece] == @homes[piece].center() }
-  claim if @order is some(order) {
-    @mechanism.now.has_piece_in_hand() or order.is_done_at(@homes)
+  claim @mechanism.now.has_piece_in_hand() or every piece: Piece {
+    @mechanism.planned.centers[piece] == @game.homes[piece].center()
+  }
+  claim if @game.order is some(order) {
+    @mechanism.now.has_piece_in_hand() or order.is_done_at(@game.homes)
   }
 
   // **Every plan parks pieces in turn, and brings none back needlessly.**
-  claim if @order is some(order) {
-    @mechanism.now.has_piece_in_hand() or order.parks_properly(@parking, @homes)
+  claim if @game.order is some(order) {
+    @mechanism.now.has_piece_in_hand() or order.parks_properly(@parking, @game.homes)
   }
 
   // **During a move, the rest of the game is never more than a nudge out of place.**
-  claim if @order is some(order) { bystanders_rest(order, @mechanism, @homes) }
+  claim if @game.order is some(order) { bystanders_rest(order, @mechanism, @game.homes) }
 
   // A poll's numbers are true. The steps that aren't done are those that the magnet has left.
-  claim if @order is not none and @mechanism.now.has_piece_in_hand() {
+  claim if @game.order is not none and @mechanism.now.has_piece_in_hand() {
     @mechanism.strokes.is_empty()
   } else {
     @steps_planned - @steps_done == @mechanism.distance_left()
@@ -84,12 +79,15 @@ pub type Board {
 
   claim @step_time > 0s
   claim every method { @step_time == old @step_time }
-  claim every piece in @toyed_with { @mechanism.now.centers[piece] is none }
+  claim every piece: Piece {
+    if @game.is_ousted[piece] { @mechanism.now.centers[piece] is none }
+  }
 
   // A move's two spots can't each mean more than one piece.
-  claim if @order is none {
+  claim if @game.order is none {
     every a: Piece, b: Piece {
-      a == b or not (@counts_as_on(a, @homes[a]) and @counts_as_on(b, @homes[a]))
+      a == b
+        or not (@game.counts_as_on(a, @game.homes[a]) and @game.counts_as_on(b, @game.homes[a]))
     }
   }
 
@@ -103,26 +101,18 @@ pub type Board {
   claim every method except [lift, place] { @sensors == old @sensors }
 
   // **The record never misleads.** An idle board shows its position, unless a hand has a piece.
-  claim if @order is none and not @mechanism.now.has_piece_in_hand() {
-    @record.position.is_done_at(@homes)
+  claim if @game.order is none and not @mechanism.now.has_piece_in_hand() {
+    @record.position.is_done_at(@game.homes)
   }
 
   // Until then, it has the position that the pieces will be in.
-  claim foresees(
-    @record.position.value,
-    @order,
-    points_of(@order, @mechanism.now, @toyed_with, @homes),
-  )
+  claim @game.foresees(@record.position.value)
 
   // **Only an order, a stop or a placing adds an entry,** and never the magnet or a lift.
   claim every method except [move, set_up, undo, start, stop, place] { @record == old @record }
 
   // Nothing cuts short the wait for a hand to withdraw.
   claim every method except [place] { @hand_gone == old @hand_gone }
-
-spec fn Board.counts_as_on(self, piece: Piece, spot: Spot) -> Bool {
-  @homes[piece] == spot and (@mechanism.now.centers[piece] is not none or @toyed_with.has(piece))
-}
 
 // When the magnet will have finished, in microseconds, if no hand disturbs it again.
 spec fn Board.finish_time(self) -> Int { @after_steps(@last_step, @mechanism.distance_left()) }
@@ -139,7 +129,7 @@ spec fn Board.sets_out_at_once(self) -> Bool {
 }
 
 // Whether a piece is at most a nudge away from its home, and no stroke will take it farther.
-spec fn Board.is_resting(self, piece: Piece) -> Bool { @mechanism.keeps(piece, @homes[piece]) }
+spec fn Board.is_resting(self, piece: Piece) -> Bool { @mechanism.keeps(piece, @game.homes[piece]) }
 
 spec fn bystanders_rest(order: Order, mechanism: Mechanism, homes: [Spot; piece_count]) -> Bool {
   every piece: Piece {
@@ -151,44 +141,44 @@ spec fn bystanders_rest(order: Order, mechanism: Mechanism, homes: [Spot; piece_
 
 // Whether the order, if there is one, leaves alone a piece that was resting on this spot.
 spec fn Board.respects(self, piece: Piece, spot: Spot) -> Bool {
-  (if @order is some(order) {
-    order.allows(piece, spot, @homes[piece])
+  (if @game.order is some(order) {
+    order.allows(piece, spot, @game.homes[piece])
   } else {
-    @homes[piece] == spot
-  }) and if @homes[piece] == spot { @is_resting(piece) }
+    @game.homes[piece] == spot
+  }) and if @game.homes[piece] == spot { @is_resting(piece) }
 }
 
 spec fn Board.respects_all_but(self, touched: Piece?, before: Board) -> Bool {
   every piece: Piece {
-    if touched != piece and before.is_resting(piece) { @respects(piece, before.homes[piece]) }
+    if touched != piece and before.is_resting(piece) { @respects(piece, before.game.homes[piece]) }
   }
 }
 
 pub fn Board.new(speed: Speed) -> Board {
   claim result.step_time == 1s / speed
 
-  Board { mechanism: Mechanism(Layout.opening()), homes: pieces.opening, step_time: 1s / speed }
+  Board { mechanism: Mechanism(Layout.opening()), step_time: 1s / speed }
 }
 
 pub fn Board.status(self) -> Status {
-  if @order is none { :idle } else if @is_disturbed() { :paused } else { :moving }
+  if @game.order is none { :idle } else if @is_disturbed() { :paused } else { :moving }
 }
 
 fn Board.is_disturbed(self) -> Bool { @mechanism.now.has_piece_in_hand() or @time < @hand_gone }
 
 pub fn Board.advance(edit self, time: MonotonicTime) {
-  claim @time == time and @homes == old @homes
-  claim @order is none or @order == old @order
+  claim @time == time and @game.homes == old @game.homes
+  claim @game.order is none or @game.order == old @game.order
 
   // **An order only ends by being carried out,** with every piece on the board.
-  claim if old @order is some(order) and @order is none {
-    order.is_done_at(@homes)
-      and every piece: Piece { @mechanism.now.centers[piece] == @homes[piece].center() }
+  claim if old @game.order is some(order) and @game.order is none {
+    order.is_done_at(@game.homes)
+      and every piece: Piece { @mechanism.now.centers[piece] == @game.homes[piece].center() }
   }
 
   // **Nothing moves while a hand is on the board.**
   claim if old @mechanism.now.has_piece_in_hand() or time < old @hand_gone {
-    @mechanism == old @mechanism and @order == old @order
+    @mechanism == old @mechanism and @game.order == old @game.order
   }
 
   claim every piece: Piece {
@@ -207,7 +197,8 @@ pub fn Board.advance(edit self, time: MonotonicTime) {
   claim if time < MonotonicTime.distant_future() {
     @finish_time() == (old self).finish_time()
       and if not @is_disturbed() {
-        (@order is none) == (old @mechanism.strokes.is_empty() or micros(time) >= @finish_time())
+        (@game.order is none)
+          == (old @mechanism.strokes.is_empty() or micros(time) >= @finish_time())
       }
   }
 
@@ -226,11 +217,11 @@ pub fn Board.advance(edit self, time: MonotonicTime) {
     @steps_done += 1
   }
 
-  proof if @mechanism.strokes.is_empty() and @order is some(order) {
-    comes_true(@record.position.value, order, @mechanism.now, @toyed_with, @homes)
+  proof if @mechanism.strokes.is_empty() and @game.order is not none {
+    comes_true(@game, @record.position.value)
   }
 
-  if @mechanism.strokes.is_empty() { @order = none }
+  if @mechanism.strokes.is_empty() { @game.order = none }
 }
 
 // ## Orders
@@ -240,29 +231,32 @@ pub fn Board.move(edit self, from: Spot, to: Spot) {
   claim if succeeds and not @mechanism.now.has_piece_in_hand() { @sets_out_at_once() }
 
   // An idle board accepts a move of any piece, to any other spot.
-  claim if old @order is none and from != to and not (old @mechanism).now.is_free(from) { succeeds }
+  claim if old @game.order is none and from != to and not (old @mechanism).now.is_free(from) {
+    succeeds
+  }
+
   claim if succeeds {
-    @order is some(:move(move))
-      and (old @homes)[move.piece] == from
+    @game.order is some(:move(move))
+      and (old @game.homes)[move.piece] == from
       and move.to == to
       and ((old @mechanism).now.is_free(to) or move.captured == (old @mechanism).now.piece_on(to))
   }
 
   // That goes for a piece that a hand is toying with, too.
   claim succeeds
-    == (old @order is none
+    == (old @game.order is none
       and from != to
-      and any piece: Piece { (old self).counts_as_on(piece, from) })
-  claim if succeeds and @order is some(:move(move)) {
-    (old self).counts_as_on(move.piece, from) and every piece: Piece {
-      (move.captured == piece) == (old self).counts_as_on(piece, to)
+      and any piece: Piece { (old @game).counts_as_on(piece, from) })
+  claim if succeeds and @game.order is some(:move(move)) {
+    (old @game).counts_as_on(move.piece, from) and every piece: Piece {
+      (move.captured == piece) == (old @game).counts_as_on(piece, to)
     }
   }
 
   // **A move leaves the rest of the game alone,** and the parked pieces too.
   claim every piece: Piece {
-    spec home = (old @homes)[piece]
-    home == from or home == to or @homes[piece] == home
+    spec home = (old @game.homes)[piece]
+    home == from or home == to or @game.homes[piece] == home
   }
 
   claim if succeeds { @respects_all_but(none, old self) } else { self == old self }
@@ -270,29 +264,12 @@ pub fn Board.move(edit self, from: Spot, to: Spot) {
   claim if succeeds { @record.notes(:order, old @record) }
 
   if from == to { fail Refusal.same }
-  if @order is not none { fail Refusal.busy }
-  piece = @occupant(from) else fail Refusal.empty
-  order: Order = :move(Move { piece, to, captured: @occupant(to) })
-
-  points = game_points(order, @mechanism.now, @toyed_with, @homes)
-  spec was = points_of(none, @mechanism.now, @toyed_with, @homes)
-  prove @record.position.shows(was) and pieces_share_no_point(was)
-  prove was[piece] == from.unless_slot() and points[piece] == to.unless_slot()
-  position = Position.of_pieces(points)
-  proof one_piece_moves(@record.position.value, position, was, points, piece)
+  if @game.order is not none { fail Refusal.busy }
+  piece = @game.occupant(from) else fail Refusal.empty
+  move = Move { piece, to, captured: @game.occupant(to) }
   var record = @record
-  record.note_move(from.unless_slot(), to.unless_slot(), position)
-  prove record.position.shows(points)
-  @start(order, record)
-}
-
-// A piece that a hand is toying with still counts as being on its spot.
-fn Board.occupant(self, spot: Spot) -> Piece? {
-  proved require @order is none
-
-  claim every piece: Piece { (result == piece) == @counts_as_on(piece, spot) }
-
-  @mechanism.now.piece_on(spot) else @toyed_with.first_where(piece => @homes[piece] == spot)
+  @game.note_move(move, edit record)
+  @start(:move(move), record)
 }
 
 // Begins to set up a whole position. The pieces that it leaves out are parked.
@@ -300,15 +277,15 @@ pub fn Board.set_up(edit self, wanted: Position) {
   claim if succeeds and not @mechanism.now.has_piece_in_hand() { @sets_out_at_once() }
 
   // An idle board accepts any position.
-  claim succeeds == (old @order is none)
-  claim if succeeds { @order == :set_up(wanted) } else { self == old self }
+  claim succeeds == (old @game.order is none)
+  claim if succeeds { @game.order == :set_up(wanted) } else { self == old self }
 
   // **A piece that's in place stays there,** and a parked one keeps its slot or comes into play.
   claim if succeeds { @respects_all_but(none, old self) }
 
   claim if succeeds { @record.notes(:order, old @record) }
 
-  if @order is not none { fail Refusal.busy }
+  if @game.order is not none { fail Refusal.busy }
   var record = @record
   record.note_set_up(wanted)
   @start(:set_up(wanted), record)
@@ -317,18 +294,18 @@ pub fn Board.set_up(edit self, wanted: Position) {
 // Begins to set up the position before the latest entry that can be taken back.
 pub fn Board.undo(edit self) {
   claim if succeeds and not @mechanism.now.has_piece_in_hand() { @sets_out_at_once() }
-  claim succeeds == (old @order is none and (old @record).can_undo())
+  claim succeeds == (old @game.order is none and (old @record).can_undo())
 
   // **It works as a `SETUP` does.**
   claim if succeeds {
     @record.undoes(old @record)
-      and @order == :set_up(@record.position.value)
+      and @game.order == :set_up(@record.position.value)
       and @respects_all_but(none, old self)
   } else {
     self == old self
   }
 
-  if @order is not none { fail Refusal.busy }
+  if @game.order is not none { fail Refusal.busy }
   var record = @record
   record.undo()
   @start(:set_up(record.position.value), record)
@@ -336,20 +313,11 @@ pub fn Board.undo(edit self) {
 
 // `record` has this order's entry, if it makes one.
 fn Board.start(edit self, take order: Order, take record: Record) {
-  proved require @order is none
-  proved require foresees(
-    record.position.value,
-    order,
-    points_of(order, @mechanism.now, @toyed_with, @homes),
-  )
+  proved require @game.order is none
+  proved require Game { ..@game, order }.foresees(record.position.value)
 
-  plan(order, edit @mechanism, edit @parking, edit @homes)
-  prove if order is :move(_) {
-    points_of(order, @mechanism.now, @toyed_with, @homes)
-      == points_of(order, @mechanism.now, @toyed_with, old @homes)
-  }
-
-  @order = order
+  @game.order = order
+  plan(edit @game, edit @mechanism, edit @parking)
   @record = record
   @order_number = count_on(@order_number, 1)
   @is_stopped = false
@@ -360,7 +328,7 @@ fn Board.start(edit self, take order: Order, take record: Record) {
 
 // Ends the order early. A piece that's on its way goes on, and the others stay where they are.
 pub fn Board.stop(edit self) {
-  claim succeeds == (old @order is not none and not @mechanism.now.has_piece_in_hand())
+  claim succeeds == (old @game.order is not none and not @mechanism.now.has_piece_in_hand())
   claim if fails or old @is_stopped { self == old self }
   claim @order_number == old @order_number and @steps_done == old @steps_done
   claim @last_step == old @last_step
@@ -371,9 +339,10 @@ pub fn Board.stop(edit self) {
     // The piece that's on its way keeps its strokes, and that trip is a move.
     @mechanism.is_cut_from(old @mechanism)
       and if traveler is some(piece) {
-        @order == :move(Move { piece, to: @homes[piece], captured: none })
+        @game.order == :move(Move { piece, to: @game.homes[piece], captured: none })
       } else {
-        @order is none | some(:put_back) and (@order is none) == @mechanism.now.is_on_spots()
+        @game.order is none | some(:put_back)
+          and (@game.order is none) == @mechanism.now.is_on_spots()
       }
   }
 
@@ -383,17 +352,17 @@ pub fn Board.stop(edit self) {
   }
 
   // **The record says where the pieces will be left.**
-  claim if succeeds and not old @is_stopped { @record.position.is_done_at(@homes) }
+  claim if succeeds and not old @is_stopped { @record.position.is_done_at(@game.homes) }
 
-  if @order is none { fail Refusal.idle }
+  if @game.order is none { fail Refusal.idle }
   if @mechanism.now.has_piece_in_hand() { fail Refusal.lifted }
   if @is_stopped { return }
 
   @mechanism.cut_short()
-  @homes = @mechanism.planned.spots()
-  @parking.update(@mechanism.planned, @homes)
-  @order = if @mechanism.traveler is some(piece) {
-    :move(Move { piece, to: @homes[piece], captured: none })
+  @game.homes = @mechanism.planned.spots()
+  @parking.update(@mechanism.planned, @game.homes)
+  @game.order = if @mechanism.traveler is some(piece) {
+    :move(Move { piece, to: @game.homes[piece], captured: none })
   } else if @mechanism.strokes.is_empty() {
     none
   } else {
@@ -402,33 +371,30 @@ pub fn Board.stop(edit self) {
 
   @is_stopped = true
   @steps_planned = count_on(@steps_done, @mechanism.steps_left())
-  points = game_points(@order, @mechanism.now, @toyed_with, @homes)
-  @record.note_stop(Position.of_pieces(points))
-  proof shows_homes(@record.position.value, points, @homes)
+  @game.note_stop(edit @record)
 }
 
-// Plans an order from the sensed position. That has to wait until every piece is on the board.
-fn plan(
-  order: Order,
-  edit mechanism: Mechanism,
-  edit parking: Parking,
-  edit homes: [Spot; piece_count],
-) {
-  proved require mechanism.strokes.is_empty() and bystanders_rest(order, mechanism, homes)
+// Plans the order from the sensed position. That has to wait until every piece is on the board.
+fn plan(edit game: Game, edit mechanism: Mechanism, edit parking: Parking) {
+  proved require game.order is some(order) and bystanders_rest(order, mechanism, game.homes)
+  proved require mechanism.strokes.is_empty()
 
   // **There's always a plan.**
   claim never panics except [route.path_is_broken]
   claim terminates
-  claim bystanders_rest(order, mechanism, homes)
-  claim mechanism.now.has_piece_in_hand() or order.is_done_at(homes)
-  claim mechanism.now.has_piece_in_hand() or order.parks_properly(parking, homes)
-  claim mechanism.now.has_piece_in_hand()
-    or every piece: Piece { mechanism.planned.centers[piece] == homes[piece].center() }
+  claim game.order is some(order) and bystanders_rest(order, mechanism, game.homes)
+  claim if game.order is some(order) and not mechanism.now.has_piece_in_hand() {
+    order.is_done_at(game.homes) and order.parks_properly(parking, game.homes)
+  }
+
+  claim mechanism.now.has_piece_in_hand() or every piece: Piece {
+    mechanism.planned.centers[piece] == game.homes[piece].center()
+  }
 
   // **A piece that's resting in its slot counts as parked, and one that's crossing a slot
   // doesn't.**
   claim mechanism.now.has_piece_in_hand() or every piece: Piece {
-    spec home = (old homes)[piece]
+    spec home = (old game.homes)[piece]
     if home.is_slot() and (old mechanism).keeps(piece, home) {
       parking.slots[piece] == home
     } else {
@@ -438,33 +404,31 @@ fn plan(
     }
   }
 
-  claim every piece: Piece {
-    spec home = (old homes)[piece]
+  claim game.order is some(order) and every piece: Piece {
+    spec home = (old game.homes)[piece]
     if (old mechanism).keeps(piece, home) {
-      order.allows(piece, home, homes[piece])
-        and if homes[piece] == home { mechanism.keeps(piece, home) }
+      order.allows(piece, home, game.homes[piece])
+        and if game.homes[piece] == home { mechanism.keeps(piece, home) }
     }
   }
 
   // No plan changes the game's position.
-  claim if order is :move(move) {
-    every piece: Piece {
-      move.point_for(piece, homes[piece]) == move.point_for(piece, (old homes)[piece])
-    }
-  }
+  claim game.order == old game.order and game.is_ousted == old game.is_ousted
+  claim game.order is some(:set_up(_)) or points_of(game) == points_of(old game)
 
+  order = game.order else panic("there's an order to plan")
   if mechanism.now.has_piece_in_hand() { return }
   planner.settle(edit mechanism)
-  parking.update(mechanism.planned, homes)
-  homes = order.homes_after(mechanism.planned, parking, homes)
-  planner.arrange(edit mechanism, homes)
+  parking.update(mechanism.planned, game.homes)
+  game.homes = order.homes_after(mechanism.planned, parking, game.homes)
+  planner.arrange(edit mechanism, game.homes)
   mechanism.note_arrival()  // The new plan may leave the traveler where the pause found it.
 }
 
 // ## Hands
 
 pub fn Board.lift(edit self, piece: Piece) {
-  claim @homes == old @homes and @order == old @order
+  claim @game == old @game
   claim if succeeds { @mechanism.now.centers[piece] is none }
   claim @mechanism.now.differs_only_in(piece, old @mechanism.now)
   claim succeeds == ((old @mechanism).now.centers[piece] is not none)
@@ -475,7 +439,7 @@ pub fn Board.lift(edit self, piece: Piece) {
     if succeeds
         and other != piece
         and @mechanism.now.centers[other] is some(center)
-        and tracks.is_by(center, @homes[other]) {
+        and tracks.is_by(center, @game.homes[other]) {
       @is_resting(other)
     }
   }
@@ -490,13 +454,10 @@ pub fn Board.lift(edit self, piece: Piece) {
   if @mechanism.now.centers[piece] is none { fail Refusal.lifted }
   @sensors.add(:lifted(piece, @mechanism.now.spot_under(piece)))
   @mechanism.lift(piece)
-  @toyed_with.push(piece)
-  prove points_of(@order, @mechanism.now, @toyed_with, @homes)
-    == points_of(@order, old @mechanism.now, old @toyed_with, @homes)
 }
 
 pub fn Board.place(edit self, piece: Piece, spot: Spot) {
-  claim @order == old @order
+  claim @game.order == old @game.order
   claim if succeeds {
     @mechanism.now.centers[piece] == spot.center() and @hand_gone == @time + 1s
   }
@@ -517,157 +478,32 @@ pub fn Board.place(edit self, piece: Piece, spot: Spot) {
   }
 
   claim every other: Piece {
-    spec home = if succeeds and other == piece { spot } else { (old @homes)[other] }
-    if @order is some(order) {
+    spec home = if succeeds and other == piece { spot } else { (old @game.homes)[other] }
+    if @game.order is some(order) {
       if order is :move(_) and not home.is_slot() and order.spares(other, home) {
-        @homes[other] == home
+        @game.homes[other] == home
       }
     } else {
-      @homes[other] == home
+      @game.homes[other] == home
     }
   }
 
   claim if succeeds { @record.notes(:hand, old @record) }
 
   // No entry comes between an `UNDO` and its `STOP`.
-  claim if @order is some(:set_up(_)) { @record == old @record }
+  claim if @game.order is some(:set_up(_)) { @record == old @record }
 
   if @mechanism.now.centers[piece] is not none { fail Refusal.not_lifted }
-  was = game_points(@order, @mechanism.now, @toyed_with, @homes)
   if not @mechanism.place(piece, spot) { fail Refusal.blocked }
   proof none_is_by(old @mechanism.now, piece, spot)
-  prove @order is some(:set_up(_)) or every other: Piece {
-    other == piece
-      or was[other] != spot
-      or @mechanism.now.centers[other] is none
-      or (@order is some(:move(move)) and other == move.piece)
-  }
 
   @sensors.add(:placed(piece, spot))
-  @homes[piece] = spot
-  @toyed_with.retain(other => @homes[other] != spot)
+  @game.place(piece, spot, @mechanism.now, edit @record)
   @hand_gone = @time + withdrawal_time
   @last_step = @hand_gone
 
-  spec points = points_of(@order, @mechanism.now, @toyed_with, @homes)
-
-  // A whole position is about every piece, so a hand can't change how it ends.
-  if @order is not some(:set_up(_)) {
-    note_placing(
-      edit @record,
-      piece,
-      spot,
-      was,
-      game_points(@order, @mechanism.now, @toyed_with, @homes),
-    )
-  }
-
-  if @order is some(order) and not @mechanism.now.has_piece_in_hand() {
-    plan(order, edit @mechanism, edit @parking, edit @homes)
-    prove if order is :move(_) {
-      points_of(@order, @mechanism.now, @toyed_with, @homes) == points
-    }
-
+  if @game.order is not none and not @mechanism.now.has_piece_in_hand() {
+    plan(edit @game, edit @mechanism, edit @parking)
     @steps_planned = count_on(@steps_done, @mechanism.steps_left())
-  }
-}
-
-// ## The game's position
-
-// Whether this is the position that the order will leave, with the pieces counting on `points`.
-spec fn foresees(position: Position, order: Order?, points: [Spot?; piece_count]) -> Bool {
-  opaque
-  if order is some(:set_up(wanted)) {
-    position.matches(wanted)
-  } else {
-    position.shows(points) and pieces_share_no_point(points)
-  }
-}
-
-// The claims have their own wording of `game_points`.
-spec fn points_of(
-  order: Order?,
-  now: Layout,
-  toyed_with: [Piece],
-  homes: [Spot; piece_count],
-) -> [Spot?; piece_count] {
-  opaque
-
-  claim every piece: Piece {
-    result[piece] == point_of(piece, order, now, toyed_with, homes[piece])
-  }
-
-  pieces.map(piece => point_of(piece, order, now, toyed_with, homes[piece]))
-}
-
-spec fn point_of(
-  piece: Piece,
-  order: Order?,
-  now: Layout,
-  toyed_with: [Piece],
-  home: Spot,
-) -> Spot? {
-  if order is some(:move(move)) {
-    if piece == move.piece {
-      return if move.to.is_slot() { none } else { move.to }
-    }
-
-    if move.captured == piece or home == move.to { return none }
-  }
-
-  is_ousted = now.centers[piece] is none and not toyed_with.has(piece)
-  if is_ousted or home.is_slot() { none } else { home }
-}
-
-// The point where each piece counts once the current move, if there is one, is finished.
-fn game_points(
-  order: Order?,
-  now: Layout,
-  toyed_with: [Piece],
-  homes: [Spot; piece_count],
-) -> [Spot?; piece_count] {
-  claim result == points_of(order, now, toyed_with, homes)
-
-  pieces.map(piece => {
-    spot: Spot? = if now.centers[piece] is not none or toyed_with.has(piece) {
-      homes[piece]
-    } else {
-      none
-    }
-
-    if order is some(:move(move)) { move.point_for(piece, spot) } else { spot?.unless_slot() }
-  })
-}
-
-// `was` and `points` are where the pieces counted before and after this one was set on `spot`.
-fn note_placing(
-  edit record: Record,
-  piece: Piece,
-  spot: Spot,
-  was: [Spot?; piece_count],
-  points: [Spot?; piece_count],
-) {
-  proved require record.position.shows(was)
-    and pieces_share_no_point(was)
-    and pieces_share_no_point(points)
-  proved require every other: Piece {
-    other == piece or points[other] == was[other] or (was[other] == spot and points[other] is none)
-  }
-
-  proved require points[piece] == was[piece] or every other: Piece {
-    other == piece or points[other] == if was[other] == points[piece] { none } else { was[other] }
-  }
-
-  claim never panics except [Journal.add]
-  claim record.position.shows(points) and record.notes(:hand, old record)
-
-  position = Position.of_pieces(points)
-  if points[piece] != was[piece] {
-    proof one_piece_moves(record.position.value, position, was, points, piece)
-    record.note_hand(was[piece], points[piece], position)
-  } else {
-    // It ends up where it would have, so it can only have ousted a lifted piece.
-    proof one_piece_may_leave(record.position.value, position, was, points, spot)
-    record.note_hand(spot.unless_slot(), none, position)
   }
 }

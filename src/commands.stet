@@ -74,10 +74,11 @@ spec fn has_obeyed(board: Board, request: Request, before: Board) -> Bool {
 
   match request {
     :order(instruction, seen) => is_ordered and not is_stale(seen, before) and match instruction {
-      :move(from, to) =>
-        board.order is some(:move(move)) and before.homes[move.piece] == from and move.to == to
-      :set_up(wanted) => board.order == :set_up(wanted)
-      :undo => board.order == :set_up(board.record.position.value)
+      :move(from, to) => board.game.order is some(:move(move))
+        and before.game.homes[move.piece] == from
+        and move.to == to
+      :set_up(wanted) => board.game.order == :set_up(wanted)
+      :undo => board.game.order == :set_up(board.record.position.value)
     }
     :stop => board.is_stopped
       and board.order_number == before.order_number
@@ -88,7 +89,7 @@ spec fn has_obeyed(board: Board, request: Request, before: Board) -> Bool {
     :sensors(_) | :game(_) | :position | :poll | :plan | :pieces => board.order_number
         == before.order_number
       and board.sensors == before.sensors
-      and board.homes == before.homes
+      and board.game.homes == before.game.homes
   }
 }
 
@@ -106,13 +107,13 @@ spec fn may_refuse(board: Board, request: Request) -> Bool {
   now = board.mechanism.now
   match request {
     :order(instruction, seen) => is_stale(seen, board)
-      or board.order is not none
+      or board.game.order is not none
       or match instruction {
         :move(from, to) => from == to or now.is_free(from)
         :set_up(_) => false
         :undo => not board.record.can_undo()
       }
-    :stop => board.order is none or now.has_piece_in_hand()
+    :stop => board.game.order is none or now.has_piece_in_hand()
     :lift_from(spot) => every piece: Piece { not layout.is_sensed(now.centers[piece], spot) }
     :lift(piece) => now.centers[piece] is none
     :place(piece, spot) => now.centers[piece] is not none or not now.has_room(piece, spot.center())

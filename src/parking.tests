@@ -14,10 +14,10 @@ fn Park.spots(self) -> Spots {
 // Lifts a piece that has nowhere to go, and puts it back.
 fn Park.touch(edit self, edit rng: random.Rng) {
   now = @board.mechanism.now
-  at_home = pieces.all.filter(piece => now.center(piece) == @board.homes[piece].center())
+  at_home = pieces.all.filter(piece => now.center(piece) == @board.game.homes[piece].center())
   piece = rng.choice(at_home) else return
   expect @send("LIFT {model.name(piece)}").starts_with("OK")
-  expect @send("PLACE {model.name(piece)} {@board.homes[piece]}") == "OK"
+  expect @send("PLACE {model.name(piece)} {@board.game.homes[piece]}") == "OK"
   @time += 1s
 }
 

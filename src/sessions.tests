@@ -125,7 +125,7 @@ fn Session.stop(edit self) {
   expected = @model.stop()
   @expect_reply("STOP", expected)
   if expected.starts_with("ERR") { return }
-  @seen.add(match @park.board.order {
+  @seen.add(match @park.board.game.order {
     _ if was_stopped => :stop_repeated
     none => :stop_at_once
     some(:put_back) => :stop_with_only_nudges
@@ -334,8 +334,10 @@ test "every reply is the model's, when hands come around each STOP and all is ta
   for _ in 0..40 {
     match session.rng.below(10) {
       0 => session.set_up()
-      1..=5 =>
-        session.move(session.park.board.homes[session.rng.below(piece_count)], session.any_spot())
+      1..=5 => session.move(
+        session.park.board.game.homes[session.rng.below(piece_count)],
+        session.any_spot(),
+      )
       else => session.undo()
     }
 

@@ -46,7 +46,7 @@ test "a move is finished wherever a hand puts its piece or its capture" {
   park.time += each(0..40) * 25ms
   park.move_by_hand(each("red-cannon-1", "black-horse-1"), each("e1", "i5"))
   park.finish()
-  expect park.board.homes[helpers.piece_named("black-horse-1")].is_slot()
+  expect park.board.game.homes[helpers.piece_named("black-horse-1")].is_slot()
   expect park.send("POSITION") == "OK rCbakabnr/9/1c5c1/p1p1p1p1p/9/9/P1P1P1P1P/7C1/9/RNBAKABNR"
 }
 

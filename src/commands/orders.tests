@@ -67,7 +67,7 @@ test "there's room to park every piece, whatever the rules of the game say" {
     park.play("MOVE {pieces.opening[piece - 1]} {pieces.opening[piece]}")
   }
 
-  expect park.board.homes.count(home => home.is_slot()) == 31
+  expect park.board.game.homes.count(home => home.is_slot()) == 31
 }
 
 // ## Whole positions
