@@ -2,6 +2,7 @@
 // race can be repeated.
 import tasks
 import server/scenarios { checkpoint, close, send_sigterm, wait, write_bytes }
+import ./park { horse_taken }
 
 with scenarios
 
@@ -25,6 +26,23 @@ test "the board starts in the opening position" {
     expect lines.has("red-general-1 e0 160,0")
     expect lines.has("red-soldier-5 i3 320,120")
     expect lines.has("black-cannon-2 h7 280,280")
+  })
+}
+
+test "README.md's example runs as shown" {
+  scenarios.run(main, settings: ["--listen", "127.0.0.1:8090"], () => {
+    expect send("you", "MOVE b2 b9") == "OK 1"
+    wait(10s)
+    expect send("you", "POLL") == "OK idle order=1 steps=1360/1360 magnet=40,360"
+    expect send("you", "POSITION") == "OK {horse_taken}"
+    expect send("you", "LIFT e6") == "OK black-soldier-3"
+    expect send("you", "PLACE black-soldier-3 e5") == "OK"
+    expect send("you", "GAME").lines() == [
+      "OK 2",
+      "1 order capture b2 b9 {horse_taken}",
+      "2 hand move e6 e5 rCbakabnr/9/1c5c1/p1p3p1p/4p4/9/P1P1P1P1P/7C1/9/RNBAKABNR",
+    ]
+    expect send("you", "UNDO") == "OK 2"
   })
 }
 
