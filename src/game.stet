@@ -26,6 +26,12 @@ pub spec fn Game.counts_as_on(self, piece: Piece, spot: Spot) -> Bool {
 }
 
 pub fn Game.occupant(self, spot: Spot) -> Piece? {
+  claim if result is some(piece) {
+    @counts_as_on(piece, spot)
+  } else {
+    every piece: Piece { not @counts_as_on(piece, spot) }
+  }
+
   pieces.all.first_where(piece => @homes[piece] == spot and not @is_ousted[piece])
 }
 
